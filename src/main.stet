@@ -1,0 +1,41 @@
+import cli
+import net
+import settings
+import server/listener
+import ./flow { Flow }
+import ./script { Script }
+import ./talk
+
+// Runs a carrier's keypad menus from a call flow.
+type Command =
+  | serve(flow: cli.File, ServeOptions)  // answer the phone system's calls
+
+Command is cli.Cli
+
+data ServeOptions {
+  listen: net.Address,  // where the phone system connects
+}
+
+// The exit code is 2 for a bad option or a file that isn't a flow, and 1 for any other failure.
+fn main() -> u8 {
+  match cli.read<Command>("phone-menu") {
+    :serve(file, options) => serve(settings.json_file<Script>(file.path()), options.listen)
+  }
+}
+
+fn serve(take script: Script, address: net.Address) -> u8 {
+  flow = Flow(script) catch unusable {
+    for problem in unusable.problems { Log.line("the flow can't be used: {problem}") }
+    return 1
+  }
+
+  has_listened = listener.serve(
+    address.host,
+    address.port,
+    talk.options,
+    port => Console.line("listening on {address.line_with_port(port)}"),
+    connection => talk.handle_connection(edit connection, flow),
+    talk.send_goodbye,
+  )
+  if has_listened { 0 } else { 1 }
+}
