@@ -1,26 +1,14 @@
 // A script that has been checked, so that calls can follow it.
+import ./checks { Problem }
 import ./script { Name, Script, Step }
 
 pub type Flow { pub readonly script: Script }
 
-// Something wrong with a script.
-pub type Problem = missing(place: Text, destination: Name)
-
-pub Problem is Shown {
-  fn text(self) -> Text {
-    match self {
-      :missing(place, destination) => "{place}: there is no step named {destination}"
-    }
-  }
-}
-
 pub data Unusable { problems: List<Problem> }
 
 pub fn Flow.new(take script: Script) -> Flow {
-  if not script.steps.has(script.start) {
-    fail Unusable { problems: [:missing("start", script.start)] }
-  }
-
+  problems = checks.faults(script)
+  if not problems.is_empty() { fail Unusable { problems } }
   Flow { script }
 }
 

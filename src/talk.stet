@@ -2,6 +2,7 @@
 import net
 import server/listener
 import ./flow { Flow }
+import ./protocol { Session }
 
 const max_line_size = 256
 
@@ -11,15 +12,14 @@ pub const options: listener.Options = listener.Options {
 }
 
 pub fn handle_connection(edit connection: listener.Connection, flow: Flow) {
+  var session = Session()
   loop {
     connection.mark_idle()  // A shutdown doesn't wait for a connection that is between requests.
     line = connection.read_line(max_line_size)
 
     // A bad line closes the connection, since the client may be speaking some other protocol.
-    if line != "call" { return connection.send("error bad_request\n") }
-    match flow.step(flow.script.start) {
-      :ending(ending) => connection.send("end {ending.prompt}\n")
-    }
+    request = protocol.parse_request(line) else return connection.send("error bad_request\n")
+    connection.send("{session.answer(flow, request)}\n")
   }
 }
 

@@ -1,0 +1,45 @@
+// The lines that the phone system sends, and the replies. README.md describes them.
+import ./call { Action, Call, Event }
+import ./flow { Flow }
+
+pub type Request = new_call | event(Event) | hang_up
+
+pub fn parse_request(line: [u8]) -> Request? {
+  match (try line.utf8()).words().list() {
+    ["call"] => :new_call
+    ["done", play_id] => :event(:done(try Int.of(try play_id.to_u64())))
+    ["hangup"] => :hang_up
+    else => none
+  }
+}
+
+// A connection carries one call at a time.
+pub type Session { current: Call? = none }
+
+pub fn Session.new() -> Session { Session {} }
+
+pub fn Session.answer(edit self, flow: Flow, request: Request) -> Text {
+  match request {
+    :new_call => {
+      if @current is not none { return "error call_in_progress" }
+      (started, action) = call.start(flow)
+      if not started.is_over() { @current = started }
+      reply_for(action)
+    }
+    :event(event) => {
+      edit current = @current else return "error no_call"
+      action = current.handle(flow, event)
+      if current.is_over() { @current = none }
+      reply_for(action)
+    }
+    :hang_up => if @current.take() is none { "error no_call" } else { "ok" }
+  }
+}
+
+fn reply_for(action: Action) -> Text {
+  match action {
+    :carry_on => "ok"
+    :play(play_id, prompts) => "play {play_id} {prompts.join(" ")}"
+    :end(prompt) => "end {prompt}"
+  }
+}
