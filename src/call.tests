@@ -39,3 +39,53 @@ test "a connection carries one call after another" {
     "call -> play 1 welcome",
   ])
 }
+
+// A department that's open from 9 to 5 on weekdays.
+fn office(name: Str, fields: Str = "") -> Text {
+  hours = `[{"days": ["mon", "tue", "wed", "thu", "fri"], "from": "09:00", "to": "17:00"}]`
+  `"` + name + `": {"type": "department", "line": "200", ` + fields + `"hours": ` + hours + `}`
+}
+
+const night_desk = `"night": {"type": "department", "line": "900"}`
+
+test "a department's hours are in the flow's time zone, summer time included" {
+  expect_dialogue(flow_of(office("first")), [
+    "call 2027-01-07T08:30:00Z -> end goodbye",
+    "call 2027-01-07T08:30:00-01:00 -> transfer first 200",
+    "call 2027-01-07T16:30:00Z -> transfer first 200",
+    "call 2027-07-07T08:30:00Z -> transfer first 200",
+    "call 2027-07-07T16:30:00Z -> end goodbye",
+    "call 9998-12-31T23:59:59Z -> end goodbye",
+  ])
+}
+
+test "a department that closes during the call isn't transferred to" {
+  welcome = `"first": {"type": "notice", "prompt": "welcome", "next": "sales"}`
+  expect_dialogue(flow_of([welcome, office("sales", `"closed": "bye",`), bye].join(",")), [
+    "call 16:59:55 -> play 1 welcome",
+    "tick 17:00:00 -> ok",
+    "tick 16:59:59 -> error clock_went_back",
+    "tick 17:00:00 -> ok",
+    "done 1 -> end thanks",
+  ])
+}
+
+test "a closed department passes the call on, and its holidays are local dates" {
+  first = office("first", `"closed": "night", "holidays": ["2027-07-07"],`)
+  expect_dialogue(flow_of([first, night_desk].join(",")), [
+    "call 20:00:00 -> transfer night 900",
+    "call 2027-07-06T23:00:00-12:00 -> transfer night 900",
+    "call 2027-07-07T23:00:00-12:00 -> transfer first 200",
+  ])
+}
+
+test "a call with nowhere to go reaches the operator only while it's open" {
+  steps = [
+    `"first": {"type": "department", "line": "100", "hours": []}`,
+    office("desk", `"closed": "first",`),
+  ]
+  expect_dialogue(
+    flow_of(steps.join(","), `"operator": "desk", "prompts": {"goodbye": "sorry"},`),
+    ["call 12:00:00 -> transfer desk 200", "call 20:00:00 -> end sorry"],
+  )
+}

@@ -1,12 +1,20 @@
 // Finds what's wrong with a script.
 import graph
+import json
+import tzdata
 import ./script { Name, Script }
 
-pub type Problem = missing(place: Text, destination: Name) | endless_loop(steps: List<Name>)
+pub type Problem =
+  | unknown_zone(name: Text)
+  | operator_is_not_a_department(step: Name)
+  | missing(place: Text, destination: Name)
+  | endless_loop(steps: List<Name>)
 
 pub Problem is Shown {
   fn text(self) -> Text {
     match self {
+      :unknown_zone(name) => "time_zone: there is no zone named {json.quote(name)}"
+      :operator_is_not_a_department(step) => "operator: {step} isn't a department"
       :missing(place, destination) => "{place}: there is no step named {destination}"
       :endless_loop(steps) => "{steps.join(", ")}: a loop that never listens to the caller"
     }
@@ -15,12 +23,26 @@ pub Problem is Shown {
 
 // Returns the problems that make a script impossible to follow.
 pub fn faults(script: Script) -> List<Problem> {
-  missing_destinations(script) + endless_loops(script)
+  bad_settings(script) + missing_destinations(script) + endless_loops(script)
+}
+
+fn bad_settings(script: Script) -> List<Problem> {
+  var problems = List<Problem>()
+  if tzdata.load(script.time_zone) is none { problems.push(:unknown_zone(script.time_zone)) }
+  if script.operator is some(name) and script.steps.get(name) is some(step) {
+    if step is not :department(_) { problems.push(:operator_is_not_a_department(name)) }
+  }
+
+  problems
 }
 
 fn missing_destinations(script: Script) -> List<Problem> {
   var problems = List<Problem>()
   if not script.steps.has(script.start) { problems.push(:missing("start", script.start)) }
+  if script.operator is some(name) and not script.steps.has(name) {
+    problems.push(:missing("operator", name))
+  }
+
   for name, step in script.steps {
     for exit in step.exits() {
       if not script.steps.has(exit.to) { problems.push(:missing("{name}.{exit.field}", exit.to)) }

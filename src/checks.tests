@@ -20,3 +20,25 @@ test "notices can't loop" {
     "c: a loop that never listens to the caller",
   ]
 }
+
+fn department(name: Str, closed: Str) -> Text {
+  `"` + name + `": {"type": "department", "line": "1", "closed": "` + closed + `"}`
+}
+
+test "closed departments can't pass a call around forever" {
+  steps = [department("first", "a"), notice("a", "b"), department("b", "first")]
+  expect report(steps) == ["a, b, first: a loop that never listens to the caller"]
+}
+
+test "the operator has to be a department" {
+  steps = [notice("first", "a"), department("a", "b")]
+  expect report(steps, `"operator": "first",`)
+    == ["operator: first isn't a department", "a.closed: there is no step named b"]
+  expect report(steps, `"operator": "c",`)[0] == "operator: there is no step named c"
+}
+
+test "the time zone has to exist" {
+  script = script_of(`"first": {"type": "department", "line": "1"}`)
+  expect faults(script).is_empty()
+  expect faults(Script { ..script, time_zone: "London" }) == [:unknown_zone("London")]
+}

@@ -5,17 +5,27 @@ import ./script { Script }
 
 // Reads a script from the JSON of its steps and of any other fields. It starts at the step "first".
 pub fn script_of(steps: Str, fields: Str = "") -> Script {
-  json.decode_strict<Script>(`{"start": "first", ` + fields + `"steps": {` + steps + `}}`)
+  settings = `"time_zone": "Europe/London", "start": "first", ` + fields
+  json.decode_strict<Script>(`{` + settings + `"steps": {` + steps + `}}`)
 }
 
 pub fn flow_of(steps: Str, fields: Str = "") -> Flow { Flow(script_of(steps, fields)) }
 
-// Each line of the dialogue is a request, then " -> ", then the reply that it has to get.
+// Each line of the dialogue is a request, then " -> ", then the reply that it has to get. A time
+// with no date is on Thursday 7 January 2027, and a call with no time starts at noon that day.
 pub fn expect_dialogue(flow: Flow, dialogue: [Str]) {
   var session = Session()
   for line in dialogue {
     (sent, _) = line.cut_text(" -> ")
-    request = protocol.parse_request(sent) else panic("not a request: {sent}")
+    request = protocol.parse_request(in_full(sent)) else panic("not a request: {sent}")
     expect "{sent} -> {session.answer(flow, request)}" == line
+  }
+}
+
+fn in_full(request: Str) -> Text {
+  match request.words().list() {
+    ["call"] => "call 2027-01-07T12:00:00Z"
+    [verb, time] if time.contains(":") and not time.contains("T") => "{verb} 2027-01-07T{time}Z"
+    else => request
   }
 }

@@ -1,7 +1,8 @@
 // These tests run the real main on a simulated network and clock.
 import server/scenarios { checkpoint, run_command, send_sigterm, write_bytes }
 
-const goodbye_flow = `{"start": "bye", "steps": {"bye": {"type": "ending", "prompt": "goodbye"}}}`
+const goodbye_flow =
+  `{"time_zone": "UTC", "start": "bye", "steps": {"bye": {"type": "ending", "prompt": "goodbye"}}}`
 
 fn with_server(flow: Str, scenario: fn()) {
   scenarios.run(
@@ -22,12 +23,14 @@ fn send(connection: Str, text: Str) -> Text {
 }
 
 test "a call follows the flow" with scenarios {
-  with_server(goodbye_flow, () => { expect send("a", "call\n") == "end goodbye\n" })
+  with_server(goodbye_flow, () => {
+    expect send("a", "call 2027-01-07T12:00:00Z\n") == "end goodbye\n"
+  })
 }
 
 test "a line that isn't a request closes the connection" with scenarios {
   with_server(goodbye_flow, () => {
-    reply = write_bytes("a", each("dial 5", "", "x".repeat(300).bytes) + "\ncall\n", 1s)
+    reply = write_bytes("a", each("dial 5", "", "x".repeat(300).bytes) + "\nhangup\n", 1s)
     expect reply.bytes() == "error bad_request\n"
     expect reply.is_closed()
   })
@@ -35,7 +38,7 @@ test "a line that isn't a request closes the connection" with scenarios {
 
 test "a shutdown doesn't wait for an idle client" with scenarios {
   with_server(goodbye_flow, () => {
-    expect send("a", "call\n") == "end goodbye\n"
+    expect send("a", "call 2027-01-07T12:00:00Z\n") == "end goodbye\n"
     since = checkpoint()
     send_sigterm()
     expect since.exit_codes() == [0]
@@ -44,7 +47,7 @@ test "a shutdown doesn't wait for an idle client" with scenarios {
 }
 
 test "the server doesn't start on a flow with a missing destination" with scenarios {
-  with_file(`{"start": "main", "steps": {}}`, () => {
+  with_file(`{"time_zone": "UTC", "start": "main", "steps": {}}`, () => {
     result = run_command("serve flow.json --listen 127.0.0.1:8090")
     expect result.exit_code == 1
     expect result.stderr.contains("start: there is no step named main")

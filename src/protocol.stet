@@ -1,16 +1,24 @@
 // The lines that the phone system sends, and the replies. README.md describes them.
+import time
 import ./call { Action, Call, Event }
 import ./flow { Flow }
 
-pub type Request = new_call | event(Event) | hang_up
+pub type Request = new_call(now: Moment) | event(Event) | hang_up
 
 pub fn parse_request(line: [u8]) -> Request? {
   match (try line.utf8()).words().list() {
-    ["call"] => :new_call
+    ["call", now] => :new_call(try parse_time(now))
+    ["tick", now] => :event(:tick(try parse_time(now)))
     ["done", play_id] => :event(:done(try Int.of(try play_id.to_u64())))
     ["hangup"] => :hang_up
     else => none
   }
+}
+
+// A time in the calendar's first or last year may have no local date in the flow's zone.
+fn parse_time(text: Str) -> Moment? {
+  moment = try time.parse(text)
+  if 0 < time.date(moment).year < 9999 { moment } else { none }
 }
 
 // A connection carries one call at a time.
@@ -20,15 +28,15 @@ pub fn Session.new() -> Session { Session {} }
 
 pub fn Session.answer(edit self, flow: Flow, request: Request) -> Text {
   match request {
-    :new_call => {
+    :new_call(now) => {
       if @current is not none { return "error call_in_progress" }
-      (started, action) = call.start(flow)
+      (started, action) = call.start(flow, now)
       if not started.is_over() { @current = started }
       reply_for(action)
     }
     :event(event) => {
       edit current = @current else return "error no_call"
-      action = current.handle(flow, event)
+      action = current.handle(flow, event) catch refusal { return "error {refusal.name}" }
       if current.is_over() { @current = none }
       reply_for(action)
     }
@@ -40,6 +48,7 @@ fn reply_for(action: Action) -> Text {
   match action {
     :carry_on => "ok"
     :play(play_id, prompts) => "play {play_id} {prompts.join(" ")}"
+    :transfer(department, line) => "transfer {department} {line}"
     :end(prompt) => "end {prompt}"
   }
 }

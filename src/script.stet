@@ -1,20 +1,42 @@
 // A call flow as its author wrote it in JSON. Its destinations haven't been checked yet.
 import json { Json }
+import time { Date }
+import zone { LocalTime }
+import ./hours { Shift }
 
-// The name of a step or a prompt. Names go into replies as they are, so each has to be one word.
+// The name of a step, a prompt or a phone line. Names go into replies as they are, so each has to
+// be one word.
 pub type Name = Text where is_name(it), "must be one word of letters, digits or _ - . / + @ :"
 
 fn is_name(text: Str) -> Bool {
   not text.is_empty() and text.bytes.all(b => b.is_letter() or b.is_digit() or "_-./+@:".has(b))
 }
 
-pub data Script is Json { start: Name, steps: Map<Name, Step> }
+pub data Script is Json {
+  time_zone: Text,
+  start: Name,
+  operator: Name? = none,  // The department for a call that has nowhere else to go.
+  prompts: Prompts = Prompts {},
+  steps: Map<Name, Step>,
+}
 
-pub type Step = notice(Notice) | ending(Ending)
+// The prompts that belong to no step.
+pub data Prompts { goodbye: Name = "goodbye" }
+
+pub type Step = notice(Notice) | department(Department) | ending(Ending)
 
 pub Step is Json { tag = :member("type") }
 
 pub data Notice { prompt: Name, next: Name }
+
+pub data Department {
+  line: Name,
+  hours: List<Shift> = hours.always,
+  holidays: List<Date> = [],
+  closed: Name? = none,
+}
+
+pub fn Department.is_open(self, now: LocalTime) -> Bool { hours.is_open(@hours, @holidays, now) }
 
 pub data Ending { prompt: Name }
 
@@ -24,14 +46,20 @@ pub data Exit { field: Text, to: Name }
 pub fn Step.exits(self) -> List<Exit> {
   match self {
     :notice(notice) => [Exit { field: "next", to: notice.next }]
+    :department(department) => optional_exit("closed", department.closed)
     :ending(_) => []
   }
+}
+
+fn optional_exit(field: Str, destination: Name?) -> List<Exit> {
+  if destination is some(to) { [Exit { field, to }] } else { [] }
 }
 
 // Returns where a call may go from this step without listening to the caller.
 pub fn Step.automatic_exit(self) -> Name? {
   match self {
     :notice(notice) => notice.next
+    :department(department) => department.closed
     :ending(_) => none
   }
 }

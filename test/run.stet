@@ -4,7 +4,8 @@ import io
 import net
 import settings
 
-const flow = `{"start": "bye", "steps": {"bye": {"type": "ending", "prompt": "goodbye"}}}`
+const flow =
+  `{"time_zone": "UTC", "start": "bye", "steps": {"bye": {"type": "ending", "prompt": "goodbye"}}}`
 
 fn main() {
   program = Env.get("PROGRAM") else panic("PROGRAM isn't set")
@@ -17,7 +18,7 @@ fn main() {
 
   var clients = List<net.Conn>()
   for _ in 0..100 { clients.push(net.connect("127.0.0.1", port)) }
-  for client in clients { client.add("call\n".bytes) }
+  for client in clients { client.add("call 2027-01-07T12:00:00Z\n".bytes) }
   for client in clients {
     if (client.next() else []) != "end goodbye\n" { panic("wrong reply") }
   }
