@@ -1,28 +1,43 @@
 // One call's way through a flow. Nothing here waits or reads a clock, since the time comes from the
 // phone system.
 import ./flow { Flow }
-import ./script { Department, Name }
+import ./keypad { Key }
+import ./script { Department, Menu, Name, Retry }
+
+// Far more than a caller could press during one notice.
+const max_keys_ahead = 256
 
 // What the phone system reports.
-pub type Event = done(play_id: Int) | tick(now: Moment)
+pub type Event = key(Key) | done(play_id: Int) | tick(now: Moment)
 
 // An event that's refused leaves the call as it was.
-pub type Refusal = clock_went_back
+pub type Refusal = clock_went_back | too_many_keys
 
 // What the phone system should do next.
 pub type Action =
   | carry_on
   | play(play_id: Int, prompts: List<Name>)  // in place of whatever is playing
+  | listen                                   // stop whatever is playing
   | transfer(department: Name, line: Name)
   | end(prompt: Name)  // play it, and hang up
 
+// A call is only `ready` or `stranded` while it's handling an event.
 type Phase =
-  | ready     // The step has yet to run. A call is never left like this between events.
-  | stranded  // The call has nowhere to go but the operator. It's never left like this either.
+  | ready(apology: Name?)  // The step has yet to run, or to run again after a failure.
+  | stranded               // The call has nowhere to go but the operator.
   | playing
+  | listening
   | over
 
-pub type Call { now: Moment, at: Name, phase: Phase = :ready, play_id: Int = 0 }
+pub type Call {
+  now: Moment,
+  at: Name,
+  phase: Phase = :ready(none),
+  play_id: Int = 0,
+  ahead: List<Key> = [],  // The keys that haven't been used yet, oldest first.
+  step_failures: Int = 0,
+  call_failures: Int = 0,
+}
 
 pub fn start(flow: Flow, now: Moment) -> (Call, Action) {
   var call = Call { now, at: flow.script.start }
@@ -34,9 +49,16 @@ pub fn Call.is_over(self) -> Bool { @phase is :over }
 
 pub fn Call.handle(edit self, flow: Flow, event: Event) -> Action {
   match event {
+    :key(key) => @press(flow, key)
     :done(play_id) => @finish_prompt(flow, play_id)
     :tick(now) => @tick(now)
   }
+}
+
+fn Call.press(edit self, flow: Flow, key: Key) -> Action {
+  if @ahead.size >= max_keys_ahead { fail Refusal.too_many_keys }
+  @ahead.push(key)
+  if flow.step(@at) is :notice(_) { :carry_on } else { @run(flow) }
 }
 
 fn Call.tick(edit self, now: Moment) -> Action {
@@ -48,7 +70,7 @@ fn Call.tick(edit self, now: Moment) -> Action {
 fn Call.finish_prompt(edit self, flow: Flow, play_id: Int) -> Action {
   // A prompt may end just as it's being replaced, and that says nothing about the new one.
   if @phase is not :playing or play_id != @play_id { return :carry_on }
-  :notice(notice) = flow.step(@at) else panic("only a notice is left playing")
+  :notice(notice) = flow.step(@at) else return @listen()
   @go_to(notice.next)
   @run(flow)
 }
@@ -56,7 +78,8 @@ fn Call.finish_prompt(edit self, flow: Flow, play_id: Int) -> Action {
 fn Call.go_to(edit self, destination: Name?) {
   if destination is some(name) {
     @at = name
-    @phase = :ready
+    @phase = :ready(none)
+    @step_failures = 0
   } else {
     @phase = :stranded
   }
@@ -73,13 +96,42 @@ fn Call.run(edit self, flow: Flow) -> Action {
 fn Call.advance(edit self, flow: Flow) -> Action? {
   if @phase is :stranded { return @last_resort(flow) }
   match flow.step(@at) {
-    :notice(notice) => @play([notice.prompt])
+    :notice(notice) => @play(notice.prompt)
+    :menu(menu) => {
+      key = @next_key() else return @play(menu.prompt)
+      @choose(flow, menu, key)
+      none
+    }
     :department(department) => {
       if @transfer_if_open(flow, @at, department) is some(action) { return action }
       @go_to(department.closed)
       none
     }
     :ending(ending) => @finish(:end(ending.prompt))
+  }
+}
+
+fn Call.next_key(edit self) -> Key? {
+  if @ahead.is_empty() { none } else { @ahead.remove(0) }
+}
+
+fn Call.choose(edit self, flow: Flow, menu: Menu, key: Key) {
+  if menu.keys.get(key) is some(destination) {
+    @go_to(destination)
+  } else {
+    @count_failure(flow, menu.retry, flow.script.prompts.mistake)
+  }
+}
+
+fn Call.count_failure(edit self, flow: Flow, retry: Retry, apology: Name) {
+  @call_failures += 1
+  @step_failures += 1
+  if @call_failures >= flow.script.max_failures {
+    @phase = :stranded
+  } else if @step_failures >= retry.tries {
+    @go_to(retry.give_up)
+  } else {
+    @phase = :ready(apology)
   }
 }
 
@@ -98,10 +150,16 @@ fn Call.transfer_if_open(edit self, flow: Flow, name: Name, department: Departme
   @finish(:transfer(name, department.line))
 }
 
-fn Call.play(edit self, take prompts: List<Name>) -> Action {
+fn Call.play(edit self, prompt: Name) -> Action {
+  prompts: List<Name> = if @phase is :ready(some(apology)) { [apology, prompt] } else { [prompt] }
   @phase = :playing
   @play_id += 1
   :play(@play_id, prompts)
+}
+
+fn Call.listen(edit self) -> Action {
+  @phase = :listening
+  :listen
 }
 
 fn Call.finish(edit self, take action: Action) -> Action {

@@ -89,3 +89,85 @@ test "a call with nowhere to go reaches the operator only while it's open" {
     ["call 12:00:00 -> transfer desk 200", "call 20:00:00 -> end sorry"],
   )
 }
+
+// A welcome, then a main menu whose key 1 leads to a submenu. In both, * goes to the main menu.
+fn menus(retry: Str = "", fields: Str = "") -> Flow {
+  steps = [
+    `"first": {"type": "notice", "prompt": "welcome", "next": "main"}`,
+    `"main": {"type": "menu", "prompt": "main", "keys": {"1": "sub", "2": "bye", "*": "main"}}`,
+    `"sub": {"type": "menu", "prompt": "sub", "keys": {"2": "night", "*": "main"}, "retry": {`
+      + retry
+      + `}}`,
+    office("desk"),
+    night_desk,
+    bye,
+  ]
+  flow_of(steps.join(","), fields)
+}
+
+test "a key chooses from a menu, during its prompt or after it" {
+  expect_dialogue(menus(), [
+    "call -> play 1 welcome",
+    "done 1 -> play 2 main",
+    "done 2 -> listen",
+    "done 2 -> ok",
+    "key 1 -> play 3 sub",
+    "key 2 -> transfer night 900",
+  ])
+}
+
+test "keys pressed ahead are used in order" {
+  expect_dialogue(menus(), [
+    "call -> play 1 welcome",
+    "key 1 -> ok",
+    "key 2 -> ok",
+    "done 1 -> transfer night 900",
+    "call -> play 1 welcome",
+    "key 2 -> ok",
+    "key 1 -> ok",
+    "done 1 -> end thanks",
+    "call -> play 1 welcome",
+    "done 1 -> play 2 main",
+  ])
+}
+
+test "a wrong key pressed ahead doesn't lose the keys after it" {
+  expect_dialogue(menus(), [
+    "call -> play 1 welcome",
+    "key 9 -> ok",
+    "key 1 -> ok",
+    "key 9 -> ok",
+    "done 1 -> play 2 not_valid sub",
+  ])
+}
+
+test "a key past the limit is refused, and the earlier ones are kept" {
+  held = List.filled(255, "key * -> ok")
+  rest = ["key 1 -> ok", "key 2 -> error too_many_keys", "done 1 -> play 2 sub"]
+  expect_dialogue(menus(), ["call -> play 1 welcome"] + held + rest)
+}
+
+test "a menu gives up after its tries, and the next step has tries of its own" {
+  expect_dialogue(menus(`"tries": 2, "give_up": "main"`, `"operator": "desk",`), [
+    "call -> play 1 welcome",
+    "key 1 -> ok",
+    "done 1 -> play 2 sub",
+    "key # -> play 3 not_valid sub",
+    "key 0 -> play 4 main",
+    "key 0 -> play 5 not_valid main",
+    "key 0 -> play 6 not_valid main",
+    "key 0 -> transfer desk 200",
+  ])
+}
+
+test "right keys between the mistakes don't keep a call going forever" {
+  expect_dialogue(menus(fields: `"operator": "desk", "max_failures": 3,`), [
+    "call 20:00:00 -> play 1 welcome",
+    "done 1 -> play 2 main",
+    "key 9 -> play 3 not_valid main",
+    "key * -> play 4 main",
+    "key 9 -> play 5 not_valid main",
+    "key * -> play 6 main",
+    "key 9 -> end goodbye",
+  ])
+}

@@ -42,3 +42,9 @@ test "the time zone has to exist" {
   expect faults(script).is_empty()
   expect faults(Script { ..script, time_zone: "London" }) == [:unknown_zone("London")]
 }
+
+test "a menu's keys and its give_up are destinations" {
+  menu = `"first": {"type": "menu", "prompt": "p", "keys": {"1": "first", "#": "a"}, "retry": {"give_up": "b"}}`
+  expect report([menu])
+    == ["first.keys.#: there is no step named a", "first.retry.give_up: there is no step named b"]
+}

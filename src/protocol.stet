@@ -2,6 +2,7 @@
 import time
 import ./call { Action, Call, Event }
 import ./flow { Flow }
+import ./keypad { Key }
 
 pub type Request = new_call(now: Moment) | event(Event) | hang_up
 
@@ -9,6 +10,7 @@ pub fn parse_request(line: [u8]) -> Request? {
   match (try line.utf8()).words().list() {
     ["call", now] => :new_call(try parse_time(now))
     ["tick", now] => :event(:tick(try parse_time(now)))
+    ["key", key] => :event(:key(try Key.read(key)))
     ["done", play_id] => :event(:done(try Int.of(try play_id.to_u64())))
     ["hangup"] => :hang_up
     else => none
@@ -48,6 +50,7 @@ fn reply_for(action: Action) -> Text {
   match action {
     :carry_on => "ok"
     :play(play_id, prompts) => "play {play_id} {prompts.join(" ")}"
+    :listen => "listen"
     :transfer(department, line) => "transfer {department} {line}"
     :end(prompt) => "end {prompt}"
   }

@@ -4,6 +4,8 @@ test "a request has to be well formed" {
   expect parse_request(line) is none
 }
 
+test "a key is one of the twelve" { expect parse_request(each("key", "key 12", "key A")) is none }
+
 test "numbers and times out of range are refused" {
   expect parse_request("done 9223372036854775808") is none
   expect parse_request("tick 9999-12-31T23:59:59Z") is none

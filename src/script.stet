@@ -3,6 +3,7 @@ import json { Json }
 import time { Date }
 import zone { LocalTime }
 import ./hours { Shift }
+import ./keypad { Key }
 
 // The name of a step, a prompt or a phone line. Names go into replies as they are, so each has to
 // be one word.
@@ -12,22 +13,30 @@ fn is_name(text: Str) -> Bool {
   not text.is_empty() and text.bytes.all(b => b.is_letter() or b.is_digit() or "_-./+@:".has(b))
 }
 
+pub type Count = Int where it >= 1
+
 pub data Script is Json {
   time_zone: Text,
   start: Name,
-  operator: Name? = none,  // The department for a call that has nowhere else to go.
+  operator: Name? = none,    // The department for a call that has nowhere else to go.
+  max_failures: Count = 10,  // For the whole call, however the caller moves between steps.
   prompts: Prompts = Prompts {},
   steps: Map<Name, Step>,
 }
 
 // The prompts that belong to no step.
-pub data Prompts { goodbye: Name = "goodbye" }
+pub data Prompts { mistake: Name = "not_valid", goodbye: Name = "goodbye" }
 
-pub type Step = notice(Notice) | department(Department) | ending(Ending)
+pub type Step = notice(Notice) | menu(Menu) | department(Department) | ending(Ending)
 
 pub Step is Json { tag = :member("type") }
 
 pub data Notice { prompt: Name, next: Name }
+
+pub data Menu { prompt: Name, keys: Map<Key, Name>, retry: Retry = Retry {} }
+
+// What a step that asks for keys does about a caller who doesn't give the right ones.
+pub data Retry { tries: Count = 3, give_up: Name? = none }
 
 pub data Department {
   line: Name,
@@ -46,10 +55,13 @@ pub data Exit { field: Text, to: Name }
 pub fn Step.exits(self) -> List<Exit> {
   match self {
     :notice(notice) => [Exit { field: "next", to: notice.next }]
+    :menu(menu) => menu.keys.map((key, to) => Exit { field: "keys.{key}", to }) + menu.retry.exits()
     :department(department) => optional_exit("closed", department.closed)
     :ending(_) => []
   }
 }
+
+fn Retry.exits(self) -> List<Exit> { optional_exit("retry.give_up", @give_up) }
 
 fn optional_exit(field: Str, destination: Name?) -> List<Exit> {
   if destination is some(to) { [Exit { field, to }] } else { [] }
@@ -60,6 +72,6 @@ pub fn Step.automatic_exit(self) -> Name? {
   match self {
     :notice(notice) => notice.next
     :department(department) => department.closed
-    :ending(_) => none
+    :menu(_) | :ending(_) => none
   }
 }
