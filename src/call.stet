@@ -2,7 +2,7 @@
 // phone system.
 import ./flow { Flow }
 import ./keypad { Key }
-import ./script { Department, Menu, Name, Retry }
+import ./script { Department, Menu, Name, Notice, Retry }
 
 // Far more than a caller could press during one notice.
 const max_keys_ahead = 256
@@ -57,8 +57,17 @@ pub fn Call.handle(edit self, flow: Flow, event: Event) -> Action {
 
 fn Call.press(edit self, flow: Flow, key: Key) -> Action {
   if @ahead.size >= max_keys_ahead { fail Refusal.too_many_keys }
-  @ahead.push(key)
-  if flow.step(@at) is :notice(_) { :carry_on } else { @run(flow) }
+  match flow.step(@at) {
+    :notice(Notice { kind: :mandatory, .. }) => :carry_on
+    :notice(Notice { kind: :full, .. }) => {
+      @ahead.push(key)
+      :carry_on
+    }
+    else => {
+      @ahead.push(key)
+      @run(flow)
+    }
+  }
 }
 
 fn Call.tick(edit self, now: Moment) -> Action {
@@ -96,7 +105,7 @@ fn Call.run(edit self, flow: Flow) -> Action {
 fn Call.advance(edit self, flow: Flow) -> Action? {
   if @phase is :stranded { return @last_resort(flow) }
   match flow.step(@at) {
-    :notice(notice) => @play(notice.prompt)
+    :notice(notice) => @give_notice(notice)
     :menu(menu) => {
       key = @next_key() else return @play(menu.prompt)
       @choose(flow, menu, key)
@@ -109,6 +118,16 @@ fn Call.advance(edit self, flow: Flow) -> Action? {
     }
     :ending(ending) => @finish(:end(ending.prompt))
   }
+}
+
+fn Call.give_notice(edit self, notice: Notice) -> Action? {
+  if notice.kind is :skippable and not @ahead.is_empty() {
+    @go_to(notice.next)
+    return none
+  }
+
+  if notice.kind is :mandatory { @ahead.clear() }
+  @play(notice.prompt)
 }
 
 fn Call.next_key(edit self) -> Key? {

@@ -93,7 +93,7 @@ test "a call with nowhere to go reaches the operator only while it's open" {
 // A welcome, then a main menu whose key 1 leads to a submenu. In both, * goes to the main menu.
 fn menus(retry: Str = "", fields: Str = "") -> Flow {
   steps = [
-    `"first": {"type": "notice", "prompt": "welcome", "next": "main"}`,
+    `"first": {"type": "notice", "kind": "full", "prompt": "welcome", "next": "main"}`,
     `"main": {"type": "menu", "prompt": "main", "keys": {"1": "sub", "2": "bye", "*": "main"}}`,
     `"sub": {"type": "menu", "prompt": "sub", "keys": {"2": "night", "*": "main"}, "retry": {`
       + retry
@@ -169,5 +169,61 @@ test "right keys between the mistakes don't keep a call going forever" {
     "key 9 -> play 5 not_valid main",
     "key * -> play 6 main",
     "key 9 -> end goodbye",
+  ])
+}
+
+// A welcome that can't be skipped, a notice of the given kind, and a menu.
+fn notice_before_menu(kind: Str) -> Flow {
+  steps = [
+    `"first": {"type": "notice", "kind": "full", "prompt": "welcome", "next": "notice"}`,
+    `"notice": {"type": "notice", "kind": "` + kind + `", "prompt": "notice", "next": "main"}`,
+    `"main": {"type": "menu", "prompt": "main", "keys": {"1": "night", "2": "notice"}}`,
+    night_desk,
+  ]
+  flow_of(steps.join(","))
+}
+
+test "a key skips a skippable notice, and is still used" {
+  expect_dialogue(notice_before_menu("skippable"), [
+    "call -> play 1 welcome",
+    "done 1 -> play 2 notice",
+    "key 1 -> transfer night 900",
+    "call -> play 1 welcome",
+    "key 1 -> ok",
+    "done 1 -> transfer night 900",
+  ])
+}
+
+test "keys wait through a full notice" {
+  expect_dialogue(notice_before_menu("full"), [
+    "call -> play 1 welcome",
+    "key 2 -> ok",
+    "done 1 -> play 2 notice",
+    "key 1 -> ok",
+    "done 2 -> play 3 notice",
+    "done 3 -> transfer night 900",
+  ])
+}
+
+test "a mandatory notice clears the keys pressed before it and during it" {
+  expect_dialogue(notice_before_menu("mandatory"), [
+    "call -> play 1 welcome",
+    "key 1 -> ok",
+    "done 1 -> play 2 notice",
+    "key 1 -> ok",
+    "done 2 -> play 3 main",
+    "key 1 -> transfer night 900",
+  ])
+}
+
+test "the late end of a prompt that was cut short doesn't end a mandatory notice" {
+  expect_dialogue(notice_before_menu("mandatory"), [
+    "call -> play 1 welcome",
+    "done 1 -> play 2 notice",
+    "done 2 -> play 3 main",
+    "key 2 -> play 4 notice",
+    "done 3 -> ok",
+    "key 1 -> ok",
+    "done 4 -> play 5 main",
   ])
 }

@@ -31,7 +31,12 @@ pub type Step = notice(Notice) | menu(Menu) | department(Department) | ending(En
 
 pub Step is Json { tag = :member("type") }
 
-pub data Notice { prompt: Name, next: Name }
+pub data Notice { prompt: Name, next: Name, kind: NoticeKind = :skippable }
+
+pub type NoticeKind =
+  | skippable  // A key cuts it short, and is then used by the next step that takes keys.
+  | full       // It plays to its end, and keys wait for it.
+  | mandatory  // It plays to its end, and clears every key that was pressed before then.
 
 pub data Menu { prompt: Name, keys: Map<Key, Name>, retry: Retry = Retry {} }
 
