@@ -26,7 +26,7 @@ type Phase =
   | ready(apology: Name?)  // The step has yet to run, or to run again after a failure.
   | stranded               // The call has nowhere to go but the operator.
   | playing
-  | listening
+  | listening(deadline: Moment)
   | over
 
 pub type Call {
@@ -51,7 +51,7 @@ pub fn Call.handle(edit self, flow: Flow, event: Event) -> Action {
   match event {
     :key(key) => @press(flow, key)
     :done(play_id) => @finish_prompt(flow, play_id)
-    :tick(now) => @tick(now)
+    :tick(now) => @tick(flow, now)
   }
 }
 
@@ -70,18 +70,27 @@ fn Call.press(edit self, flow: Flow, key: Key) -> Action {
   }
 }
 
-fn Call.tick(edit self, now: Moment) -> Action {
+fn Call.tick(edit self, flow: Flow, now: Moment) -> Action {
   if now < @now { fail Refusal.clock_went_back }
   @now = now
-  :carry_on
+  :listening(deadline) = @phase else return :carry_on
+  if now < deadline { return :carry_on }
+  :menu(menu) = flow.step(@at) else panic("only a menu listens")
+  @count_failure(flow, menu.retry, flow.script.prompts.silence)
+  @run(flow)
 }
 
 fn Call.finish_prompt(edit self, flow: Flow, play_id: Int) -> Action {
   // A prompt may end just as it's being replaced, and that says nothing about the new one.
   if @phase is not :playing or play_id != @play_id { return :carry_on }
-  :notice(notice) = flow.step(@at) else return @listen()
-  @go_to(notice.next)
-  @run(flow)
+  match flow.step(@at) {
+    :notice(notice) => {
+      @go_to(notice.next)
+      @run(flow)
+    }
+    :menu(menu) => @listen(menu.retry)
+    :department(_) | :ending(_) => panic("a call never waits at such a step")
+  }
 }
 
 fn Call.go_to(edit self, destination: Name?) {
@@ -176,8 +185,8 @@ fn Call.play(edit self, prompt: Name) -> Action {
   :play(@play_id, prompts)
 }
 
-fn Call.listen(edit self) -> Action {
-  @phase = :listening
+fn Call.listen(edit self, retry: Retry) -> Action {
+  @phase = :listening(@now + Duration.from_seconds(retry.silence_seconds))
   :listen
 }
 

@@ -227,3 +227,51 @@ test "the late end of a prompt that was cut short doesn't end a mandatory notice
     "done 4 -> play 5 main",
   ])
 }
+
+test "silence is counted from the end of the prompt" {
+  expect_dialogue(menus(), [
+    "call 12:00:00 -> play 1 welcome",
+    "done 1 -> play 2 main",
+    "tick 12:00:30 -> ok",
+    "done 2 -> listen",
+    "tick 12:00:34.999 -> ok",
+    "tick 12:00:35 -> play 3 no_input main",
+    "tick 12:01:00 -> ok",
+  ])
+}
+
+test "silence and mistakes use up the same tries, and a long silence is just one" {
+  expect_dialogue(menus(fields: `"operator": "desk",`), [
+    "call 12:00:00 -> play 1 welcome",
+    "done 1 -> play 2 main",
+    "done 2 -> listen",
+    "tick 13:00:00 -> play 3 no_input main",
+    "key 9 -> play 4 not_valid main",
+    "done 4 -> listen",
+    "tick 13:00:05 -> transfer desk 200",
+  ])
+}
+
+test "a silent caller isn't transferred to an operator who left during the silence" {
+  expect_dialogue(menus(`"tries": 1, "silence_seconds": 2`, `"operator": "desk",`), [
+    "call 16:59:58 -> play 1 welcome",
+    "key 1 -> ok",
+    "done 1 -> play 2 sub",
+    "done 2 -> listen",
+    "tick 17:00:00 -> end goodbye",
+  ])
+}
+
+test "a silent caller gets out of a menu that gives up to a closed department and back" {
+  steps = [
+    `"first": {"type": "menu", "prompt": "main", "keys": {}, "retry": {"tries": 1, "give_up": "desk"}}`,
+    office("desk", `"closed": "first",`),
+  ]
+  expect_dialogue(flow_of(steps.join(","), `"operator": "desk", "max_failures": 2,`), [
+    "call 20:00:00 -> play 1 main",
+    "done 1 -> listen",
+    "tick 20:00:05 -> play 2 main",
+    "done 2 -> listen",
+    "tick 20:00:10 -> end goodbye",
+  ])
+}

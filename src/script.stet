@@ -25,7 +25,11 @@ pub data Script is Json {
 }
 
 // The prompts that belong to no step.
-pub data Prompts { mistake: Name = "not_valid", goodbye: Name = "goodbye" }
+pub data Prompts {
+  silence: Name = "no_input",
+  mistake: Name = "not_valid",
+  goodbye: Name = "goodbye",
+}
 
 pub type Step = notice(Notice) | menu(Menu) | department(Department) | ending(Ending)
 
@@ -40,8 +44,8 @@ pub type NoticeKind =
 
 pub data Menu { prompt: Name, keys: Map<Key, Name>, retry: Retry = Retry {} }
 
-// What a step that asks for keys does about a caller who doesn't give the right ones.
-pub data Retry { tries: Count = 3, give_up: Name? = none }
+// What a step that asks for keys does about a caller who is silent or makes mistakes.
+pub data Retry { silence_seconds: Count = 5, tries: Count = 3, give_up: Name? = none }
 
 pub data Department {
   line: Name,
