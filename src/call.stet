@@ -1,8 +1,8 @@
 // One call's way through a flow. Nothing here waits or reads a clock, since the time comes from the
 // phone system.
 import ./flow { Flow }
-import ./keypad { Key }
-import ./script { Department, Menu, Name, Notice, Retry }
+import ./keypad { Digit, Key }
+import ./script { Department, Menu, Name, Notice, Number, Retry }
 
 // Far more than a caller could press during one notice.
 const max_keys_ahead = 256
@@ -18,7 +18,7 @@ pub type Action =
   | carry_on
   | play(play_id: Int, prompts: List<Name>)  // in place of whatever is playing
   | listen                                   // stop whatever is playing
-  | transfer(department: Name, line: Name)
+  | transfer(department: Name, line: Name, numbers: Map<Name, List<Digit>>)
   | end(prompt: Name)  // play it, and hang up
 
 // A call is only `ready` or `stranded` while it's handling an event.
@@ -34,7 +34,10 @@ pub type Call {
   at: Name,
   phase: Phase = :ready(none),
   play_id: Int = 0,
-  ahead: List<Key> = [],  // The keys that haven't been used yet, oldest first.
+  ahead: List<Key> = [],     // The keys that haven't been used yet, oldest first.
+  digits: List<Digit> = [],  // The number that's being typed.
+  // The finished numbers, by the step that asked for them.
+  numbers: Map<Name, List<Digit>> = Map(),
   step_failures: Int = 0,
   call_failures: Int = 0,
 }
@@ -75,8 +78,13 @@ fn Call.tick(edit self, flow: Flow, now: Moment) -> Action {
   @now = now
   :listening(deadline) = @phase else return :carry_on
   if now < deadline { return :carry_on }
-  :menu(menu) = flow.step(@at) else panic("only a menu listens")
-  @count_failure(flow, menu.retry, flow.script.prompts.silence)
+  match flow.step(@at) {
+    :number(number) if not @digits.is_empty() => @finish_number(flow, number)
+    :number(number) => @count_failure(flow, number.retry, flow.script.prompts.silence)
+    :menu(menu) => @count_failure(flow, menu.retry, flow.script.prompts.silence)
+    :notice(_) | :department(_) | :ending(_) => panic("a call never listens at such a step")
+  }
+
   @run(flow)
 }
 
@@ -89,6 +97,7 @@ fn Call.finish_prompt(edit self, flow: Flow, play_id: Int) -> Action {
       @run(flow)
     }
     :menu(menu) => @listen(menu.retry)
+    :number(number) => @listen(number.retry)
     :department(_) | :ending(_) => panic("a call never waits at such a step")
   }
 }
@@ -98,6 +107,9 @@ fn Call.go_to(edit self, destination: Name?) {
     @at = name
     @phase = :ready(none)
     @step_failures = 0
+
+    // A caller who comes back to correct a number has withdrawn the old one.
+    @numbers.swap_remove(name)
   } else {
     @phase = :stranded
   }
@@ -118,6 +130,11 @@ fn Call.advance(edit self, flow: Flow) -> Action? {
     :menu(menu) => {
       key = @next_key() else return @play(menu.prompt)
       @choose(flow, menu, key)
+      none
+    }
+    :number(number) => {
+      key = @next_key() else return @ask_for_digits(number)
+      @type_key(flow, number, key)
       none
     }
     :department(department) => {
@@ -151,6 +168,37 @@ fn Call.choose(edit self, flow: Flow, menu: Menu, key: Key) {
   }
 }
 
+fn Call.ask_for_digits(edit self, number: Number) -> Action {
+  if @digits.is_empty() { @play(number.prompt) } else { @listen(number.retry) }
+}
+
+fn Call.type_key(edit self, flow: Flow, number: Number, key: Key) {
+  match key {
+    :digit(digit) => {
+      @digits.push(digit)
+
+      // A number that's too long is heard out, so that its tail isn't taken for the next try.
+      limit = if number.wait_for_hash { script.max_number_size + 1 } else { number.max_digits }
+      if @digits.size >= limit { @finish_number(flow, number) }
+    }
+    :hash => @finish_number(flow, number)
+    :star => {
+      @digits.clear()
+      @count_failure(flow, number.retry, flow.script.prompts.mistake)
+    }
+  }
+}
+
+fn Call.finish_number(edit self, flow: Flow, number: Number) {
+  digits = replace(edit @digits, [])
+  if number.min_digits <= digits.size <= number.max_digits {
+    @numbers[@at] = digits
+    @go_to(number.next)
+  } else {
+    @count_failure(flow, number.retry, flow.script.prompts.mistake)
+  }
+}
+
 fn Call.count_failure(edit self, flow: Flow, retry: Retry, apology: Name) {
   @call_failures += 1
   @step_failures += 1
@@ -175,7 +223,7 @@ fn Call.last_resort(edit self, flow: Flow) -> Action {
 
 fn Call.transfer_if_open(edit self, flow: Flow, name: Name, department: Department) -> Action? {
   if not department.is_open(flow.local_time(@now)) { return none }
-  @finish(:transfer(name, department.line))
+  @finish(:transfer(name, department.line, @numbers))
 }
 
 fn Call.play(edit self, prompt: Name) -> Action {

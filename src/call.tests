@@ -275,3 +275,71 @@ test "a silent caller gets out of a menu that gives up to a closed department an
     "tick 20:00:10 -> end goodbye",
   ])
 }
+
+// Asks for an account of 2 or 3 digits and a PIN of 2. Then 1 confirms them and 2 starts again.
+fn numbers() -> Flow {
+  steps = [
+    `"first": {"type": "number", "prompt": "account", "min_digits": 2, "max_digits": 3, "next": "code"}`,
+    `"code": {"type": "number", "prompt": "pin", "min_digits": 2, "max_digits": 2, "next": "confirm", "wait_for_hash": false}`,
+    `"confirm": {"type": "menu", "prompt": "confirm", "keys": {"1": "night", "2": "first"}}`,
+    night_desk,
+  ]
+  flow_of(steps.join(","), `"operator": "night",`)
+}
+
+fn typing(digits: Str) -> List<Text> { digits.bytes.map(digit => "key {Char(digit)} -> listen") }
+
+const account_007: List<Text> = ["call -> play 1 account"] + typing("007") + ["key # -> play 2 pin"]
+
+test "numbers are passed on as they were typed" {
+  expect_dialogue(
+    numbers(),
+    account_007 + [
+      "key 4 -> listen",
+      "key 2 -> play 3 confirm",
+      "key 1 -> transfer night 900 code=42 first=007",
+    ],
+  )
+}
+
+test "a pause ends a number, and each digit starts the pause again" {
+  expect_dialogue(numbers(), [
+    "call 12:00:00 -> play 1 account",
+    "key 1 -> listen",
+    "done 1 -> ok",
+    "tick 12:00:04 -> ok",
+    "key 2 -> listen",
+    "tick 12:00:08 -> ok",
+    "tick 12:00:09 -> play 2 pin",
+    "done 2 -> listen",
+    "tick 12:00:14 -> play 3 no_input pin",
+    "key 4 -> listen",
+    "tick 12:00:19 -> play 4 not_valid pin",
+  ])
+}
+
+test "a number that's too short, too long or has a star is a mistake, and none of it is kept" {
+  (digits, last) = each(("", "#"), ("1", "#"), ("123456", "#"), ("12", "*"), ("1".repeat(64), "1"))
+  wrong = typing(digits) + ["key {last} -> play 2 not_valid account"]
+  right = typing("89") + ["key # -> play 3 pin"]
+  rest = [
+    "key 4 -> listen",
+    "key 2 -> play 4 confirm",
+    "key 1 -> transfer night 900 code=42 first=89",
+  ]
+  expect_dialogue(numbers(), ["call -> play 1 account"] + wrong + right + rest)
+}
+
+test "a number that the caller came back to correct isn't passed on" {
+  expect_dialogue(
+    numbers(),
+    account_007 + [
+      "key 4 -> listen",
+      "key 2 -> play 3 confirm",
+      "key 2 -> play 4 account",
+      "key # -> play 5 not_valid account",
+      "key # -> play 6 not_valid account",
+      "key # -> transfer night 900 code=42",
+    ],
+  )
+}

@@ -48,3 +48,9 @@ test "a menu's keys and its give_up are destinations" {
   expect report([menu])
     == ["first.keys.#: there is no step named a", "first.retry.give_up: there is no step named b"]
 }
+
+test "a number's next and its give_up are destinations" {
+  fields = `"prompt": "p", "min_digits": 1, "max_digits": 1, "next": "a", "retry": {"give_up": "b"}`
+  expect report([`"first": {"type": "number", ` + fields + `}`])
+    == ["first.next: there is no step named a", "first.retry.give_up: there is no step named b"]
+}

@@ -51,7 +51,15 @@ fn reply_for(action: Action) -> Text {
     :carry_on => "ok"
     :play(play_id, prompts) => "play {play_id} {prompts.join(" ")}"
     :listen => "listen"
-    :transfer(department, line) => "transfer {department} {line}"
+    :transfer(department, line, numbers) => {
+      var reply = "transfer {department} {line}"
+      for entry in numbers.entry_list().sorted_by(entry => entry.key[..]) {
+        reply.add(" {entry.key}=")
+        for digit in entry.value { reply.push(digit) }
+      }
+
+      reply
+    }
     :end(prompt) => "end {prompt}"
   }
 }

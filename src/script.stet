@@ -31,7 +31,12 @@ pub data Prompts {
   goodbye: Name = "goodbye",
 }
 
-pub type Step = notice(Notice) | menu(Menu) | department(Department) | ending(Ending)
+pub type Step =
+  | notice(Notice)
+  | menu(Menu)
+  | number(Number)
+  | department(Department)
+  | ending(Ending)
 
 pub Step is Json { tag = :member("type") }
 
@@ -43,6 +48,20 @@ pub type NoticeKind =
   | mandatory  // It plays to its end, and clears every key that was pressed before then.
 
 pub data Menu { prompt: Name, keys: Map<Key, Name>, retry: Retry = Retry {} }
+
+// Far longer than any phone, account or card number.
+pub const max_number_size = 64
+
+pub type DigitCount = Int where 1 <= it <= max_number_size
+
+pub data Number {
+  prompt: Name,
+  min_digits: DigitCount,
+  max_digits: DigitCount,
+  wait_for_hash: Bool = true,  // If this is false, the number also ends at `max_digits`.
+  next: Name,
+  retry: Retry = Retry {},
+} where min_digits <= max_digits, "min_digits is more than max_digits"
 
 // What a step that asks for keys does about a caller who is silent or makes mistakes.
 pub data Retry { silence_seconds: Count = 5, tries: Count = 3, give_up: Name? = none }
@@ -65,6 +84,7 @@ pub fn Step.exits(self) -> List<Exit> {
   match self {
     :notice(notice) => [Exit { field: "next", to: notice.next }]
     :menu(menu) => menu.keys.map((key, to) => Exit { field: "keys.{key}", to }) + menu.retry.exits()
+    :number(number) => [Exit { field: "next", to: number.next }] + number.retry.exits()
     :department(department) => optional_exit("closed", department.closed)
     :ending(_) => []
   }
@@ -81,6 +101,6 @@ pub fn Step.automatic_exit(self) -> Name? {
   match self {
     :notice(notice) => notice.next
     :department(department) => department.closed
-    :menu(_) | :ending(_) => none
+    :menu(_) | :number(_) | :ending(_) => none
   }
 }
