@@ -2,13 +2,14 @@
 import graph
 import json
 import tzdata
-import ./script { Name, Script }
+import ./script { Name, Script, Step }
 
 pub type Problem =
   | unknown_zone(name: Text)
   | operator_is_not_a_department(step: Name)
   | missing(place: Text, destination: Name)
   | endless_loop(steps: List<Name>)
+  | no_route(menu: Name)
 
 pub Problem is Shown {
   fn text(self) -> Text {
@@ -17,9 +18,12 @@ pub Problem is Shown {
       :operator_is_not_a_department(step) => "operator: {step} isn't a department"
       :missing(place, destination) => "{place}: there is no step named {destination}"
       :endless_loop(steps) => "{steps.join(", ")}: a loop that never listens to the caller"
+      :no_route(menu) => "{menu}: no choice of keys leads to a person"
     }
   }
 }
+
+pub fn problems(script: Script) -> List<Problem> { faults(script) + menus_without_route(script) }
 
 // Returns the problems that make a script impossible to follow.
 pub fn faults(script: Script) -> List<Problem> {
@@ -27,40 +31,40 @@ pub fn faults(script: Script) -> List<Problem> {
 }
 
 fn bad_settings(script: Script) -> List<Problem> {
-  var problems = List<Problem>()
-  if tzdata.load(script.time_zone) is none { problems.push(:unknown_zone(script.time_zone)) }
+  var found = List<Problem>()
+  if tzdata.load(script.time_zone) is none { found.push(:unknown_zone(script.time_zone)) }
   if script.operator is some(name) and script.steps.get(name) is some(step) {
-    if step is not :department(_) { problems.push(:operator_is_not_a_department(name)) }
+    if step is not :department(_) { found.push(:operator_is_not_a_department(name)) }
   }
 
-  problems
+  found
 }
 
 fn missing_destinations(script: Script) -> List<Problem> {
-  var problems = List<Problem>()
-  if not script.steps.has(script.start) { problems.push(:missing("start", script.start)) }
+  var found = List<Problem>()
+  if not script.steps.has(script.start) { found.push(:missing("start", script.start)) }
   if script.operator is some(name) and not script.steps.has(name) {
-    problems.push(:missing("operator", name))
+    found.push(:missing("operator", name))
   }
 
   for name, step in script.steps {
     for exit in step.exits() {
-      if not script.steps.has(exit.to) { problems.push(:missing("{name}.{exit.field}", exit.to)) }
+      if not script.steps.has(exit.to) { found.push(:missing("{name}.{exit.field}", exit.to)) }
     }
   }
 
-  problems
+  found
 }
 
 fn endless_loops(script: Script) -> List<Problem> {
-  var problems = List<Problem>()
+  var found = List<Problem>()
   for group in automatic_groups(script) {
     if group.size > 1 or script.steps.get(group[0])?.automatic_exit() == group[0] {
-      problems.push(:endless_loop(group.sorted()))
+      found.push(:endless_loop(group.sorted()))
     }
   }
 
-  problems
+  found
 }
 
 // Groups the steps that lead to each other by automatic exits. Each group comes after the one that
@@ -72,4 +76,42 @@ fn automatic_groups(script: Script) -> List<List<Name>> {
   }
 
   graph.strongly_connected_components(script.steps.keys(), edges)
+}
+
+// A call can still follow a script with such menus, since it ends politely.
+pub fn menus_without_route(script: Script) -> List<Problem> {
+  var people = List<Name>(), sources = Map<Name, List<Name>>()
+  for name, step in script.steps {
+    if reaches_person(script, step) { people.push(name) }
+    for to in chosen_exits(step) { sources.get_or_insert(to, []).push(name) }
+  }
+
+  with_route = graph.reachable(people, name => sources.get(name) else [])
+  var found = List<Problem>()
+  for name, step in script.steps {
+    if step is :menu(_) and not with_route.has(name) { found.push(:no_route(name)) }
+  }
+
+  found
+}
+
+// A department that never opens still counts if it passes its calls to an operator who does.
+fn reaches_person(script: Script, step: Step) -> Bool {
+  :department(department) = step else return false
+  if department.ever_opens() { return true }
+  operator = script.operator else return false
+  department.closed is none
+    and script.steps.get(operator) is some(:department(desk))
+    and desk.ever_opens()
+}
+
+// Returns where a caller can go from a step without running out of tries.
+fn chosen_exits(step: Step) -> List<Name> {
+  match step {
+    :notice(notice) => [notice.next]
+    :menu(menu) => menu.keys.values()
+    :number(number) => [number.next]
+    :department(department) => if department.closed is some(to) { [to] } else { [] }
+    :ending(_) => []
+  }
 }

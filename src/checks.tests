@@ -54,3 +54,59 @@ test "a number's next and its give_up are destinations" {
   expect report([`"first": {"type": "number", ` + fields + `}`])
     == ["first.next: there is no step named a", "first.retry.give_up: there is no step named b"]
 }
+
+fn menu(name: Str, keys: Str, retry: Str = "") -> Text {
+  `"`
+    + name
+    + `": {"type": "menu", "prompt": "p", "keys": {`
+    + keys
+    + `}, "retry": {`
+    + retry
+    + `}}`
+}
+
+fn stuck_menus(steps: [Str], fields: Str = "") -> List<Problem> {
+  menus_without_route(script_of(steps.join(","), fields))
+}
+
+const desk = `"desk": {"type": "department", "line": "1"}`
+
+test "a route may pass through notices, numbers and other menus" {
+  number =
+    `"pin": {"type": "number", "prompt": "p", "min_digits": 1, "max_digits": 4, "next": "desk"}`
+  steps = [
+    menu("first", `"1": "a"`),
+    notice("a", "b"),
+    menu("b", `"1": "first", "2": "pin"`),
+    number,
+    desk,
+  ]
+  expect stuck_menus(steps).is_empty()
+}
+
+test "menus that only lead to each other, to an ending or to nothing have no route" {
+  steps = [
+    menu("first", `"1": "a", "0": "desk"`),
+    menu("a", `"1": "b", "2": "bye"`),
+    menu("b", `"1": "a", "2": "nowhere"`),
+    `"bye": {"type": "ending", "prompt": "p"}`,
+    desk,
+  ]
+  expect stuck_menus(steps) == [:no_route("a"), :no_route("b")]
+}
+
+test "running out of tries isn't a route" {
+  steps = [menu("first", `"1": "first"`, `"give_up": "desk"`), desk]
+  expect stuck_menus(steps, `"operator": "desk",`) == [:no_route("first")]
+}
+
+test "a department that never opens is only a route if it passes calls on to one that does" {
+  hours = each(`[]`, `[{"days": [], "from": "09:00", "to": "17:00"}]`)
+  shut = `"shut": {"type": "department", "line": "1", "hours": ` + hours
+  first = menu("first", `"1": "shut"`)
+  operator = `"operator": "desk",`
+  expect stuck_menus([first, shut + `}`, desk]) == [:no_route("first")]
+  expect stuck_menus([first, shut + `}`, desk], operator).is_empty()
+  expect stuck_menus([first, shut + `, "closed": "desk"}`, desk]).is_empty()
+  expect stuck_menus([first, shut + `, "closed": "first"}`, desk], operator) == [:no_route("first")]
+}

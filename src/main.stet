@@ -2,12 +2,14 @@ import cli
 import net
 import settings
 import server/listener
+import ./checks
 import ./flow { Flow }
 import ./script { Script }
 import ./talk
 
 // Runs a carrier's keypad menus from a call flow.
 type Command =
+  | check(flow: cli.File)                // list what's wrong with a flow
   | serve(flow: cli.File, ServeOptions)  // answer the phone system's calls
 
 Command is cli.Cli
@@ -19,8 +21,17 @@ data ServeOptions {
 // The exit code is 2 for a bad option or a file that isn't a flow, and 1 for any other failure.
 fn main() -> u8 {
   match cli.read<Command>("phone-menu") {
+    :check(file) => check(settings.json_file<Script>(file.path()))
     :serve(file, options) => serve(settings.json_file<Script>(file.path()), options.listen)
   }
+}
+
+fn check(script: Script) -> u8 {
+  problems = checks.problems(script)
+  for problem in problems { Console.print("{problem}") }
+  if not problems.is_empty() { return 1 }
+  Console.print("no problems in {script.steps.size.with_noun("step", "steps")}")
+  0
 }
 
 fn serve(take script: Script, address: net.Address) -> u8 {
@@ -29,6 +40,7 @@ fn serve(take script: Script, address: net.Address) -> u8 {
     return 1
   }
 
+  for problem in checks.menus_without_route(flow.script) { Log.line("warning: {problem}") }
   has_listened = listener.serve(
     address.host,
     address.port,

@@ -1,8 +1,15 @@
 // These tests run the real main on a simulated network and clock.
+import tasks
 import server/scenarios { checkpoint, run_command, send_sigterm, write_bytes }
 
 const goodbye_flow =
   `{"time_zone": "UTC", "start": "bye", "steps": {"bye": {"type": "ending", "prompt": "goodbye"}}}`
+
+const carrier_flow: Str = embed "../examples/carrier.json"
+
+fn flow_with(steps: Str) -> Text {
+  `{"time_zone": "UTC", "start": "main", "steps": {` + steps + `}}`
+}
 
 fn with_server(flow: Str, scenario: fn()) {
   scenarios.run(
@@ -51,5 +58,60 @@ test "the server doesn't start on a flow with a missing destination" with scenar
     result = run_command("serve flow.json --listen 127.0.0.1:8090")
     expect result.exit_code == 1
     expect result.stderr.contains("start: there is no step named main")
+  })
+}
+
+test "callers at the same time each keep their own keys and clock" with scenarios {
+  with_server(carrier_flow, () => {
+    replies = simulate(only: [], () => tasks.map_index(3, i => {
+      caller = "caller-{i}"
+      _ = send(caller, "call 2027-01-07T{[10, 23, 11][i]}:00:00Z\nkey 1\n")
+      _ = send(caller, "key {i}\n".repeat(4))
+      send(caller, "key #\nkey 2\ndone 1\n")
+    }))
+
+    expect replies == [
+      "ok\nok\ntransfer billing 2001 account=0000\n",
+      "ok\nok\nplay 2 that_team_is_closed\n",
+      "ok\nok\ntransfer billing 2001 account=2222\n",
+    ]
+  })
+}
+
+test "the example flow passes the check" with scenarios {
+  with_file(carrier_flow, () => {
+    result = run_command("check flow.json")
+    expect result.exit_code == 0
+    expect result.stdout == "no problems in 13 steps\n"
+  })
+}
+
+test "the check lists every problem" with scenarios {
+  with_file(flow_with(`"main": {"type": "menu", "prompt": "p", "keys": {"1": "biling"}}`), () => {
+    result = run_command("check flow.json")
+    expect result.exit_code == 1
+    expect result.stdout.lines()
+      == ["main.keys.1: there is no step named biling", "main: no choice of keys leads to a person"]
+  })
+}
+
+test "a file that isn't a flow is refused" with scenarios {
+  steps = each(
+    `"main": {"type": "ending", "prompt": "two words"}`,
+    `"main": {"type": "ending", "prompt": "p"}, "main": {"type": "ending", "prompt": "q"}`,
+    `"main": {"type": "department", "line": "1", "huors": []}`,
+    `"main": {"type": "department", "line": "1", "hours": null}`,
+    `"main": {"type": "menu", "prompt": "p", "keys": {"10": "main"}}`,
+    `"main": {"type": "menu", "prompt": "p", "keys": {"1": "main", "1": "other"}}`,
+    `"main": {"type": "menu", "prompt": "p", "keys": {}, "retry": {"tries": 0}}`,
+    `"main": {"type": "number", "prompt": "p", "min_digits": 3, "max_digits": 2, "next": "main"}`,
+    `"main": `,
+  )
+  with_file(flow_with(steps), () => { expect run_command("check flow.json").exit_code == 2 })
+}
+
+test "a flow with no route to a person is still served" with scenarios {
+  with_server(flow_with(`"main": {"type": "menu", "prompt": "p", "keys": {}}`), () => {
+    expect send("a", "call 2027-01-07T12:00:00Z\n") == "play 1 p\n"
   })
 }

@@ -75,6 +75,8 @@ pub data Department {
 
 pub fn Department.is_open(self, now: LocalTime) -> Bool { hours.is_open(@hours, @holidays, now) }
 
+pub fn Department.ever_opens(self) -> Bool { @hours.any(shift => not shift.days.is_empty()) }
+
 pub data Ending { prompt: Name }
 
 // A way from one step to another. `field` says where it's written in the step.
