@@ -1,0 +1,237 @@
+// Compares calls and checks with plain models, which call none of the code that they judge.
+import random { Rng }
+import time
+import ./checks
+import ./flow { Flow }
+import ./protocol { Session }
+import ./random_flows { random_script }
+import ./script { Department, Name, Number, Retry, Script }
+
+// Its methods return the reply that the server should send.
+type Model {
+  script: Script,
+  seconds: Int = 0,  // since noon on a Thursday
+  at: Name,
+  plays: Int = 0,
+  quiet_since: Int? = none,  // This is none while a prompt is playing.
+  keys: List<Text> = [],
+  typed: Text = "",
+  numbers: List<(Text, Text)> = [],
+  failures_here: Int = 0,
+  failures: Int = 0,
+}
+
+fn Model.key(edit self, key: Str) -> Text {
+  @keys.push(key)
+  if @script.steps.get(@at) is some(:notice(notice)) and notice.kind != :skippable {
+    if notice.kind == :mandatory { @keys = [] }
+    return "ok"
+  }
+
+  @act("")
+}
+
+fn Model.done(edit self, id: Int) -> Text {
+  if id != @plays or @quiet_since is not none { return "ok" }
+  if @script.steps.get(@at) is some(:notice(notice)) { return @arrive(notice.next) }
+  @quiet_since = @seconds
+  "listen"
+}
+
+fn Model.tick(edit self, seconds: Int) -> Text {
+  @seconds = seconds
+  quiet = seconds - (@quiet_since else return "ok")
+  match @script.steps.get(@at) {
+    some(:menu(menu)) if quiet >= menu.retry.silence_seconds => @slip(menu.retry, "no_input ")
+    some(:number(number)) if quiet >= number.retry.silence_seconds => {
+      if @typed == "" { @slip(number.retry, "no_input ") } else { @judge(number) }
+    }
+    else => "ok"
+  }
+}
+
+fn Model.arrive(edit self, place: Name?) -> Text {
+  name = place else return @give_up()
+  @at = name
+  @failures_here = 0
+  @numbers.retain(((step, _)) => step != name)
+  @act("")
+}
+
+fn Model.act(edit self, apology: Str) -> Text {
+  match @script.steps.get(@at) else panic("no such step") {
+    :ending(ending) => "end {ending.prompt}"
+    :department(department) => @transfer(@at, department) else @arrive(department.closed)
+    :notice(notice) => {
+      if notice.kind == :mandatory { @keys = [] }
+      if notice.kind == :skippable and @keys != [] {
+        @arrive(notice.next)
+      } else {
+        @play(notice.prompt)
+      }
+    }
+    :menu(menu) => {
+      if @keys == [] { return @play(apology + menu.prompt) }
+      pressed = @keys.remove(0)
+      for key, to in copy menu.keys {
+        if "{key}" == pressed { return @arrive(to) }
+      }
+
+      @slip(menu.retry, "not_valid ")
+    }
+    :number(number) => {
+      while @keys != [] {
+        key = @keys.remove(0)
+        if key == "*" { return @slip(number.retry, "not_valid ") }
+        if key == "#" { return @judge(number) }
+        @typed += key
+        if @typed.size == (if number.wait_for_hash { 65 } else { number.max_digits }) {
+          return @judge(number)
+        }
+      }
+
+      if @typed == "" { return @play(apology + number.prompt) }
+      @quiet_since = @seconds
+      "listen"
+    }
+  }
+}
+
+fn Model.judge(edit self, number: Number) -> Text {
+  if not number.min_digits <= @typed.size <= number.max_digits {
+    return @slip(number.retry, "not_valid ")
+  }
+
+  @numbers.push((@at, @typed))
+  @typed = ""
+  @arrive(number.next)
+}
+
+fn Model.slip(edit self, retry: Retry, apology: Str) -> Text {
+  @typed = ""
+  @failures += 1
+  @failures_here += 1
+  if @failures == @script.max_failures { return @give_up() }
+  if @failures_here == retry.tries { @arrive(retry.give_up) } else { @act(apology) }
+}
+
+fn Model.give_up(self) -> Text {
+  if @script.operator is some(name) and @script.steps.get(name) is some(:department(department)) {
+    if @transfer(name, department) is some(reply) { return reply }
+  }
+
+  "end goodbye"
+}
+
+fn Model.transfer(self, name: Name, department: Department) -> Text? {
+  clock = 12 * 3600 + @seconds
+  if not department.hours.any(shift => shift.from.minutes * 60 <= clock < shift.to.minutes * 60) {
+    return none
+  }
+
+  numbers = @numbers.sorted().map(((step, digits)) => " {step}={digits}")
+  "transfer {name} {department.line}{numbers.join("")}"
+}
+
+fn Model.play(edit self, prompts: Str) -> Text {
+  @plays += 1
+  @quiet_since = none
+  "play {@plays} {prompts}"
+}
+
+fn clock_text(seconds: Int) -> Text {
+  noon = time.parse("2027-01-07T12:00:00Z") else panic("not a time")
+  time.format(noon + Duration.from_seconds(seconds))
+}
+
+// Gives the model one random event, and returns the request and the model's reply.
+fn Model.random_event(edit self, edit rng: Rng, may_press: Bool) -> (Text, Text) {
+  match rng.below(if may_press { 4 } else { 2 }) {
+    0 => {
+      seconds = @seconds + rng.below(12)
+      ("tick {clock_text(seconds)}", @tick(seconds))
+    }
+    1 => {
+      id = if rng.below(5) == 0 { @plays - 1 } else { @plays }
+      ("done {id}", @done(id))
+    }
+    else => {
+      key = "{random_flows.keys[rng.below(random_flows.keys.size)]}"
+      ("key {key}", @key(key))
+    }
+  }
+}
+
+// The caller presses keys at random, and then falls silent. Returns the call's last reply.
+fn compare_call(flow: Flow, edit rng: Rng) -> Text {
+  var model = Model { script: flow.script, at: flow.script.start, seconds: rng.below(120) }
+  var session = Session(), turn = ("call {clock_text(model.seconds)}", model.act(""))
+  silent_from = rng.below(60)
+  for count in 0..5000 {
+    (line, expected) = turn
+    request = protocol.parse_request(line) else panic("not a request: {line}")
+    expect session.answer(flow, request) == expected
+    if expected.starts_with("transfer ") or expected.starts_with("end ") { return expected }
+    turn = model.random_event(edit rng, may_press: count < silent_from)
+  }
+
+  panic("a silent caller's call didn't end")
+}
+
+test "random calls through random flows agree with the model, and end" {
+  var rng = random.new(1), endings = List<Text>()
+  for _ in 0..1500 {
+    flow = Flow(random_script(edit rng)) catch _ { continue }
+    for _ in 0..8 { endings.push(compare_call(flow, edit rng)) }
+  }
+
+  // Enough calls get far enough for the comparison to mean something.
+  expect endings.count(reply => reply.starts_with("transfer ")) > 1000
+  expect endings.count(reply => reply.contains("=")) > 100
+  expect endings.count(reply => reply == "end goodbye") > 1000
+}
+
+fn has_route(script: Script, name: Name, path: List<Name>) -> Bool {
+  if path.has(name) { return false }
+  onward = path + [name]
+  match script.steps.get(name) else panic("no such step") {
+    :ending(_) => false
+    :notice(notice) => has_route(script, notice.next, onward)
+    :number(number) => has_route(script, number.next, onward)
+    :menu(menu) => menu.keys.any((_, to) => has_route(script, to, onward))
+    :department(department) => {
+      if department.hours != [] { return true }
+      if department.closed is some(to) { return has_route(script, to, onward) }
+      operator = script.operator else return false
+      script.steps.get(operator) is some(:department(desk)) and desk.hours != []
+    }
+  }
+}
+
+fn never_listens(script: Script, start: Name) -> Bool {
+  var at = start
+  for _ in 0..=script.steps.size {
+    match script.steps.get(at) {
+      some(:notice(notice)) => at = notice.next
+      some(:department(department)) => at = department.closed else return false
+      else => return false
+    }
+  }
+
+  true
+}
+
+test "the check agrees with trying every path" {
+  var rng = random.new(2)
+  for _ in 0..1000 {
+    script = random_script(edit rng)
+    problems = checks.problems(script)
+    for name, step in script.steps {
+      expect problems.has(:no_route(name)) == (step is :menu(_) and not has_route(script, name, []))
+    }
+
+    has_loop = script.steps.any((name, _) => never_listens(script, name))
+    expect problems.any(problem => problem is :endless_loop(_)) == has_loop
+    expect checks.faults(script).is_empty() == not has_loop
+  }
+}
