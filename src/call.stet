@@ -1,5 +1,7 @@
 // One call's way through a flow. Nothing here waits or reads a clock, since the time comes from the
 // phone system.
+part call_rules
+
 import ./flow { Flow }
 import ./keypad { Digit, Key }
 import ./script { Department, Menu, Name, Notice, Number, Retry }
@@ -43,6 +45,9 @@ pub type Call {
 }
 
 pub fn start(flow: Flow, now: Moment) -> (Call, Action) {
+  claim result.0.now == now
+  claim transfers_only_if_open(result.1, flow, now)
+
   var call = Call { now, at: flow.script.start }
   action = call.run(flow)
   (call, action)
@@ -51,6 +56,10 @@ pub fn start(flow: Flow, now: Moment) -> (Call, Action) {
 pub fn Call.is_over(self) -> Bool { @phase is :over }
 
 pub fn Call.handle(edit self, flow: Flow, event: Event) -> Action {
+  // Nobody is transferred to a department that's closed at the latest time that was reported.
+  claim if succeeds { transfers_only_if_open(result, flow, @now) }
+  claim @now == if event is :tick(now) and now > old @now { now } else { old @now }
+
   match event {
     :key(key) => @press(flow, key)
     :done(play_id) => @finish_prompt(flow, play_id)
@@ -117,7 +126,11 @@ fn Call.go_to(edit self, destination: Name?) {
 
 // Follows the flow until there's something for the phone system to do.
 fn Call.run(edit self, flow: Flow) -> Action {
+  claim @now == old @now and transfers_only_if_open(result, flow, @now)
+
   loop {
+    invariant @now == old @now
+
     if @advance(flow) is some(action) { return action }
   }
 }

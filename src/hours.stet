@@ -40,10 +40,23 @@ pub const always: List<Shift> = [
 ]
 
 pub fn is_open(shifts: [Shift], holidays: [Date], now: LocalTime) -> Bool {
+  claim if holidays.has(now.date) { not result }
+  claim if not holidays.has(now.date) {
+    result == any shift in shifts { is_during(shift, now) }
+  }
+
   not holidays.has(now.date) and shifts.any(shift => shift.covers(now))
 }
 
+spec fn is_during(shift: Shift, now: LocalTime) -> Bool {
+  is_on_day = any day in shift.days { Int(day) + 1 == now.date.weekday() }
+  is_on_day
+    and shift.from.minutes * 60_000 <= now.time.ms_since_midnight() < shift.to.minutes * 60_000
+}
+
 fn Shift.covers(self, now: LocalTime) -> Bool {
+  claim result == is_during(self, now)
+
   minutes = now.time.hour * 60 + now.time.minute
   @days.has(Weekday.all[now.date.weekday() - 1]) and @from.minutes <= minutes < @to.minutes
 }
