@@ -4,7 +4,7 @@ part call_rules
 
 import ./flow { Flow }
 import ./keypad { Digit, Key }
-import ./script { Department, Menu, Name, Notice, Number, Retry }
+import ./script { Department, Menu, Name, Notice, NoticeKind, Number, Retry }
 
 // Far more than a caller could press during one notice.
 const max_keys_ahead = 256
@@ -40,12 +40,14 @@ pub type Call {
   digits: List<Digit> = [],  // The number that's being typed.
   // The finished numbers, by the step that asked for them.
   numbers: Map<Name, List<Digit>> = Map(),
+  used: ProofOnly<List<Key>> = proof_only([]),  // Every key that a step has acted on, in order.
   step_failures: Int = 0,
   call_failures: Int = 0,
 }
 
 pub fn start(flow: Flow, now: Moment) -> (Call, Action) {
-  claim result.0.now == now
+  claim result.0.now == now and result.0.ahead.is_empty()
+  claim result.0.is_over() or result.0.is_waiting(flow)
   claim transfers_only_if_open(result.1, flow, now)
 
   var call = Call { now, at: flow.script.start }
@@ -56,6 +58,21 @@ pub fn start(flow: Flow, now: Moment) -> (Call, Action) {
 pub fn Call.is_over(self) -> Bool { @phase is :over }
 
 pub fn Call.handle(edit self, flow: Flow, event: Event) -> Action {
+  proved require @is_waiting(flow)
+  claim @is_over() or @is_waiting(flow)
+  claim if fails { identical(self, old self) }
+  claim fails == (old self).refuses(event)
+
+  // Keys are used once each and in order, and only a mandatory notice drops any.
+  claim if succeeds { @accounts_for(old @used + old @ahead + keys_in(event), flow) }
+
+  // Nothing but its own end interrupts a mandatory notice, and no key outlasts it.
+  claim if succeeds and (old self).is_hearing(:mandatory, flow) and event != :done(old @play_id) {
+    result is :carry_on and identical(self, Call { ..old self, now: @now })
+  }
+
+  claim if @is_hearing(:mandatory, flow) { @ahead.is_empty() }
+
   // Nobody is transferred to a department that's closed at the latest time that was reported.
   claim if succeeds { transfers_only_if_open(result, flow, @now) }
   claim @now == if event is :tick(now) and now > old @now { now } else { old @now }
@@ -77,6 +94,7 @@ fn Call.press(edit self, flow: Flow, key: Key) -> Action {
     }
     else => {
       @ahead.push(key)
+      @phase = :ready(none)
       @run(flow)
     }
   }
@@ -126,10 +144,14 @@ fn Call.go_to(edit self, destination: Name?) {
 
 // Follows the flow until there's something for the phone system to do.
 fn Call.run(edit self, flow: Flow) -> Action {
+  proved require @is_moving()
+  claim @is_over() or @is_waiting(flow)
+  claim @accounts_for(old @used + old @ahead, flow)
   claim @now == old @now and transfers_only_if_open(result, flow, @now)
 
   loop {
-    invariant @now == old @now
+    invariant @is_moving() and @now == old @now
+    invariant @used + @ahead == old @used + old @ahead
 
     if @advance(flow) is some(action) { return action }
   }
@@ -137,6 +159,26 @@ fn Call.run(edit self, flow: Flow) -> Action {
 
 // Takes one step, and returns none if the call can go straight on to another.
 fn Call.advance(edit self, flow: Flow) -> Action? {
+  proved require @is_moving()
+  claim if result is none { @is_moving() } else { @is_over() or @is_waiting(flow) }
+  claim if result is none {
+    @used + @ahead == old @used + old @ahead
+  } else {
+    @accounts_for(old @used + old @ahead, flow)
+  }
+
+  claim @now == old @now
+  claim if result is some(action) { transfers_only_if_open(action, flow, @now) }
+
+  // A call that reaches a mandatory notice plays it, whatever keys are waiting.
+  claim if old @phase is :ready(_)
+      and flow.script.steps.get(old @at) is some(:notice(notice))
+      and notice.kind is :mandatory {
+    result is some(:play(_, prompts))
+      and prompts.has(notice.prompt)
+      and @is_hearing(:mandatory, flow)
+  }
+
   if @phase is :stranded { return @last_resort(flow) }
   match flow.step(@at) {
     :notice(notice) => @give_notice(notice)
@@ -174,6 +216,9 @@ fn Call.next_key(edit self) -> Key? {
 }
 
 fn Call.choose(edit self, flow: Flow, menu: Menu, key: Key) {
+  claim if menu.keys.get(key) is some(destination) { @at == destination and @phase is :ready(_) }
+
+  @used = proof_only(@used + [key])
   if menu.keys.get(key) is some(destination) {
     @go_to(destination)
   } else {
@@ -186,6 +231,7 @@ fn Call.ask_for_digits(edit self, number: Number) -> Action {
 }
 
 fn Call.type_key(edit self, flow: Flow, number: Number, key: Key) {
+  @used = proof_only(@used + [key])
   match key {
     :digit(digit) => {
       @digits.push(digit)

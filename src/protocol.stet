@@ -28,7 +28,15 @@ pub type Session { current: Call? = none }
 
 pub fn Session.new() -> Session { Session {} }
 
+// Whether the current call, if there is one, is in this flow and is waiting for an event.
+pub spec fn Session.follows(self, flow: Flow) -> Bool {
+  if @current is some(current) { current.is_waiting(flow) } else { true }
+}
+
 pub fn Session.answer(edit self, flow: Flow, request: Request) -> Text {
+  proved require @follows(flow)
+  claim @follows(flow)
+
   match request {
     :new_call(now) => {
       if @current is not none { return "error call_in_progress" }
