@@ -23,10 +23,16 @@ pub Problem is Shown {
   }
 }
 
-pub fn problems(script: Script) -> List<Problem> { faults(script) + menus_without_route(script) }
+pub fn problems(script: Script) -> List<Problem> {
+  claim if result.is_empty() { script.is_complete() }
+
+  faults(script) + menus_without_route(script)
+}
 
 // Returns the problems that make a script impossible to follow.
 pub fn faults(script: Script) -> List<Problem> {
+  claim if result.is_empty() { script.is_complete() }
+
   bad_settings(script) + missing_destinations(script) + endless_loops(script)
 }
 
@@ -41,6 +47,8 @@ fn bad_settings(script: Script) -> List<Problem> {
 }
 
 fn missing_destinations(script: Script) -> List<Problem> {
+  claim result.is_empty() == script.is_complete()
+
   var found = List<Problem>()
   if not script.steps.has(script.start) { found.push(:missing("start", script.start)) }
   if script.operator is some(name) and not script.steps.has(name) {
@@ -48,12 +56,26 @@ fn missing_destinations(script: Script) -> List<Problem> {
   }
 
   for name, step in script.steps {
-    for exit in step.exits() {
-      if not script.steps.has(exit.to) { found.push(:missing("{name}.{exit.field}", exit.to)) }
+    invariant if script.is_complete() { found.is_empty() }
+    invariant if found.is_empty() {
+      script.steps.has(script.start)
+        and script.has_step(script.operator)
+        and every seen, other in script.steps {
+          _rest.has(seen) or script.has_destinations_of(other)
+        }
     }
+
+    found += missing_exits(script, name, step)
   }
 
   found
+}
+
+fn missing_exits(script: Script, name: Name, step: Step) -> List<Problem> {
+  claim result.is_empty() == script.has_destinations_of(step)
+
+  broken = step.exits().filter(exit => not script.steps.has(exit.to))
+  broken.map(exit => Problem.missing("{name}.{exit.field}", exit.to))
 }
 
 fn endless_loops(script: Script) -> List<Problem> {

@@ -5,6 +5,7 @@ import ./checks { Problem }
 import ./script { Name, Script, Step }
 
 pub type Flow { pub readonly script: Script, zone: Zone }
+  claim @script.is_complete()
 
 pub data Unusable { problems: List<Problem> }
 

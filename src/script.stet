@@ -83,6 +83,10 @@ pub data Ending { prompt: Name }
 pub data Exit { field: Text, to: Name }
 
 pub fn Step.exits(self) -> List<Exit> {
+  claim every script: Script {
+    script.has_destinations_of(self) == every exit in result { script.steps.has(exit.to) }
+  }
+
   match self {
     :notice(notice) => [Exit { field: "next", to: notice.next }]
     :menu(menu) => menu.keys.map((key, to) => Exit { field: "keys.{key}", to }) + menu.retry.exits()
@@ -105,4 +109,25 @@ pub fn Step.automatic_exit(self) -> Name? {
     :department(department) => department.closed
     :menu(_) | :number(_) | :ending(_) => none
   }
+}
+
+// Whether every step that the script names exists.
+pub spec fn Script.is_complete(self) -> Bool {
+  @steps.has(@start)
+    and @has_step(@operator)
+    and every _, step in @steps { @has_destinations_of(step) }
+}
+
+pub spec fn Script.has_destinations_of(self, step: Step) -> Bool {
+  match step {
+    :notice(notice) => @steps.has(notice.next)
+    :menu(menu) => @has_step(menu.retry.give_up) and every _, to in menu.keys { @steps.has(to) }
+    :number(number) => @has_step(number.retry.give_up) and @steps.has(number.next)
+    :department(department) => @has_step(department.closed)
+    :ending(_) => true
+  }
+}
+
+pub spec fn Script.has_step(self, name: Name?) -> Bool {
+  if name is some(given) { @steps.has(given) } else { true }
 }
