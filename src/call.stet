@@ -46,8 +46,11 @@ pub type Call {
 }
 
 pub fn start(flow: Flow, now: Moment) -> (Call, Action) {
-  claim result.0.now == now and result.0.ahead.is_empty()
+  claim terminates
+  claim never panics except [Call.play, Call.count_failure]  // if a count passed 2^63
   claim result.0.is_over() or result.0.is_waiting(flow)
+  claim result.0.is_over() == (result.1 is :transfer(_, _, _) | :end(_))
+  claim result.0.now == now and result.0.ahead.is_empty()
   claim transfers_only_if_open(result.1, flow, now)
 
   var call = Call { now, at: flow.script.start }
@@ -59,9 +62,14 @@ pub fn Call.is_over(self) -> Bool { @phase is :over }
 
 pub fn Call.handle(edit self, flow: Flow, event: Event) -> Action {
   proved require @is_waiting(flow)
-  claim @is_over() or @is_waiting(flow)
-  claim if fails { identical(self, old self) }
+  claim terminates
+  claim never panics except [Call.play, Call.count_failure]  // if a count passed 2^63
   claim fails == (old self).refuses(event)
+  claim if fails { identical(self, old self) }
+
+  // The only ways out of a call are a transfer and a goodbye.
+  claim @is_over() or @is_waiting(flow)
+  claim @is_over() == (succeeds and result is :transfer(_, _, _) | :end(_))
 
   // Keys are used once each and in order, and only a mandatory notice drops any.
   claim if succeeds { @accounts_for(old @used + old @ahead + keys_in(event), flow) }
@@ -72,6 +80,20 @@ pub fn Call.handle(edit self, flow: Flow, event: Event) -> Action {
   }
 
   claim if @is_hearing(:mandatory, flow) { @ahead.is_empty() }
+
+  // Each failure is counted, and `is_waiting` has a call end when they reach the flow's limit.
+  claim @call_failures >= old @call_failures
+  claim if (old self).is_failure(event, flow) { @call_failures > old @call_failures }
+
+  // A call that gets no keys comes to an end. Whatever it's waiting for brings that closer, and no
+  // other event puts it off.
+  claim if event is not :key(_) {
+    if (old self).awaits(event) {
+      succeeds and (@is_over() or @distance(flow) < (old self).distance(flow))
+    } else {
+      identical(self, Call { ..old self, now: @now })
+    }
+  }
 
   // Nobody is transferred to a department that's closed at the latest time that was reported.
   claim if succeeds { transfers_only_if_open(result, flow, @now) }
@@ -85,6 +107,8 @@ pub fn Call.handle(edit self, flow: Flow, event: Event) -> Action {
 }
 
 fn Call.press(edit self, flow: Flow, key: Key) -> Action {
+  proved require @is_waiting(flow)
+
   if @ahead.size >= max_keys_ahead { fail Refusal.too_many_keys }
   match flow.step(@at) {
     :notice(Notice { kind: :mandatory, .. }) => :carry_on
@@ -101,6 +125,8 @@ fn Call.press(edit self, flow: Flow, key: Key) -> Action {
 }
 
 fn Call.tick(edit self, flow: Flow, now: Moment) -> Action {
+  proved require @is_waiting(flow)
+
   if now < @now { fail Refusal.clock_went_back }
   @now = now
   :listening(deadline) = @phase else return :carry_on
@@ -116,6 +142,8 @@ fn Call.tick(edit self, flow: Flow, now: Moment) -> Action {
 }
 
 fn Call.finish_prompt(edit self, flow: Flow, play_id: Int) -> Action {
+  proved require @is_waiting(flow)
+
   // A prompt may end just as it's being replaced, and that says nothing about the new one.
   if @phase is not :playing or play_id != @play_id { return :carry_on }
   match flow.step(@at) {
@@ -142,15 +170,29 @@ fn Call.go_to(edit self, destination: Name?) {
   }
 }
 
-// Follows the flow until there's something for the phone system to do.
+// Follows the flow until there's something for the phone system to do. Its claims, and those of
+// `advance`, are what `handle` needs for its own.
 fn Call.run(edit self, flow: Flow) -> Action {
-  proved require @is_moving()
+  proved require @is_moving(flow)
+  claim terminates
+  claim never panics except [Call.play, Call.count_failure]
   claim @is_over() or @is_waiting(flow)
   claim @accounts_for(old @used + old @ahead, flow)
   claim @now == old @now and transfers_only_if_open(result, flow, @now)
+  claim @call_failures >= old @call_failures
+  claim if (old self).is_about_to_fail(flow) { @call_failures > old @call_failures }
+  claim @is_over() or @distance(flow) < (old self).distance(flow)
+  claim @is_over() == (result is :transfer(_, _, _) | :end(_))
 
   loop {
-    invariant @is_moving() and @now == old @now
+    decreases (@distance(flow).0, @distance(flow).1, @distance(flow).2, @distance(flow).3)
+    invariant @distance(flow) <= (old self).distance(flow)
+    invariant @call_failures >= old @call_failures
+    invariant if (old self).is_about_to_fail(flow) {
+      @call_failures > old @call_failures or identical(self, old self)
+    }
+
+    invariant @is_moving(flow) and @now == old @now
     invariant @used + @ahead == old @used + old @ahead
 
     if @advance(flow) is some(action) { return action }
@@ -159,8 +201,9 @@ fn Call.run(edit self, flow: Flow) -> Action {
 
 // Takes one step, and returns none if the call can go straight on to another.
 fn Call.advance(edit self, flow: Flow) -> Action? {
-  proved require @is_moving()
-  claim if result is none { @is_moving() } else { @is_over() or @is_waiting(flow) }
+  proved require @is_moving(flow)
+  claim never panics except [Call.play, Call.count_failure]
+  claim if result is none { @is_moving(flow) } else { @is_over() or @is_waiting(flow) }
   claim if result is none {
     @used + @ahead == old @used + old @ahead
   } else {
@@ -169,6 +212,10 @@ fn Call.advance(edit self, flow: Flow) -> Action? {
 
   claim @now == old @now
   claim if result is some(action) { transfers_only_if_open(action, flow, @now) }
+  claim @call_failures >= old @call_failures
+  claim if (old self).is_about_to_fail(flow) { @call_failures > old @call_failures }
+  claim @is_over() or @distance(flow) < (old self).distance(flow)
+  claim @is_over() == (result is some(:transfer(_, _, _)) | some(:end(_)))
 
   // A call that reaches a mandatory notice plays it, whatever keys are waiting.
   claim if old @phase is :ready(_)

@@ -12,7 +12,7 @@ spec fn transfers_only_if_open(action: Action, flow: Flow, now: Moment) -> Bool 
 pub spec fn Call.is_waiting(self, flow: Flow) -> Bool {
   // Keys are only left waiting for a notice that can't be skipped.
   keys_may_wait = @ahead.is_empty() or @is_hearing(:full, flow)
-  keys_may_wait and match flow.script.steps.get(@at) {
+  keys_may_wait and @is_within_limit(flow) and match flow.script.steps.get(@at) {
     some(:notice(_)) => @phase is :playing
     some(:menu(_)) | some(:number(_)) => @phase is :playing | :listening(_)
     else => false
@@ -20,7 +20,14 @@ pub spec fn Call.is_waiting(self, flow: Flow) -> Bool {
 }
 
 // Whether the call is as it has to be in the middle of an event.
-spec fn Call.is_moving(self) -> Bool { @phase is :ready(_) | :stranded }
+spec fn Call.is_moving(self, flow: Flow) -> Bool {
+  @phase is :stranded
+    or (@phase is :ready(_) and flow.script.steps.has(@at) and @is_within_limit(flow))
+}
+
+spec fn Call.is_within_limit(self, flow: Flow) -> Bool {
+  0 <= @step_failures <= @call_failures < flow.script.max_failures
+}
 
 spec fn Call.is_hearing(self, kind: NoticeKind, flow: Flow) -> Bool {
   @phase is :playing and flow.script.steps.get(@at) is some(:notice(notice)) and notice.kind == kind
@@ -42,4 +49,54 @@ spec fn keys_in(event: Event) -> [Key] {
 // mandatory notice may have dropped some from the end.
 spec fn Call.accounts_for(self, keys: [Key], flow: Flow) -> Bool {
   if @is_hearing(:mandatory, flow) { @used.is_prefix_of(keys) } else { @used + @ahead == keys }
+}
+
+// Whether the event is the end of the prompt that's playing, or of the time allowed for a key.
+spec fn Call.awaits(self, event: Event) -> Bool {
+  match @phase {
+    :playing => event == :done(@play_id)
+    :listening(deadline) => event is :tick(now) and now >= deadline and now >= @now
+    else => false
+  }
+}
+
+// Whether the event is a silence or a mistake by the caller.
+spec fn Call.is_failure(self, event: Event, flow: Flow) -> Bool {
+  match event {
+    :key(key) => @is_wrong_key(key, flow)
+    :tick(_) => @awaits(event) and not @has_whole_number(flow)
+    :done(_) => false
+  }
+}
+
+spec fn Call.is_about_to_fail(self, flow: Flow) -> Bool {
+  @phase is :ready(_) and @ahead.first() is some(key) and @is_wrong_key(key, flow)
+}
+
+spec fn Call.is_wrong_key(self, key: Key, flow: Flow) -> Bool {
+  match flow.script.steps.get(@at) {
+    some(:menu(menu)) => not menu.keys.has(key)
+    some(:number(_)) => key is :star or (key is :hash and not @has_whole_number(flow))
+    else => false
+  }
+}
+
+spec fn Call.has_whole_number(self, flow: Flow) -> Bool {
+  flow.script.steps.get(@at) is some(:number(number))
+    and number.min_digits <= @digits.size <= number.max_digits
+}
+
+// How far the call is from its end, if no more keys come. No part is ever negative, so this can't
+// go on falling forever.
+spec fn Call.distance(self, flow: Flow) -> (Int, Int, Int, Int) {
+  if @phase is :stranded { return (0, 0, 0, 0) }
+  failures_left = flow.script.max_failures - @call_failures
+  input_left = 2 * @ahead.size + min(@digits.size, 1)
+  stages_left = match @phase {
+    :ready(_) => 2
+    :playing => 1
+    else => 0
+  }
+
+  (failures_left, input_left, flow.ranks.of(@at), stages_left)
 }

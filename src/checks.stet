@@ -31,7 +31,7 @@ pub fn problems(script: Script) -> List<Problem> {
 
 // Returns the problems that make a script impossible to follow.
 pub fn faults(script: Script) -> List<Problem> {
-  claim if result.is_empty() { script.is_complete() }
+  claim if result.is_empty() { script.is_complete() and script.operator_is_department() }
 
   bad_settings(script) + missing_destinations(script) + endless_loops(script)
 }
@@ -91,7 +91,7 @@ fn endless_loops(script: Script) -> List<Problem> {
 
 // Groups the steps that lead to each other by automatic exits. Each group comes after the one that
 // it leads to.
-fn automatic_groups(script: Script) -> List<List<Name>> {
+pub fn automatic_groups(script: Script) -> List<List<Name>> {
   var edges = List<(Name, Name)>()
   for name, step in script.steps {
     if step.automatic_exit() is some(to) and script.steps.has(to) { edges.push((name, to)) }

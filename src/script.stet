@@ -131,3 +131,7 @@ pub spec fn Script.has_destinations_of(self, step: Step) -> Bool {
 pub spec fn Script.has_step(self, name: Name?) -> Bool {
   if name is some(given) { @steps.has(given) } else { true }
 }
+
+pub spec fn Script.operator_is_department(self) -> Bool {
+  if @operator is some(name) { @steps.get(name) is some(:department(_)) } else { true }
+}
