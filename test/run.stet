@@ -1,27 +1,83 @@
-// Runs the built server on real sockets, with many calls at once.
+// Runs the built program on real sockets, with many calls at once and with a very large flow.
 import exec
 import io
 import net
 import settings
 
-const flow =
-  `{"time_zone": "UTC", "start": "bye", "steps": {"bye": {"type": "ending", "prompt": "goodbye"}}}`
+const carrier_flow: Str = embed "../examples/carrier.json"
 
 fn main() {
   program = Env.get("PROGRAM") else panic("PROGRAM isn't set")
   port = settings.port("PORT") else panic("PORT isn't set")
+  with_server(program, port, carrier_flow, () => many_calls(port))
+  with_server(program, port, large_flow(), () => longest_call(port))
+}
+
+fn with_server<E>(program: Setting, port: net.Port, flow: Str, calls: fn() fails E) {
   io.save("flow.json", flow)
+  report = exec.output(exec.any_program(program, ["check", "flow.json"]))
+  if not report.starts_with("no problems") { panic("the check said {report}") }
+
   command = exec.any_program(program, ["serve", "flow.json", "--listen", "127.0.0.1:{port}"])
   :started(server) = exec.start(command, exec.Start { output: :pipe, error: :inherit })
     else panic("the server didn't start")
   if Exec.stream(server, :output)?.next() is none { panic("the server didn't start") }
+  calls()
+  if exec.stop(server, :term, 10s) is not :exited(0) { panic("the server didn't stop cleanly") }
+}
 
+// Every caller types an account number of their own during the welcome, a key at a time.
+fn many_calls(port: net.Port) {
   var clients = List<net.Conn>()
-  for _ in 0..100 { clients.push(net.connect("127.0.0.1", port)) }
-  for client in clients { client.add("call 2027-01-07T12:00:00Z\n".bytes) }
+  for _ in 0..300 { clients.push(net.connect("127.0.0.1", port)) }
   for client in clients {
-    if (client.next() else []) != "end goodbye\n" { panic("wrong reply") }
+    converse(client, "call 2027-01-07T12:00:00Z\n", "play 1 welcome\n")
   }
 
-  if exec.stop(server, :term, 10s) is not :exited(0) { panic("the server didn't stop cleanly") }
+  for at in 0..7 {
+    for i, client in clients {
+      keys = "1{i.zero_pad(4)}#2"
+      converse(client, "key {Char(keys[at])}\n", "ok\n")
+    }
+  }
+
+  for i, client in clients {
+    converse(client, "done 1\n", "transfer billing 2001 account={i.zero_pad(4)}\n")
+  }
+}
+
+// A full notice, 100,000 skippable ones, 256 menus in a row and a department.
+fn large_flow() -> Text {
+  var steps: List<Text> = [`"n0": {"type": "notice", "kind": "full", "prompt": "p", "next": "n1"}`]
+  for i in 1..=100_000 {
+    next = if i < 100_000 { "n{i + 1}" } else { "m0" }
+    steps.push("\"n{i}\": \{\"type\": \"notice\", \"prompt\": \"p\", \"next\": \"{next}\"}")
+  }
+
+  for i in 0..256 {
+    steps.push(
+      "\"m{i}\": \{\"type\": \"menu\", \"prompt\": \"p\", \"keys\": \{\"{i % 10}\": \"m{i + 1}\"}}"
+    )
+  }
+
+  steps.push(`"m256": {"type": "department", "line": "1"}`)
+  `{"time_zone": "UTC", "start": "n0", "steps": {` + steps.join(",") + `}}`
+}
+
+// Presses as many keys ahead as a call may, which take it through the whole of the large flow.
+fn longest_call(port: net.Port) {
+  client = net.connect("127.0.0.1", port)
+  converse(client, "call 2027-01-07T12:00:00Z\n", "play 1 p\n")
+  converse(client, List.filled_by(256, i => "key {i % 10}\n").join(""), "ok\n".repeat(256))
+  converse(client, "key 1\ndone 1\n", "error too_many_keys\ntransfer m256 1\n")
+}
+
+fn converse(client: net.Conn, requests: Str, expected: Str) {
+  client.add(requests.bytes)
+  var received = List<u8>()
+  while received.size < expected.size {
+    received.extend(client.next() else panic("the server closed the connection"))
+  }
+
+  if received != expected.bytes { panic("got {received.utf8_lossy()} in place of {expected}") }
 }
