@@ -3,6 +3,7 @@
 part call_rules
 
 import ./flow { Flow }
+import ./hours
 import ./keypad { Digit, Key }
 import ./script { Department, Menu, Name, Notice, NoticeKind, Number, Retry }
 

@@ -5,7 +5,7 @@ spec fn transfers_only_if_open(action: Action, flow: Flow, now: Moment) -> Bool 
   :transfer(name, line, _) = action else return true
   flow.script.steps.get(name) is some(:department(department))
     and department.line == line
-    and department.is_open(flow.local_time(now))
+    and hours.is_open(department.hours, department.holidays, flow.local_time(now))
 }
 
 // Whether the call is as it has to be between two events.
