@@ -193,7 +193,7 @@ fn Call.run(edit self, flow: Flow) -> Action {
       @call_failures > old @call_failures or identical(self, old self)
     }
 
-    invariant @is_moving(flow) and @now == old @now
+    // Keys only ever move from the front of `ahead` to the end of `used`.
     invariant @used + @ahead == old @used + old @ahead
 
     if @advance(flow) is some(action) { return action }

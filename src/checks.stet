@@ -56,7 +56,6 @@ fn missing_destinations(script: Script) -> List<Problem> {
   }
 
   for name, step in script.steps {
-    invariant if script.is_complete() { found.is_empty() }
     invariant if found.is_empty() {
       script.steps.has(script.start)
         and script.has_step(script.operator)

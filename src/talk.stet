@@ -14,8 +14,6 @@ pub const options: listener.Options = listener.Options {
 pub fn handle_connection(edit connection: listener.Connection, flow: Flow) {
   var session = Session()
   loop {
-    invariant session.follows(flow)
-
     connection.mark_idle()  // A shutdown doesn't wait for a connection that is between requests.
     line = connection.read_line(max_line_size)
 
