@@ -18,3 +18,17 @@
 4. I'm never transferred to a department that is closed.
 5. The number that's passed on with my call is the one that I typed.
 6. If the checking mode passes my flow, every destination exists and every menu has a route to a person.
+
+## Other rules
+- Keys that are still waiting when a call is transferred or ended are dropped with the call.
+- A step's tries start again each time that the call arrives there. The call's own count never does.
+- When the call's limit and a step's tries run out together, the call's limit wins, and `give_up` isn't followed.
+- The last failure at a step gets no apology, and an apology is skipped if another key is already waiting.
+- One tick counts as at most one silence, however far it moves the clock.
+- A caller who comes back to a number step withdraws the number that they gave there before.
+- A number that's too long is heard out to its `#` or pause, so that its tail isn't taken for the next try. The 65th digit is a mistake at once.
+- After a number that ended at `max_digits`, a `#` is a key for the next step.
+- A closed operator's own `closed` step isn't followed for a call that had nowhere else to go. That call is told goodbye.
+- A department that never opens isn't a person to the checking mode, but the step that it passes calls to may lead to one.
+- A tick with the same time as the last is accepted. A time in the year 0000 or 9999 is a bad request.
+- The flow is read once, at the start. Calls are kept in memory, and end with their connection or the server.

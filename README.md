@@ -1,2 +1,84 @@
 # Phone Menu Engine
-A TCP server that runs a carrier's keypad menus from a call flow.
+A TCP server that runs a carrier's keypad menus from a call flow. A phone system sends it key presses, the ends of prompts and clock ticks, and it replies with what to play or where to transfer.
+
+    stet build -o tmp/phone-menu
+    tmp/phone-menu check examples/carrier.json
+    tmp/phone-menu serve examples/carrier.json --listen 127.0.0.1:9000
+
+There's no sign-in or encryption, so listen only where the phone system alone can connect. In this call, a customer who knows the menu types 1, the account number 4821, # and 2 during the welcome:
+
+    > call 2027-01-07T10:00:00Z
+    < play 1 welcome
+    > key 1
+    < ok
+    > key 4
+    < ok
+    > key 8
+    < ok
+    > key 2
+    < ok
+    > key 1
+    < ok
+    > key #
+    < ok
+    > key 2
+    < ok
+    > done 1
+    < transfer billing 2001 account=4821
+
+## The protocol
+A connection carries one call at a time. Each request is a line, and gets one line in reply.
+
+| Request | Meaning |
+|-|-|
+| `call TIME` | A call has come in. TIME is in RFC 3339 form, with its offset. |
+| `key K` | The caller pressed `0` to `9`, `*` or `#`. |
+| `done ID` | The `play` with that ID has finished. Any ID but the current one is ignored. |
+| `tick TIME` | The time is now TIME. Send one about every second, during prompts too, since the server has no other clock. |
+| `hangup` | The caller has gone. |
+
+| Reply | What the phone system does |
+|-|-|
+| `ok` | Carries on. |
+| `play ID PROMPT…` | Stops what's playing, plays these prompts, and then sends `done ID`. |
+| `listen` | Stops what's playing, and waits for keys. |
+| `transfer DEPARTMENT LINE STEP=DIGITS…` | Transfers the call to LINE, with any numbers that were typed. The call is over. |
+| `end PROMPT` | Plays the prompt and hangs up. The call is over. |
+| `error REASON` | Nothing has changed. REASON is `no_call`, `call_in_progress`, `clock_went_back`, or `too_many_keys` if 256 are already waiting. |
+
+The server closes the connection after `error bad_request` (a line that isn't a request, or is over 256 bytes), after `error server_full`, and after 60 seconds with no request.
+
+## The flow
+A flow is a JSON file, such as [examples/carrier.json](examples/carrier.json). Names of steps, prompts and lines are single words.
+
+| Field | Meaning |
+|-|-|
+| `time_zone` | The zone of all opening hours, such as `Europe/London`. Zone rules are built into the program. |
+| `start`, `steps` | The name of the first step, and each step by its name. |
+| `operator` | Optional. A call with nowhere else to go is transferred to this department if it's open, and is otherwise told goodbye. |
+| `max_failures` | A call has nowhere else to go after this many silences and mistakes in all. The default is 10. |
+| `prompts` | Names for the `silence`, `mistake` and `goodbye` prompts. The defaults are `no_input`, `not_valid` and `goodbye`. |
+
+Each step has a `type`:
+
+- **`notice`** plays `prompt` and goes to `next`. Its `kind` says what keys do. They cut a `skippable` notice short (the default) and are then used. They wait for a `full` one to end. A `mandatory` one plays in full, and clears every key pressed before its end.
+- **`menu`** plays `prompt`, and `keys` gives the step for each key. Any other key is a mistake.
+- **`number`** plays `prompt`, collects from `min_digits` to `max_digits` digits (64 at most) and goes to `next`. A number ends at `#` or a pause, and with `"wait_for_hash": false` at `max_digits` too. A wrong length or a `*` is a mistake.
+- **`department`** transfers to `line` if it's open. Otherwise the call goes to `closed`, or has nowhere to go if that's left out. Without `hours` it's open all week. A shift runs from `from` until just before `to`, within one day, so split a night shift at `24:00`. It's closed all day on its `holidays`.
+- **`ending`** plays `prompt` and hangs up.
+
+A key cuts the prompt of a menu or a number short. Both may have a `retry`, with `silence_seconds` (5), `tries` (3) and `give_up`, the step to go to when the tries run out. Without `give_up`, the call then has nowhere to go.
+
+`check` lists missing destinations, menus with no choice of keys that leads to a person, loops of notices and closed departments, an unknown time zone and an operator that isn't a department. It exits with 0 if there are none, 1 if there are some, and 2 if the file isn't a flow. `serve` only warns of a menu with no route, and won't start with any of the others.
+
+## What's proved, and what's tested
+These are proved, for every flow that loads and every sequence of events:
+- Keys are handed to the menus once each and in the order they were accepted, and only a mandatory notice drops any. They're only left waiting while a full notice plays. A key that a menu lists leads to the step that it names.
+- A call that reaches a mandatory notice plays it. Only its own `done` moves the call on, and no key outlasts it.
+- Every silence, wrong menu key, and `*` or misplaced `#` in a number is counted, and no call goes on past `max_failures`. A call that gets no more keys ends, as long as the phone system reports the end of each prompt and its clock moves on. The engine ends a call only by a transfer or a closing prompt.
+- A transfer is only to the line of a department whose hours cover the latest time that was reported, and not on its holidays. Turning that time into local time is only tested.
+- A flow passes the check only if every destination exists.
+
+The proof that calls end relies on notices and closed departments never looping, which is checked each time a flow is loaded.
+
+The rest is only tested. That includes which digits make up a number, when a silence begins and ends, each step's own tries, that an open department does get its calls, finding menus with no route to a person, reading flows and requests, and writing replies. Thousands of random calls and flows are compared with a plain model, and the built server is run with 300 callers at once and with a flow of 100,000 steps.
