@@ -53,6 +53,7 @@ pub fn start(flow: Flow, now: Moment) -> (Call, Action) {
   claim result.0.is_over() == (result.1 is :transfer(_, _, _) | :end(_))
   claim result.0.now == now and result.0.ahead.is_empty()
   claim transfers_only_if_open(result.1, flow, now)
+  claim result.0.asks_for_what_it_awaits(result.1, 0, flow)
 
   var call = Call { now, at: flow.script.start }
   action = call.run(flow)
@@ -93,6 +94,15 @@ pub fn Call.handle(edit self, flow: Flow, event: Event) -> Action {
       succeeds and (@is_over() or @distance(flow) < (old self).distance(flow))
     } else {
       identical(self, Call { ..old self, now: @now })
+    }
+  }
+
+  // The phone system has been told what the call is waiting for.
+  claim if succeeds {
+    if result is :carry_on {
+      identical(self, Call { ..old self, now: @now, ahead: @ahead })
+    } else {
+      @asks_for_what_it_awaits(result, old @play_id, flow)
     }
   }
 
@@ -184,11 +194,12 @@ fn Call.run(edit self, flow: Flow) -> Action {
   claim if (old self).is_about_to_fail(flow) { @call_failures > old @call_failures }
   claim @is_over() or @distance(flow) < (old self).distance(flow)
   claim @is_over() == (result is :transfer(_, _, _) | :end(_))
+  claim @asks_for_what_it_awaits(result, old @play_id, flow)
 
   loop {
     decreases (@distance(flow).0, @distance(flow).1, @distance(flow).2, @distance(flow).3)
     invariant @distance(flow) <= (old self).distance(flow)
-    invariant @call_failures >= old @call_failures
+    invariant @call_failures >= old @call_failures and @play_id == old @play_id
     invariant if (old self).is_about_to_fail(flow) {
       @call_failures > old @call_failures or identical(self, old self)
     }
@@ -217,6 +228,11 @@ fn Call.advance(edit self, flow: Flow) -> Action? {
   claim if (old self).is_about_to_fail(flow) { @call_failures > old @call_failures }
   claim @is_over() or @distance(flow) < (old self).distance(flow)
   claim @is_over() == (result is some(:transfer(_, _, _)) | some(:end(_)))
+  claim if result is some(action) {
+    @asks_for_what_it_awaits(action, old @play_id, flow)
+  } else {
+    @play_id == old @play_id
+  }
 
   // A call that reaches a mandatory notice plays it, whatever keys are waiting.
   claim if old @phase is :ready(_)

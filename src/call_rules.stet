@@ -60,6 +60,25 @@ spec fn Call.awaits(self, event: Event) -> Bool {
   }
 }
 
+// Whether the action has the phone system send the event that the call awaits. Each prompt gets a
+// new ID, so the late end of an earlier one can't be taken for its own.
+spec fn Call.asks_for_what_it_awaits(self, action: Action, last_play_id: Int, flow: Flow) -> Bool {
+  match action {
+    :play(play_id, _) => @phase is :playing and play_id == @play_id and play_id == last_play_id + 1
+    :listen => @play_id == last_play_id and @has_just_begun_listening(flow)
+    :transfer(_, _, _) | :end(_) => @is_over()
+    :carry_on => false
+  }
+}
+
+spec fn Call.has_just_begun_listening(self, flow: Flow) -> Bool {
+  match flow.script.steps.get(@at) {
+    some(:menu(Menu { retry, .. })) | some(:number(Number { retry, .. })) =>
+      @phase == :listening(@now + Duration.from_seconds(retry.silence_seconds))
+    else => false
+  }
+}
+
 // Whether the event is a silence or a mistake by the caller.
 spec fn Call.is_failure(self, event: Event, flow: Flow) -> Bool {
   match event {
