@@ -1,11 +1,11 @@
 // One call's way through a flow. Nothing here waits or reads a clock, since the time comes from the
 // phone system.
-part call_rules
+part call_course, call_rules
 
 import ./flow { Flow }
 import ./hours
 import ./keypad { Digit, Key }
-import ./script { Department, Menu, Name, Notice, NoticeKind, Number, Retry }
+import ./script { Department, Menu, Name, Notice, NoticeKind, Number, Retry, Step }
 
 // Far more than a caller could press during one notice.
 const max_keys_ahead = 256
@@ -54,6 +54,7 @@ pub fn start(flow: Flow, now: Moment) -> (Call, Action) {
   claim result.0.now == now and result.0.ahead.is_empty()
   claim transfers_only_if_open(result.1, flow, now)
   claim result.0.asks_for_what_it_awaits(result.1, 0, flow)
+  claim result.0.has_come_to(first_stop(flow, now), result.1)
 
   var call = Call { now, at: flow.script.start }
   action = call.run(flow)
@@ -68,6 +69,9 @@ pub fn Call.handle(edit self, flow: Flow, event: Event) -> Action {
   claim never panics except [Call.play, Call.count_failure]  // if a count passed 2^63
   claim fails == (old self).refuses(event)
   claim if fails { identical(self, old self) }
+
+  // The call takes the course that its flow lays down.
+  claim if succeeds { @is_on_course((old self).stop_after(event, flow), result) }
 
   // The only ways out of a call are a transfer and a goodbye.
   claim @is_over() or @is_waiting(flow)
@@ -119,6 +123,9 @@ pub fn Call.handle(edit self, flow: Flow, event: Event) -> Action {
 
 fn Call.press(edit self, flow: Flow, key: Key) -> Action {
   proved require @is_waiting(flow)
+  claim if succeeds {
+    @is_on_course((old self).stop_after(:key(key), flow), result)
+  }
 
   if @ahead.size >= max_keys_ahead { fail Refusal.too_many_keys }
   match flow.step(@at) {
@@ -137,6 +144,9 @@ fn Call.press(edit self, flow: Flow, key: Key) -> Action {
 
 fn Call.tick(edit self, flow: Flow, now: Moment) -> Action {
   proved require @is_waiting(flow)
+  claim if succeeds {
+    @is_on_course((old self).stop_after(:tick(now), flow), result)
+  }
 
   if now < @now { fail Refusal.clock_went_back }
   @now = now
@@ -154,6 +164,9 @@ fn Call.tick(edit self, flow: Flow, now: Moment) -> Action {
 
 fn Call.finish_prompt(edit self, flow: Flow, play_id: Int) -> Action {
   proved require @is_waiting(flow)
+  claim if succeeds {
+    @is_on_course((old self).stop_after(:done(play_id), flow), result)
+  }
 
   // A prompt may end just as it's being replaced, and that says nothing about the new one.
   if @phase is not :playing or play_id != @play_id { return :carry_on }
@@ -169,6 +182,9 @@ fn Call.finish_prompt(edit self, flow: Flow, play_id: Int) -> Action {
 }
 
 fn Call.go_to(edit self, destination: Name?) {
+  proved require @digits.is_empty()
+  claim identical(@place(), (old self).place().sent_to(destination))
+
   if destination is some(name) {
     @at = name
     @phase = :ready(none)
@@ -195,6 +211,7 @@ fn Call.run(edit self, flow: Flow) -> Action {
   claim @is_over() or @distance(flow) < (old self).distance(flow)
   claim @is_over() == (result is :transfer(_, _, _) | :end(_))
   claim @asks_for_what_it_awaits(result, old @play_id, flow)
+  claim @has_come_to((old self).place().next_stop(flow, @now), result)
 
   loop {
     decreases (@distance(flow).0, @distance(flow).1, @distance(flow).2, @distance(flow).3)
@@ -203,6 +220,8 @@ fn Call.run(edit self, flow: Flow) -> Action {
     invariant if (old self).is_about_to_fail(flow) {
       @call_failures > old @call_failures or identical(self, old self)
     }
+
+    invariant identical(@place().next_stop(flow, @now), (old self).place().next_stop(flow, @now))
 
     // Keys only ever move from the front of `ahead` to the end of `used`.
     invariant @used + @ahead == old @used + old @ahead
@@ -232,6 +251,12 @@ fn Call.advance(edit self, flow: Flow) -> Action? {
     @asks_for_what_it_awaits(action, old @play_id, flow)
   } else {
     @play_id == old @play_id
+  }
+
+  claim if result is some(action) {
+    @has_come_to((old self).place().next_stop(flow, @now), action)
+  } else {
+    identical(@place().next_stop(flow, @now), (old self).place().next_stop(flow, @now))
   }
 
   // A call that reaches a mandatory notice plays it, whatever keys are waiting.
@@ -266,6 +291,8 @@ fn Call.advance(edit self, flow: Flow) -> Action? {
 }
 
 fn Call.give_notice(edit self, notice: Notice) -> Action? {
+  proved require @digits.is_empty()
+
   if notice.kind is :skippable and not @ahead.is_empty() {
     @go_to(notice.next)
     return none
@@ -280,6 +307,8 @@ fn Call.next_key(edit self) -> Key? {
 }
 
 fn Call.choose(edit self, flow: Flow, menu: Menu, key: Key) {
+  proved require @phase is :ready(_) and @digits.is_empty()
+  claim identical(@place(), (old self).place().after_choice(key, menu, flow))
   claim if menu.keys.get(key) is some(destination) { @at == destination and @phase is :ready(_) }
 
   @used = proof_only(@used + [key])
@@ -295,6 +324,9 @@ fn Call.ask_for_digits(edit self, number: Number) -> Action {
 }
 
 fn Call.type_key(edit self, flow: Flow, number: Number, key: Key) {
+  proved require @phase is :ready(_)
+  claim identical(@place(), (old self).place().after_typing(key, number, flow))
+
   @used = proof_only(@used + [key])
   match key {
     :digit(digit) => {
@@ -313,6 +345,9 @@ fn Call.type_key(edit self, flow: Flow, number: Number, key: Key) {
 }
 
 fn Call.finish_number(edit self, flow: Flow, number: Number) {
+  proved require @phase is not :stranded
+  claim identical(@place(), (old self).place().after_number(number, flow))
+
   digits = replace(edit @digits, [])
   if number.min_digits <= digits.size <= number.max_digits {
     @numbers[@at] = digits
@@ -323,6 +358,9 @@ fn Call.finish_number(edit self, flow: Flow, number: Number) {
 }
 
 fn Call.count_failure(edit self, flow: Flow, retry: Retry, apology: Name) {
+  proved require @digits.is_empty() and @phase is not :stranded
+  claim identical(@place(), (old self).place().after_failure(apology, retry, flow))
+
   @call_failures += 1
   @step_failures += 1
   if @call_failures >= flow.script.max_failures {

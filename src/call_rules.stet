@@ -12,21 +12,31 @@ spec fn transfers_only_if_open(action: Action, flow: Flow, now: Moment) -> Bool 
 pub spec fn Call.is_waiting(self, flow: Flow) -> Bool {
   // Keys are only left waiting for a notice that can't be skipped.
   keys_may_wait = @ahead.is_empty() or @is_hearing(:full, flow)
-  keys_may_wait and @is_within_limit(flow) and match flow.script.steps.get(@at) {
-    some(:notice(_)) => @phase is :playing
-    some(:menu(_)) | some(:number(_)) => @phase is :playing | :listening(_)
-    else => false
-  }
+  keys_may_wait
+    and @is_within_limit(flow)
+    and @has_no_stray_digits(flow)
+    and match flow.script.steps.get(@at) {
+      some(:notice(_)) => @phase is :playing
+      some(:menu(_)) | some(:number(_)) => @phase is :playing | :listening(_)
+      else => false
+    }
 }
 
 // Whether the call is as it has to be in the middle of an event.
 spec fn Call.is_moving(self, flow: Flow) -> Bool {
   @phase is :stranded
-    or (@phase is :ready(_) and flow.script.steps.has(@at) and @is_within_limit(flow))
+    or (@phase is :ready(_)
+      and flow.script.steps.has(@at)
+      and @is_within_limit(flow)
+      and @has_no_stray_digits(flow))
 }
 
 spec fn Call.is_within_limit(self, flow: Flow) -> Bool {
   0 <= @step_failures <= @call_failures < flow.script.max_failures
+}
+
+spec fn Call.has_no_stray_digits(self, flow: Flow) -> Bool {
+  @digits.is_empty() or flow.script.steps.get(@at) is some(:number(_))
 }
 
 spec fn Call.is_hearing(self, kind: NoticeKind, flow: Flow) -> Bool {

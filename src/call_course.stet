@@ -1,0 +1,189 @@
+// The course that a call should take, written from README.md and NOTES.md. `start` and
+// `Call.handle` claim to follow it. It mustn't call the code that moves a call, or one slip would
+// change both.
+part of call
+
+// Where a caller is in a flow, and all that they bring with them.
+spec data Place {
+  at: Name?,  // This is none if the call has nowhere to go.
+  apology: Name? = none,
+  keys: List<Key> = [],
+  digits: List<Digit> = [],
+  numbers: SpecMap<Name, List<Digit>> = SpecMap<Name, List<Digit>>(),
+  failures_here: Int = 0,
+  failures: Int = 0,
+}
+
+// The next thing that the caller notices.
+spec type Stop =
+  | hears(place: Place, prompts: List<Name>)
+  | is_listened_to(place: Place)
+  | is_put_through(department: Name, line: Name, numbers: SpecMap<Name, List<Digit>>)
+  | is_told_goodbye(prompt: Name)
+
+spec fn Call.is_on_course(self, expected: Stop?, action: Action) -> Bool {
+  if expected is some(stop) { @has_come_to(stop, action) } else { action is :carry_on }
+}
+
+// Whether the call has come to this stop, and the action tells the phone system so.
+spec fn Call.has_come_to(self, stop: Stop, action: Action) -> Bool {
+  match stop {
+    :hears(place, expected) =>
+      action is :play(_, prompts) and prompts == expected and identical(@place(), place)
+    :is_listened_to(place) => action is :listen and identical(@place(), place)
+    :is_put_through(name, line, expected) => action is :transfer(to, on, numbers)
+      and to == name
+      and on == line
+      and identical(SpecMap.of(numbers), expected)
+    :is_told_goodbye(prompt) => action == :end(prompt)
+  }
+}
+
+spec fn Call.place(self) -> Place {
+  Place {
+    at: if @phase is :stranded { none } else { @at },
+    apology: if @phase is :ready(apology) { apology } else { none },
+    keys: @ahead,
+    digits: @digits,
+    numbers: SpecMap.of(@numbers),
+    failures_here: @step_failures,
+    failures: @call_failures,
+  }
+}
+
+spec fn first_stop(flow: Flow, now: Moment) -> Stop {
+  Place { at: flow.script.start }.next_stop(flow, now)
+}
+
+// Returns none if the event should make no difference that the caller can hear.
+spec fn Call.stop_after(self, event: Event, flow: Flow) -> Stop? {
+  place = @place()
+  step = try flow.script.steps.get(@at)
+  match event {
+    :key(key) => {
+      if step is :notice(notice) and notice.kind is not :skippable { return none }
+      Place { ..place, keys: place.keys + [key] }.next_stop(flow, @now)
+    }
+    :done(_) => {
+      if not @awaits(event) { return none }
+      :notice(notice) = step else return :is_listened_to(place)
+      place.sent_to(notice.next).next_stop(flow, @now)
+    }
+    :tick(now) => {
+      if not @awaits(event) { return none }
+      place.after_pause(step, flow).next_stop(flow, now)
+    }
+  }
+}
+
+// Follows the flow from here, for as long as the caller hears nothing.
+spec fn Place.next_stop(self, flow: Flow, now: Moment) -> Stop {
+  opaque
+
+  decreases (@keys.size, if @at is some(name) { flow.ranks.of(name) + 1 } else { 0 })
+
+  name = @at else return @last_stop(flow, now)
+  step = flow.script.steps.get(name) else return @last_stop(flow, now)
+  match step {
+    :notice(notice) => match notice.kind {
+      :mandatory => Place { ..self, keys: [] }.prompted(notice.prompt)
+      :skippable if not @keys.is_empty() => @sent_to(notice.next).next_stop(flow, now)
+      :skippable | :full => @prompted(notice.prompt)
+    }
+    :menu(menu) => {
+      key = @keys.first() else return @prompted(menu.prompt)
+      Place { ..self, keys: @keys[1..] }.after_choice(key, menu, flow).next_stop(flow, now)
+    }
+    :number(number) => {
+      if @keys.first() is some(key) {
+        Place { ..self, keys: @keys[1..] }.after_typing(key, number, flow).next_stop(flow, now)
+      } else if @digits.is_empty() {
+        @prompted(number.prompt)
+      } else {
+        :is_listened_to(Place { ..self, apology: none })
+      }
+    }
+    :department(department) => {
+      if takes_calls(department, flow, now) {
+        :is_put_through(name, department.line, @numbers)
+      } else {
+        @sent_to(department.closed).next_stop(flow, now)
+      }
+    }
+    :ending(ending) => :is_told_goodbye(ending.prompt)
+  }
+}
+
+spec fn Place.last_stop(self, flow: Flow, now: Moment) -> Stop {
+  if flow.script.operator is some(name)
+      and flow.script.steps.get(name) is some(:department(operator))
+      and takes_calls(operator, flow, now) {
+    :is_put_through(name, operator.line, @numbers)
+  } else {
+    :is_told_goodbye(flow.script.prompts.goodbye)
+  }
+}
+
+spec fn takes_calls(department: Department, flow: Flow, now: Moment) -> Bool {
+  hours.is_open(department.hours, department.holidays, flow.local_time(now))
+}
+
+spec fn Place.prompted(self, prompt: Name) -> Stop {
+  prompts = if @apology is some(apology) { [apology] + [prompt] } else { [prompt] }
+  :hears(Place { ..self, apology: none }, prompts)
+}
+
+// Each step starts afresh, and a number that was given there before is withdrawn.
+spec fn Place.sent_to(self, destination: Name?) -> Place {
+  name = destination else return Place { ..self, at: none, apology: none }
+  Place { at: name, keys: @keys, numbers: @numbers.without(name), failures: @failures }
+}
+
+spec fn Place.after_choice(self, key: Key, menu: Menu, flow: Flow) -> Place {
+  if menu.keys.get(key) is some(destination) {
+    @sent_to(destination)
+  } else {
+    @after_failure(flow.script.prompts.mistake, menu.retry, flow)
+  }
+}
+
+spec fn Place.after_typing(self, key: Key, number: Number, flow: Flow) -> Place {
+  match key {
+    :star => @after_failure(flow.script.prompts.mistake, number.retry, flow)
+    :hash => @after_number(number, flow)
+    :digit(digit) => {
+      typed = Place { ..self, digits: @digits + [digit] }
+      is_last = typed.digits.size > 64
+        or (not number.wait_for_hash and typed.digits.size >= number.max_digits)
+      if is_last { typed.after_number(number, flow) } else { typed }
+    }
+  }
+}
+
+spec fn Place.after_number(self, number: Number, flow: Flow) -> Place {
+  if @at is some(name) and number.min_digits <= @digits.size <= number.max_digits {
+    Place { ..self, digits: [], numbers: @numbers.with_entry(name, @digits) }.sent_to(number.next)
+  } else {
+    @after_failure(flow.script.prompts.mistake, number.retry, flow)
+  }
+}
+
+spec fn Place.after_pause(self, step: Step, flow: Flow) -> Place {
+  match step {
+    :number(number) if not @digits.is_empty() => @after_number(number, flow)
+    :menu(Menu { retry, .. }) | :number(Number { retry, .. }) =>
+      @after_failure(flow.script.prompts.silence, retry, flow)
+    :notice(_) | :department(_) | :ending(_) => self
+  }
+}
+
+spec fn Place.after_failure(self, apology: Name, retry: Retry, flow: Flow) -> Place {
+  counted = Place { ..self, digits: [], failures_here: @failures_here + 1, failures: @failures + 1 }
+  if counted.failures >= flow.script.max_failures {
+    counted.sent_to(none)
+  } else if counted.failures_here >= retry.tries {
+    counted.sent_to(retry.give_up)
+  } else {
+    Place { ..counted, apology }
+  }
+}
