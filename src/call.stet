@@ -55,6 +55,7 @@ pub fn start(flow: Flow, now: Moment) -> (Call, Action) {
   claim transfers_only_if_open(result.1, flow, now)
   claim result.0.asks_for_what_it_awaits(result.1, 0, flow)
   claim result.0.has_come_to(first_stop(flow, now), result.1)
+  claim passes_on_only_typed_numbers(result.1, [], flow)
 
   var call = Call { now, at: flow.script.start }
   action = call.run(flow)
@@ -109,6 +110,9 @@ pub fn Call.handle(edit self, flow: Flow, event: Event) -> Action {
       @asks_for_what_it_awaits(result, old @play_id, flow)
     }
   }
+
+  // No number is made up, or put together from digits that the caller didn't press in a row.
+  claim if succeeds { passes_on_only_typed_numbers(result, @used, flow) }
 
   // Nobody is transferred to a department that's closed at the latest time that was reported.
   claim if succeeds { transfers_only_if_open(result, flow, @now) }
@@ -184,6 +188,9 @@ fn Call.finish_prompt(edit self, flow: Flow, play_id: Int) -> Action {
 fn Call.go_to(edit self, destination: Name?) {
   proved require @digits.is_empty()
   claim identical(@place(), (old self).place().sent_to(destination))
+  claim every flow: Flow {
+    if were_typed(old @numbers, @used, flow) { were_typed(@numbers, @used, flow) }
+  }
 
   if destination is some(name) {
     @at = name
@@ -212,6 +219,7 @@ fn Call.run(edit self, flow: Flow) -> Action {
   claim @is_over() == (result is :transfer(_, _, _) | :end(_))
   claim @asks_for_what_it_awaits(result, old @play_id, flow)
   claim @has_come_to((old self).place().next_stop(flow, @now), result)
+  claim passes_on_only_typed_numbers(result, @used, flow)
 
   loop {
     decreases (@distance(flow).0, @distance(flow).1, @distance(flow).2, @distance(flow).3)
@@ -243,6 +251,7 @@ fn Call.advance(edit self, flow: Flow) -> Action? {
 
   claim @now == old @now
   claim if result is some(action) { transfers_only_if_open(action, flow, @now) }
+  claim if result is some(action) { passes_on_only_typed_numbers(action, @used, flow) }
   claim @call_failures >= old @call_failures
   claim if (old self).is_about_to_fail(flow) { @call_failures > old @call_failures }
   claim @is_over() or @distance(flow) < (old self).distance(flow)
@@ -307,10 +316,12 @@ fn Call.next_key(edit self) -> Key? {
 }
 
 fn Call.choose(edit self, flow: Flow, menu: Menu, key: Key) {
-  proved require @phase is :ready(_) and @digits.is_empty()
+  proved require @phase is :ready(_) and @digits.is_empty() and @has_only_typed_numbers(flow)
+  claim @has_only_typed_numbers(flow)
   claim identical(@place(), (old self).place().after_choice(key, menu, flow))
   claim if menu.keys.get(key) is some(destination) { @at == destination and @phase is :ready(_) }
 
+  proof one_more_key(@numbers, @digits, @used, key, flow)
   @used = proof_only(@used + [key])
   if menu.keys.get(key) is some(destination) {
     @go_to(destination)
@@ -324,9 +335,12 @@ fn Call.ask_for_digits(edit self, number: Number) -> Action {
 }
 
 fn Call.type_key(edit self, flow: Flow, number: Number, key: Key) {
-  proved require @phase is :ready(_)
+  proved require @phase is :ready(_) and flow.script.steps.get(@at) == :number(number)
+  proved require @has_only_typed_numbers(flow)
   claim identical(@place(), (old self).place().after_typing(key, number, flow))
+  claim @has_only_typed_numbers(flow)
 
+  proof one_more_key(@numbers, @digits, @used, key, flow)
   @used = proof_only(@used + [key])
   match key {
     :digit(digit) => {
@@ -345,8 +359,10 @@ fn Call.type_key(edit self, flow: Flow, number: Number, key: Key) {
 }
 
 fn Call.finish_number(edit self, flow: Flow, number: Number) {
-  proved require @phase is not :stranded
+  proved require @phase is not :stranded and flow.script.steps.get(@at) == :number(number)
+  proved require were_typed(@numbers, @used, flow) and is_run_in(@digits, @used)
   claim identical(@place(), (old self).place().after_number(number, flow))
+  claim were_typed(@numbers, @used, flow)
 
   digits = replace(edit @digits, [])
   if number.min_digits <= digits.size <= number.max_digits {

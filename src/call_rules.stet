@@ -15,6 +15,7 @@ pub spec fn Call.is_waiting(self, flow: Flow) -> Bool {
   keys_may_wait
     and @is_within_limit(flow)
     and @has_no_stray_digits(flow)
+    and @has_only_typed_numbers(flow)
     and match flow.script.steps.get(@at) {
       some(:notice(_)) => @phase is :playing
       some(:menu(_)) | some(:number(_)) => @phase is :playing | :listening(_)
@@ -24,11 +25,11 @@ pub spec fn Call.is_waiting(self, flow: Flow) -> Bool {
 
 // Whether the call is as it has to be in the middle of an event.
 spec fn Call.is_moving(self, flow: Flow) -> Bool {
-  @phase is :stranded
-    or (@phase is :ready(_)
-      and flow.script.steps.has(@at)
-      and @is_within_limit(flow)
-      and @has_no_stray_digits(flow))
+  is_at_step = @phase is :ready(_)
+    and flow.script.steps.has(@at)
+    and @is_within_limit(flow)
+    and @has_no_stray_digits(flow)
+  @has_only_typed_numbers(flow) and (is_at_step or @phase is :stranded)
 }
 
 spec fn Call.is_within_limit(self, flow: Flow) -> Bool {
@@ -128,4 +129,61 @@ spec fn Call.distance(self, flow: Flow) -> (Int, Int, Int, Int) {
   }
 
   (failures_left, input_left, flow.ranks.of(@at), stages_left)
+}
+
+spec fn passes_on_only_typed_numbers(action: Action, keys: [Key], flow: Flow) -> Bool {
+  if action is :transfer(_, _, numbers) { were_typed(numbers, keys, flow) } else { true }
+}
+
+// The number that's being typed is the last of the keys that were used.
+spec fn Call.has_only_typed_numbers(self, flow: Flow) -> Bool {
+  were_typed(@numbers, @used, flow) and is_run_at(@digits, @used, @used.size - @digits.size)
+}
+
+// Whether each number is an unbroken run of these keys, of a length that its step asks for.
+spec fn were_typed(numbers: Map<Name, List<Digit>>, keys: [Key], flow: Flow) -> Bool {
+  every name, digits in numbers {
+    flow.script.steps.get(name) is some(:number(number))
+      and number.min_digits <= digits.size <= number.max_digits
+      and is_run_in(digits, keys)
+  }
+}
+
+spec fn is_run_in(digits: [Digit], keys: [Key]) -> Bool {
+  any from in 0..=keys.size { is_run_at(digits, keys, from) }
+}
+
+spec fn is_run_at(digits: [Digit], keys: [Key], from: Int) -> Bool {
+  0 <= from <= keys.size - digits.size
+    and every i, digit in digits { keys[from + i] == :digit(digit) }
+}
+
+proof fn one_more_key(
+  numbers: Map<Name, List<Digit>>,
+  digits: [Digit],
+  keys: [Key],
+  key: Key,
+  flow: Flow,
+) {
+  require were_typed(numbers, keys, flow) and is_run_at(digits, keys, keys.size - digits.size)
+  claim were_typed(numbers, keys + [key], flow) and is_run_in(digits, keys + [key])
+  claim if key is :digit(digit) { is_run_in(digits + [digit], keys + [key]) }
+
+  prove every _, number in numbers { is_run_in(number, keys + [key]) } by {
+    run_stays(number, keys, key)
+  }
+
+  run_stays(digits, keys, key)
+  if key is :digit(digit) {
+    prove is_run_at(digits + [digit], keys + [key], keys.size - digits.size)
+  }
+}
+
+proof fn run_stays(digits: [Digit], keys: [Key], key: Key) {
+  require is_run_in(digits, keys)
+  claim is_run_in(digits, keys + [key])
+
+  prove every from in 0..=keys.size {
+    if is_run_at(digits, keys, from) { is_run_at(digits, keys + [key], from) }
+  }
 }
