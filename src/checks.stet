@@ -1,8 +1,10 @@
 // Finds what's wrong with a script.
+part routes
+
 import graph
 import json
 import tzdata
-import ./script { Name, Script, Step }
+import ./script { Department, Name, Script, Step }
 
 pub type Problem =
   | unknown_zone(name: Text)
@@ -24,7 +26,8 @@ pub Problem is Shown {
 }
 
 pub fn problems(script: Script) -> List<Problem> {
-  claim if result.is_empty() { script.is_complete() }
+  claim if result.is_empty() { script.is_complete() and every_menu_has_route(script) }
+  claim every name: Name { result.has(:no_route(name)) == is_dead_end(script, name) }
 
   faults(script) + menus_without_route(script)
 }
@@ -32,6 +35,7 @@ pub fn problems(script: Script) -> List<Problem> {
 // Returns the problems that make a script impossible to follow.
 pub fn faults(script: Script) -> List<Problem> {
   claim if result.is_empty() { script.is_complete() and script.operator_is_department() }
+  claim every problem in result { problem is not :no_route(_) }
 
   bad_settings(script) + missing_destinations(script) + endless_loops(script)
 }
@@ -101,23 +105,93 @@ pub fn automatic_groups(script: Script) -> List<List<Name>> {
 
 // A call can still follow a script with such menus, since it ends politely.
 pub fn menus_without_route(script: Script) -> List<Problem> {
-  var people = List<Name>(), sources = Map<Name, List<Name>>()
-  for name, step in script.steps {
-    if reaches_person(script, step) { people.push(name) }
-    for to in chosen_exits(step) { sources.get_or_insert(to, []).push(name) }
-  }
+  claim result.is_empty() == every_menu_has_route(script)
+  claim every name: Name { result.has(:no_route(name)) == is_dead_end(script, name) }
 
-  with_route = graph.reachable(people, name => sources.get(name) else [])
+  with_route = steps_with_route(script)
   var found = List<Problem>()
   for name, step in script.steps {
+    invariant every seen: Name {
+      found.has(:no_route(seen)) == (not _rest.has(seen) and is_dead_end(script, seen))
+    }
+
+    invariant every problem in found { problem is :no_route(menu) and is_dead_end(script, menu) }
+
     if step is :menu(_) and not with_route.has(name) { found.push(:no_route(name)) }
   }
 
   found
 }
 
+fn steps_with_route(script: Script) -> Set<Name> {
+  claim every name: Name { result.has(name) == has_route(script, name) }
+
+  var people = List<Name>(), sources = Map<Name, List<Name>>()
+  for name, step in script.steps {
+    invariant every seen: Name {
+      people.has(seen) == (not _rest.has(seen) and is_person(script, seen))
+    }
+
+    invariant every from: Name {
+      every to: Name {
+        is_source(sources, from, to) == (not _rest.has(from) and can_choose(script, from, to))
+      }
+    }
+
+    if reaches_person(script, step) { people.push(name) }
+    add_source(edit sources, name, chosen_exits(step))
+  }
+
+  with_route = graph.reachable(people, name => sources.get(name) else [])
+  spec order = with_route.keys()
+  prove every at, name in order {
+    is_person(script, name) or any earlier in 0..at { can_choose(script, name, order[earlier]) }
+  }
+
+  prove every to in order {
+    every from in sources.get(to) else [] { with_route.has(from) }
+  }
+
+  prove every to in order {
+    every from: Name {
+      if is_source(sources, from, to) { with_route.has(from) }
+    }
+  }
+
+  prove every to in order {
+    every from: Name {
+      if can_choose(script, from, to) { order.has(from) }
+    }
+  }
+
+  proof search_finds_routes(script, order)
+  with_route
+}
+
+fn add_source(edit sources: Map<Name, List<Name>>, source: Name, exits: [Name]) {
+  claim every from: Name {
+    every to: Name {
+      is_source(sources, from, to)
+        == (is_source(old sources, from, to) or (from == source and exits.has(to)))
+    }
+  }
+
+  for at, exit in exits {
+    invariant every from: Name {
+      every to: Name {
+        is_source(sources, from, to)
+          == (is_source(old sources, from, to) or (from == source and exits[..at].has(to)))
+      }
+    }
+
+    sources.get_or_insert(exit, []).push(source)
+  }
+}
+
 // A department that never opens still counts if it passes its calls to an operator who does.
 fn reaches_person(script: Script, step: Step) -> Bool {
+  claim result == is_answered(script, step)
+
   :department(department) = step else return false
   if department.ever_opens() { return true }
   operator = script.operator else return false
@@ -128,6 +202,8 @@ fn reaches_person(script: Script, step: Step) -> Bool {
 
 // Returns where a caller can go from a step without running out of tries.
 fn chosen_exits(step: Step) -> List<Name> {
+  claim every to: Name { result.has(to) == offers(step, to) }
+
   match step {
     :notice(notice) => [notice.next]
     :menu(menu) => menu.keys.values()

@@ -17,9 +17,12 @@ pub fn expect_dialogue(flow: Flow, dialogue: [Str]) {
   var session = Session()
   for line in dialogue {
     (sent, _) = line.cut_text(" -> ")
-    request = protocol.parse_request(in_full(sent)) else panic("not a request: {sent}")
-    expect "{sent} -> {session.answer(flow, request)}" == line
+    expect "{sent} -> {answer_line(edit session, flow, in_full(sent))}" == line
   }
+}
+
+pub fn answer_line(edit session: Session, flow: Flow, line: Str) -> Text {
+  session.answer(flow, protocol.parse_request(line) else panic("not a request: {line}"))
 }
 
 fn in_full(request: Str) -> Text {

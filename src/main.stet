@@ -27,6 +27,8 @@ fn main() -> u8 {
 }
 
 fn check(script: Script) -> u8 {
+  claim if result == 0 { script.is_complete() and checks.every_menu_has_route(script) }
+
   problems = checks.problems(script)
   for problem in problems { Console.print("{problem}") }
   if not problems.is_empty() { return 1 }

@@ -3,6 +3,7 @@ import random { Rng }
 import time
 import ./checks
 import ./flow { Flow }
+import ./helpers { answer_line }
 import ./protocol { Session }
 import ./random_flows { random_script }
 import ./script { Department, Name, Number, Retry, Script }
@@ -169,8 +170,7 @@ fn compare_call(flow: Flow, edit rng: Rng) -> Text {
   silent_from = rng.below(60)
   for count in 0..5000 {
     (line, expected) = turn
-    request = protocol.parse_request(line) else panic("not a request: {line}")
-    expect session.answer(flow, request) == expected
+    expect answer_line(edit session, flow, line) == expected
     if expected.starts_with("transfer ") or expected.starts_with("end ") { return expected }
     turn = model.random_event(edit rng, may_press: count < silent_from)
   }
@@ -234,4 +234,46 @@ test "the check agrees with trying every path" {
     expect problems.any(problem => problem is :endless_loop(_)) == has_loop
     expect checks.faults(script).is_empty() == not has_loop
   }
+}
+
+// Tries every key, number and end of a prompt on real calls, and never makes a mistake. Each prompt
+// is named after its step.
+fn can_be_transferred(flow: Flow, session: Session, reply: Str, heard: List<Text>) -> Bool {
+  if reply.starts_with("transfer ") { return true }
+  ["play", id, prompt] = reply.words().list() else return false
+  if heard.has(prompt) { return false }
+  attempts: List<List<Text>> = match flow.script.steps.get(prompt) {
+    some(:menu(menu)) => menu.keys.map((key, _) => ["key {key}"])
+    some(:number(number)) => {
+      is_whole = not number.wait_for_hash and number.min_digits == number.max_digits
+      [List.filled(number.min_digits, "key 1") + if is_whole { [] } else { ["key #"] }]
+    }
+    else => [["done {id}"]]
+  }
+
+  attempts.any(lines => {
+    var tried = session, last_reply = ""
+    for line in lines { last_reply = answer_line(edit tried, flow, line) }
+    can_be_transferred(flow, tried, last_reply, heard + [prompt])
+  })
+}
+
+test "the check finds a route from a menu exactly when a real call there can get through" {
+  var rng = random.new(3), verdicts = List<Bool>()
+  for _ in 0..1000 {
+    script = random_script(edit rng)
+    for name, step in script.steps {
+      if step is not :menu(_) { continue }
+      flow = Flow(Script { ..script, start: name }) catch _ { continue }
+      var session = Session()
+
+      // Every department that ever opens is open at this time.
+      reply = answer_line(edit session, flow, "call 2027-01-07T12:01:30Z")
+      gets_through = can_be_transferred(flow, session, reply, [])
+      expect checks.problems(script).has(:no_route(name)) == not gets_through
+      verdicts.push(gets_through)
+    }
+  }
+
+  expect verdicts.count(it_can => it_can) > 200 and verdicts.count(it_can => not it_can) > 200
 }
