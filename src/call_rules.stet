@@ -44,7 +44,7 @@ spec fn Call.is_hearing(self, kind: NoticeKind, flow: Flow) -> Bool {
   @phase is :playing and flow.script.steps.get(@at) is some(:notice(notice)) and notice.kind == kind
 }
 
-spec fn Call.refuses(self, event: Event) -> Bool {
+pub spec fn Call.refuses(self, event: Event) -> Bool {
   match event {
     :key(_) => @ahead.size >= 256
     :tick(now) => now < @now

@@ -1,8 +1,11 @@
 // The lines that the phone system sends, and the replies. README.md describes them.
+part protocol_rules
+
 import time
 import ./call { Action, Call, Event }
 import ./flow { Flow }
-import ./keypad { Key }
+import ./keypad { Digit, Key }
+import ./script { Name }
 
 pub type Request = new_call(now: Moment) | event(Event) | hang_up
 
@@ -37,6 +40,24 @@ pub fn Session.answer(edit self, flow: Flow, request: Request) -> Text {
   proved require @follows(flow)
   claim @follows(flow)
 
+  // All that `call.start` and `Call.handle` claim is true of the reply, and of the call that's
+  // kept.
+  claim if request is :new_call(now) and old @current is none {
+    if call.start(flow, now) returns outcome { @passes_on(outcome, result) }
+  }
+
+  claim if request is :event(event)
+      and old @current is some(current)
+      and not current.refuses(event) {
+    if handled(current, flow, event) returns outcome { @passes_on(outcome, result) }
+  }
+
+  claim if (old self).refusal(request) is some(reason) {
+    result == "error " + reason and identical(self, old self)
+  }
+
+  claim if request is :hang_up and old @current is not none { result == "ok" and @current is none }
+
   match request {
     :new_call(now) => {
       if @current is not none { return "error call_in_progress" }
@@ -55,19 +76,40 @@ pub fn Session.answer(edit self, flow: Flow, request: Request) -> Text {
 }
 
 fn reply_for(action: Action) -> Text {
+  claim result == spelling(action)
+
   match action {
     :carry_on => "ok"
     :play(play_id, prompts) => "play {play_id} {prompts.join(" ")}"
     :listen => "listen"
-    :transfer(department, line, numbers) => {
-      var reply = "transfer {department} {line}"
-      for entry in numbers.entry_list().sorted_by(entry => entry.key[..]) {
-        reply.add(" {entry.key}=")
-        for digit in entry.value { reply.push(digit) }
-      }
-
-      reply
-    }
+    :transfer(department, line, numbers) =>
+      "transfer {department} {line}{number_fields(sorted_by_step(numbers))}"
     :end(prompt) => "end {prompt}"
   }
+}
+
+fn sorted_by_step(numbers: Map<Name, List<Digit>>) -> List<MapEntry<Name, List<Digit>>> {
+  claim never panics
+  claim is_permutation(result, numbers.entry_list())
+
+  numbers.entry_list().sorted_by(entry => entry.key[..])
+}
+
+fn number_fields(entries: [MapEntry<Name, List<Digit>>]) -> Text {
+  claim result == spelled_numbers(entries)
+
+  var fields = ""
+  for at, entry in entries {
+    invariant fields == spelled_numbers(entries[..at])
+
+    fields.add(" {entry.key}=")
+    spec before = fields
+    for count, digit in entry.value {
+      invariant fields == before + entry.value[..count].map(each => u8(each))
+
+      fields.push(digit)
+    }
+  }
+
+  fields
 }

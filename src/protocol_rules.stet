@@ -1,0 +1,48 @@
+// The terms that the protocol's claims use, written from README.md.
+part of protocol
+
+// A claim can't make a call that edits, so it names this in place of `Call.handle`.
+fn handled(current: Call, flow: Flow, event: Event) -> (Call, Action) {
+  proved require current.is_waiting(flow)
+
+  var next = current
+  action = next.handle(flow, event)
+  (next, action)
+}
+
+// Whether the reply is the engine's action, and the session keeps the call unless it's over.
+spec fn Session.passes_on(self, outcome: (Call, Action), reply: Str) -> Bool {
+  (next, action) = outcome
+  is_kept = if next.is_over() {
+    @current is none
+  } else {
+    @current is some(kept) and identical(kept, next)
+  }
+
+  is_kept and reply == spelling(action)
+}
+
+spec fn Session.refusal(self, request: Request) -> Str? {
+  current = @current else return if request is :new_call(_) { none } else { "no_call" }
+  match request {
+    :new_call(_) => "call_in_progress"
+    :event(:key(key)) if current.refuses(:key(key)) => "too_many_keys"
+    :event(:tick(now)) if current.refuses(:tick(now)) => "clock_went_back"
+    :event(_) | :hang_up => none
+  }
+}
+
+spec fn spelling(action: Action) -> [u8] {
+  match action {
+    :carry_on => "ok"
+    :play(play_id, prompts) => "play " + signed_decimal(play_id) + " " + prompts.join(" ")
+    :listen => "listen"
+    :transfer(department, line, numbers) =>
+      "transfer " + department + " " + line + spelled_numbers(sorted_by_step(numbers))
+    :end(prompt) => "end " + prompt
+  }
+}
+
+spec fn spelled_numbers(entries: [MapEntry<Name, List<Digit>>]) -> [u8] {
+  entries.flat_map(entry => " " + entry.key + "=" + entry.value.map(digit => u8(digit)))
+}
