@@ -1,6 +1,6 @@
 // These tests run the real main on a simulated network and clock.
 import tasks
-import server/scenarios { checkpoint, run_command, send_sigterm, write_bytes }
+import server/scenarios { checkpoint, close, run_command, send_sigterm, wait, write_bytes }
 
 const goodbye_flow =
   `{"time_zone": "UTC", "start": "bye", "steps": {"bye": {"type": "ending", "prompt": "goodbye"}}}`
@@ -40,6 +40,49 @@ test "a line that isn't a request closes the connection" with scenarios {
     reply = write_bytes("a", each("dial 5", "", "x".repeat(300).bytes) + "\nhangup\n", 1s)
     expect reply.bytes() == "error bad_request\n"
     expect reply.is_closed()
+  })
+}
+
+const noon_call = "call 2027-01-07T12:00:00Z\n"
+
+test "a request may arrive in pieces, and end with CR LF" with scenarios {
+  with_server(carrier_flow, () => {
+    expect send("a", "call 2027-01-07T12") == ""
+    expect send("a", ":00:00Z\r\nkey") == "play 1 welcome\n"
+    expect send("a", " 0\r\ndone 1\r\n") == "ok\ntransfer customer_care 2000\n"
+  })
+}
+
+test "a line may have 256 bytes and no more" with scenarios {
+  with_server(goodbye_flow, () => {
+    expect send("a", "hangup".pad_end(256) + "\n") == "error no_call\n"
+    expect send("a", "hangup".pad_end(257) + "\n") == "error bad_request\n"
+  })
+}
+
+test "the requests before a bad line are answered, and those after it aren't" with scenarios {
+  with_server(carrier_flow, () => {
+    expect send("a", noon_call + "key 0\nkey A\ndone 1\n")
+      == "play 1 welcome\nok\nerror bad_request\n"
+  })
+}
+
+test "a connection is closed after 60 seconds with no request" with scenarios {
+  with_server(carrier_flow, () => {
+    expect send("a", noon_call) == "play 1 welcome\n"
+    wait(58s)
+    expect send("a", "key 0\n") == "ok\n"
+    expect not write_bytes("a", "", 58s).is_closed()
+    expect write_bytes("a", "", 3s).is_closed()
+  })
+}
+
+test "a call and its keys end with their connection" with scenarios {
+  with_server(carrier_flow, () => {
+    expect send("a", noon_call + "key 0\n") == "play 1 welcome\nok\n"
+    close("a")
+    expect send("a", "done 1\n" + noon_call + "done 1\n")
+      == "error no_call\nplay 1 welcome\nplay 2 latest_offers\n"
   })
 }
 

@@ -10,6 +10,11 @@ import ./script { Name }
 pub type Request = new_call(now: Moment) | event(Event) | hang_up
 
 pub fn parse_request(line: [u8]) -> Request? {
+  claim if result is some(request) { asks_for(line, request) }
+  claim every request: Request {
+    if is_utf8(line) and asks_for(line, request) { result == request }
+  }
+
   match (try line.utf8()).words().list() {
     ["call", now] => :new_call(try parse_time(now))
     ["tick", now] => :event(:tick(try parse_time(now)))

@@ -1,6 +1,28 @@
 // The terms that the protocol's claims use, written from README.md.
 part of protocol
 
+pub spec fn asks_for(line: [u8], request: Request) -> Bool {
+  words = line.word_list()
+  if request is :hang_up { return words.size == 1 and words[0] == "hangup" }
+  words.size == 2 and match request {
+    :new_call(now) => words[0] == "call" and is_time(words[1], now)
+    :event(:tick(now)) => words[0] == "tick" and is_time(words[1], now)
+    :event(:key(key)) => words[0] == "key" and words[1] == [key.symbol()]
+    :event(:done(play_id)) => words[0] == "done" and is_number(words[1], play_id)
+    :hang_up => false
+  }
+}
+
+spec fn is_time(word: [u8], moment: Moment) -> Bool {
+  time.parse(word) == moment and 1 <= time.date(moment).year <= 9998
+}
+
+spec fn is_number(word: [u8], number: Int) -> Bool {
+  word.size > 0
+    and (every byte in word { '0' <= byte <= '9' })
+    and value_of_digits(word, 10) == number
+}
+
 // A claim can't make a call that edits, so it names this in place of `Call.handle`.
 fn handled(current: Call, flow: Flow, event: Event) -> (Call, Action) {
   proved require current.is_waiting(flow)

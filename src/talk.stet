@@ -12,8 +12,31 @@ pub const options: listener.Options = listener.Options {
 }
 
 pub fn handle_connection(edit connection: listener.Connection, flow: Flow) {
+  // Each line is answered once, in the connection's one session, before the next is read.
+  claim Session.new.calls.size <= 1
+  claim before listener.Connection.read_line(_, _) {
+    listener.Connection.send.calls.size == listener.Connection.read_line.calls.size
+  }
+
+  claim before Session.answer(_, _, request) {
+    Session.answer.calls.size + 1 == listener.Connection.read_line.calls.size
+      and last listener.Connection.read_line returned line
+      and protocol.asks_for(line, request)
+  }
+
+  // What's sent is that answer, unless the line wasn't a request.
+  claim before listener.Connection.send(_, bytes) {
+    if Session.answer.calls.size == listener.Connection.read_line.calls.size {
+      last Session.answer returned reply and bytes == reply + "\n"
+    } else {
+      bytes == "error bad_request\n" and last protocol.parse_request returned none
+    }
+  }
+
   var session = Session()
   loop {
+    invariant Session.answer.calls.size == listener.Connection.read_line.calls.size
+
     connection.mark_idle()  // A shutdown doesn't wait for a connection that is between requests.
     line = connection.read_line(max_line_size)
 
