@@ -59,6 +59,36 @@ test "a department's hours are in the flow's time zone, summer time included" {
   ])
 }
 
+// London's clocks go forward at 01:00 UTC on the last Sunday of March, and back in October.
+test "hours follow the local clock on the days that it changes, this year and far ahead" {
+  (spring, autumn) = each(("2027-03-28", "2027-10-31"), ("2427-03-28", "2427-10-31"))
+  hours = `[{"days": ["sun"], "from": "01:30", "to": "02:30"}]`
+  expect_dialogue(flow_of(`"first": {"type": "department", "line": "1", "hours": ` + hours + `}`), [
+    "call {spring}T00:59:59Z -> end goodbye",
+    "call {spring}T01:00:00Z -> transfer first 1",
+    "call {spring}T01:29:59Z -> transfer first 1",
+    "call {spring}T01:30:00Z -> end goodbye",
+    "call {autumn}T00:29:59Z -> end goodbye",
+    "call {autumn}T00:30:00Z -> transfer first 1",
+    "call {autumn}T01:00:00Z -> end goodbye",
+    "call {autumn}T01:30:00Z -> transfer first 1",
+    "call {autumn}T02:30:00Z -> end goodbye",
+  ])
+}
+
+test "weekdays and holidays are the zone's, where it's already tomorrow" {
+  hours = `[{"days": ["fri"], "from": "00:00", "to": "09:00"}]`
+  fields = `"line": "1", "holidays": ["2027-01-15"], "hours": ` + hours
+  written = helpers.script_of(`"first": {"type": "department", ` + fields + `}`)
+  expect_dialogue(Flow(script.Script { ..written, time_zone: "Asia/Kathmandu" }), [
+    "call 2027-01-07T18:14:59Z -> end goodbye",
+    "call 2027-01-07T18:15:00Z -> transfer first 1",
+    "call 2027-01-08T03:15:00Z -> end goodbye",
+    "call 2027-01-14T18:15:00Z -> end goodbye",
+    "call 2027-01-21T18:15:00Z -> transfer first 1",
+  ])
+}
+
 test "a department that closes during the call isn't transferred to" {
   welcome = `"first": {"type": "notice", "prompt": "welcome", "next": "sales"}`
   expect_dialogue(flow_of([welcome, office("sales", `"closed": "bye",`), bye].join(",")), [

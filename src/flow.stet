@@ -7,6 +7,7 @@ import ./script { Name, Script, Step }
 pub type Flow { pub readonly script: Script, zone: Zone, pub readonly ranks: Ranks }
   where ranks.fall_along(script)
   claim @script.is_complete() and @script.operator_is_department()
+  claim tzdata.load(@script.time_zone) is some(named) and identical(@zone, named)
 
 // A number for each step that falls along every automatic exit, which shows that those never loop.
 pub type Ranks { by_step: Map<Name, Size> }
@@ -31,6 +32,8 @@ fn Ranks.fall_along(self, script: Script) -> Bool {
 pub data Unusable { problems: List<Problem> }
 
 pub fn Flow.new(take script: Script) -> Flow {
+  claim if succeeds { identical(result.script, old script) }
+
   problems = checks.faults(script)
   if not problems.is_empty() { fail Unusable { problems } }
   zone = tzdata.load(script.time_zone) else panic("an unknown zone is a fault")
@@ -38,7 +41,11 @@ pub fn Flow.new(take script: Script) -> Flow {
   Flow { script, zone, ranks }
 }
 
-pub fn Flow.local_time(self, now: Moment) -> LocalTime { @zone.to_local(now) }
+pub fn Flow.local_time(self, now: Moment) -> LocalTime {
+  claim tzdata.load(@script.time_zone) is some(named) and result == named.to_local(now)
+
+  @zone.to_local(now)
+}
 
 pub fn Flow.step(self, name: Name) -> read Step {
   from self

@@ -39,6 +39,8 @@ pub const always: List<Shift> = [
   },
 ]
 
+pub proof fn always_is_open(now: LocalTime) { claim is_open(always, [], now) }
+
 pub fn is_open(shifts: [Shift], holidays: [Date], now: LocalTime) -> Bool {
   claim if holidays.has(now.date) { not result }
   claim if not holidays.has(now.date) {
