@@ -104,6 +104,25 @@ test "the server doesn't start on a flow with a missing destination" with scenar
   })
 }
 
+test "neither the check nor the server accepts a flow that a call couldn't follow" with scenarios {
+  desk = flow_with(`"main": {"type": "department", "line": "1"}`)
+  (flow, problem) = each(
+    (desk.replace("UTC", "London"), `time_zone: there is no zone named "London"`),
+    (desk.replace(`"1"`, `"1", "closed": "main"`), "main: a loop that never listens to the caller"),
+    (
+      goodbye_flow.replace(`"start"`, `"operator": "bye", "start"`),
+      "operator: bye isn't a department",
+    ),
+  )
+  with_file(flow, () => {
+    checked = run_command("check flow.json")
+    expect checked.exit_code == 1 and checked.stdout == "{problem}\n"
+    served = run_command("serve flow.json --listen 127.0.0.1:8090")
+    expect served.exit_code == 1 and served.stdout == ""
+    expect served.stderr.contains("the flow can't be used: ")
+  })
+}
+
 test "callers at the same time each keep their own keys and clock" with scenarios {
   with_server(carrier_flow, () => {
     replies = simulate(only: [], () => tasks.map_index(3, i => {
@@ -155,6 +174,7 @@ test "a file that isn't a flow is refused" with scenarios {
 
 test "a flow with no route to a person is still served" with scenarios {
   with_server(flow_with(`"main": {"type": "menu", "prompt": "p", "keys": {}}`), () => {
+    expect scenarios.Checkpoint {}.was_logged("main: no choice of keys leads to a person")
     expect send("a", "call 2027-01-07T12:00:00Z\n") == "play 1 p\n"
   })
 }

@@ -10,6 +10,11 @@ import ./keypad { Key }
 pub type Name = Text where is_name(it), "must be one word of letters, digits or _ - . / + @ :"
 
 fn is_name(text: Str) -> Bool {
+  // No name can end a reply's line, or pass for another of its words or for a number.
+  claim if result {
+    text.size > 0 and every byte in text.bytes { ' ' < byte <= '~' and byte != '=' }
+  }
+
   not text.is_empty() and text.bytes.all(b => b.is_letter() or b.is_digit() or "_-./+@:".has(b))
 }
 
