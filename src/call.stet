@@ -48,7 +48,7 @@ pub type Call {
 
 pub fn start(flow: Flow, now: Moment) -> (Call, Action) {
   claim terminates
-  claim never panics except [Call.play, Call.count_failure]  // if a count passed 2^63
+  claim never panics except [Call.play]  // if a play ID passed 2^63
   claim result.0.is_over() or result.0.is_waiting(flow)
   claim result.0.is_over() == (result.1 is :transfer(_, _, _) | :end(_))
   claim result.0.now == now and result.0.ahead.is_empty()
@@ -67,7 +67,7 @@ pub fn Call.is_over(self) -> Bool { @phase is :over }
 pub fn Call.handle(edit self, flow: Flow, event: Event) -> Action {
   proved require @is_waiting(flow)
   claim terminates
-  claim never panics except [Call.play, Call.count_failure]  // if a count passed 2^63
+  claim never panics except [Call.play]  // if a play ID passed 2^63
   claim fails == (old self).refuses(event)
   claim if fails { identical(self, old self) }
 
@@ -127,9 +127,12 @@ pub fn Call.handle(edit self, flow: Flow, event: Event) -> Action {
 
 fn Call.press(edit self, flow: Flow, key: Key) -> Action {
   proved require @is_waiting(flow)
+  claim never panics except [Call.play]
   claim if succeeds {
     @is_on_course((old self).stop_after(:key(key), flow), result)
   }
+
+  claim if (old self).is_failure(:key(key), flow) { @call_failures > old @call_failures }
 
   if @ahead.size >= max_keys_ahead { fail Refusal.too_many_keys }
   match flow.step(@at) {
@@ -148,8 +151,16 @@ fn Call.press(edit self, flow: Flow, key: Key) -> Action {
 
 fn Call.tick(edit self, flow: Flow, now: Moment) -> Action {
   proved require @is_waiting(flow)
+  claim never panics except [Call.play]
   claim if succeeds {
     @is_on_course((old self).stop_after(:tick(now), flow), result)
+  }
+
+  claim if (old self).is_failure(:tick(now), flow) { @call_failures > old @call_failures }
+  claim if (old self).awaits(:tick(now)) {
+    succeeds and (@is_over() or @distance(flow) < (old self).distance(flow))
+  } else {
+    identical(self, Call { ..old self, now: @now })
   }
 
   if now < @now { fail Refusal.clock_went_back }
@@ -168,8 +179,15 @@ fn Call.tick(edit self, flow: Flow, now: Moment) -> Action {
 
 fn Call.finish_prompt(edit self, flow: Flow, play_id: Int) -> Action {
   proved require @is_waiting(flow)
+  claim never panics except [Call.play]
   claim if succeeds {
     @is_on_course((old self).stop_after(:done(play_id), flow), result)
+  }
+
+  claim if (old self).awaits(:done(play_id)) {
+    @is_over() or @distance(flow) < (old self).distance(flow)
+  } else {
+    identical(self, old self)
   }
 
   // A prompt may end just as it's being replaced, and that says nothing about the new one.
@@ -209,7 +227,7 @@ fn Call.go_to(edit self, destination: Name?) {
 fn Call.run(edit self, flow: Flow) -> Action {
   proved require @is_moving(flow)
   claim terminates
-  claim never panics except [Call.play, Call.count_failure]
+  claim never panics except [Call.play]
   claim @is_over() or @is_waiting(flow)
   claim @accounts_for(old @used + old @ahead, flow)
   claim @now == old @now and transfers_only_if_open(result, flow, @now)
@@ -241,7 +259,7 @@ fn Call.run(edit self, flow: Flow) -> Action {
 // Takes one step, and returns none if the call can go straight on to another.
 fn Call.advance(edit self, flow: Flow) -> Action? {
   proved require @is_moving(flow)
-  claim never panics except [Call.play, Call.count_failure]
+  claim never panics except [Call.play]
   claim if result is none { @is_moving(flow) } else { @is_over() or @is_waiting(flow) }
   claim if result is none {
     @used + @ahead == old @used + old @ahead
@@ -316,8 +334,11 @@ fn Call.next_key(edit self) -> Key? {
 }
 
 fn Call.choose(edit self, flow: Flow, menu: Menu, key: Key) {
-  proved require @phase is :ready(_) and @digits.is_empty() and @has_only_typed_numbers(flow)
-  claim @has_only_typed_numbers(flow)
+  proved require @phase is :ready(_)
+    and flow.script.steps.get(@at) is some(:menu(here))
+    and identical(here, menu)
+  proved require @is_moving(flow)
+  claim @is_moving(flow) and @used == old @used + [key] and @ahead == old @ahead
   claim identical(@place(), (old self).place().after_choice(key, menu, flow))
   claim if menu.keys.get(key) is some(destination) { @at == destination and @phase is :ready(_) }
 
@@ -336,9 +357,9 @@ fn Call.ask_for_digits(edit self, number: Number) -> Action {
 
 fn Call.type_key(edit self, flow: Flow, number: Number, key: Key) {
   proved require @phase is :ready(_) and flow.script.steps.get(@at) == :number(number)
-  proved require @has_only_typed_numbers(flow)
+  proved require @is_moving(flow)
   claim identical(@place(), (old self).place().after_typing(key, number, flow))
-  claim @has_only_typed_numbers(flow)
+  claim @is_moving(flow) and @used == old @used + [key] and @ahead == old @ahead
 
   proof one_more_key(@numbers, @digits, @used, key, flow)
   @used = proof_only(@used + [key])
@@ -361,12 +382,16 @@ fn Call.type_key(edit self, flow: Flow, number: Number, key: Key) {
 fn Call.finish_number(edit self, flow: Flow, number: Number) {
   proved require @phase is not :stranded and flow.script.steps.get(@at) == :number(number)
   proved require were_typed(@numbers, @used, flow) and is_run_in(@digits, @used)
+  proved require @is_within_limit(flow)
   claim identical(@place(), (old self).place().after_number(number, flow))
-  claim were_typed(@numbers, @used, flow)
+  claim @is_moving(flow) and @used == old @used and @ahead == old @ahead
 
   digits = replace(edit @digits, [])
   if number.min_digits <= digits.size <= number.max_digits {
     @numbers[@at] = digits
+
+    // Without this step, the proof needs a long search.
+    prove identical(SpecMap.of(@numbers), SpecMap.of(old @numbers).with_entry(@at, old @digits))
     @go_to(number.next)
   } else {
     @count_failure(flow, number.retry, flow.script.prompts.mistake)
@@ -374,7 +399,8 @@ fn Call.finish_number(edit self, flow: Flow, number: Number) {
 }
 
 fn Call.count_failure(edit self, flow: Flow, retry: Retry, apology: Name) {
-  proved require @digits.is_empty() and @phase is not :stranded
+  proved require @digits.is_empty() and @phase is not :stranded and @is_within_limit(flow)
+  claim never panics
   claim identical(@place(), (old self).place().after_failure(apology, retry, flow))
 
   @call_failures += 1

@@ -27,6 +27,7 @@ spec fn Call.is_on_course(self, expected: Stop?, action: Action) -> Bool {
 
 // Whether the call has come to this stop, and the action tells the phone system so.
 spec fn Call.has_come_to(self, stop: Stop, action: Action) -> Bool {
+  opaque
   match stop {
     :hears(place, expected) =>
       action is :play(_, prompts) and prompts == expected and identical(@place(), place)
@@ -57,6 +58,7 @@ spec fn first_stop(flow: Flow, now: Moment) -> Stop {
 
 // Returns none if the event should make no difference that the caller can hear.
 spec fn Call.stop_after(self, event: Event, flow: Flow) -> Stop? {
+  opaque
   place = @place()
   step = try flow.script.steps.get(@at)
   match event {

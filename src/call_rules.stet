@@ -142,6 +142,7 @@ spec fn Call.has_only_typed_numbers(self, flow: Flow) -> Bool {
 
 // Whether each number is an unbroken run of these keys, of a length that its step asks for.
 spec fn were_typed(numbers: Map<Name, List<Digit>>, keys: [Key], flow: Flow) -> Bool {
+  opaque
   every name, digits in numbers {
     flow.script.steps.get(name) is some(:number(number))
       and number.min_digits <= digits.size <= number.max_digits
