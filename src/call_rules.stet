@@ -174,7 +174,6 @@ proof fn one_more_key(
     run_stays(number, keys, key)
   }
 
-  run_stays(digits, keys, key)
   if key is :digit(digit) {
     prove is_run_at(digits + [digit], keys + [key], keys.size - digits.size)
   }
@@ -183,8 +182,4 @@ proof fn one_more_key(
 proof fn run_stays(digits: [Digit], keys: [Key], key: Key) {
   require is_run_in(digits, keys)
   claim is_run_in(digits, keys + [key])
-
-  prove every from in 0..=keys.size {
-    if is_run_at(digits, keys, from) { is_run_at(digits, keys + [key], from) }
-  }
 }

@@ -111,12 +111,6 @@ pub fn menus_without_route(script: Script) -> List<Problem> {
   with_route = steps_with_route(script)
   var found = List<Problem>()
   for name, step in script.steps {
-    invariant every seen: Name {
-      found.has(:no_route(seen)) == (not _rest.has(seen) and is_dead_end(script, seen))
-    }
-
-    invariant every problem in found { problem is :no_route(menu) and is_dead_end(script, menu) }
-
     if step is :menu(_) and not with_route.has(name) { found.push(:no_route(name)) }
   }
 

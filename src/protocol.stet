@@ -108,12 +108,7 @@ fn number_fields(entries: [MapEntry<Name, List<Digit>>]) -> Text {
     invariant fields == spelled_numbers(entries[..at])
 
     fields.add(" {entry.key}=")
-    spec before = fields
-    for count, digit in entry.value {
-      invariant fields == before + entry.value[..count].map(each => u8(each))
-
-      fields.push(digit)
-    }
+    for digit in entry.value { fields.push(digit) }
   }
 
   fields

@@ -82,7 +82,6 @@ proof fn search_finds_routes(script: Script, found: [Name]) {
 
   prove every at, name in found { has_route(script, name) } by {
     found_has_route(script, found, at, at)
-    unfold has_route(script, name)
   }
 
   prove every name: Name {
@@ -94,6 +93,7 @@ proof fn search_finds_routes(script: Script, found: [Name]) {
   }
 }
 
+// Each step that was found leads to an earlier one, so its position limits the length of its route.
 proof fn found_has_route(script: Script, found: [Name], at: Int, moves: Int) {
   require is_search(script, found) and 0 <= at < found.size and at <= moves
   decreases at
