@@ -9,6 +9,11 @@
   the server's own clock. A phone system that stops ticking gets answers for the time it last gave.
 - **Is running out of tries a "route to a person"?** Here it isn't, or every menu would have one. The
   checking mode wants a route that a caller can choose.
+- **Should `silence_seconds` and `max_failures` have upper limits?** Here they don't, since SPEC.md gives
+  none. So a flow that allows years of silence passes the check, and keeps a silent caller that long.
+- **Can an earlier call's `done` or `key` arrive after the next `call` on its connection?** Here it's
+  taken that it can't. Play IDs start at 1 in each call, so such a `done 1` would end the new call's
+  first prompt, even a mandatory one.
 
 ## Rules that must always hold
 1. The keys that I press ahead are used once each, in the order that I pressed them, unless a mandatory
@@ -25,6 +30,7 @@
 - When the call's limit and a step's tries run out together, the call's limit wins, and `give_up` isn't followed.
 - The last failure at a step gets no apology, and an apology is skipped if another key is already waiting.
 - One tick counts as at most one silence, however far it moves the clock.
+- A number that was finished before a mandatory notice still goes with the transfer. The notice clears only unused keys.
 - A caller who comes back to a number step withdraws the number that they gave there before.
 - A number that's too long is heard out to its `#` or pause, so that its tail isn't taken for the next try. The 65th digit is a mistake at once.
 - After a number that ended at `max_digits`, a `#` is a key for the next step.

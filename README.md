@@ -72,13 +72,26 @@ A key cuts the prompt of a menu or a number short. Both may have a `retry`, with
 `check` lists missing destinations, menus with no choice of keys that leads to a person, loops of notices and closed departments, an unknown time zone and an operator that isn't a department. It exits with 0 if there are none, 1 if there are some, and 2 if the file isn't a flow. `serve` only warns of a menu with no route, and won't start with any of the others.
 
 ## What's proved, and what's tested
-These are proved, for every flow that loads and every sequence of events:
-- Keys are handed to the menus once each and in the order they were accepted, and only a mandatory notice drops any. They're only left waiting while a full notice plays. A key that a menu lists leads to the step that it names.
-- A call that reaches a mandatory notice plays it. Only its own `done` moves the call on, and no key outlasts it.
-- Every silence, wrong menu key, and `*` or misplaced `#` in a number is counted, and no call goes on past `max_failures`. A call that gets no more keys ends, as long as the phone system reports the end of each prompt and its clock moves on. The engine ends a call only by a transfer or a closing prompt.
-- A transfer is only to the line of a department whose hours cover the latest time that was reported, and not on its holidays. Turning that time into local time is only tested.
-- A flow passes the check only if every destination exists.
+**Proved of calls,** for every flow that loads and every sequence of events:
+- A call takes the course that's described above, from its start to its end. A key that a menu lists leads to the step that it names, each step gets its own tries, and a call that reaches an open department is transferred to it. src/call_course.stet states that course apart from the code.
+- Keys are handed to the menus once each and in the order they were accepted, and only a mandatory notice drops any before the call is over. They're only left waiting while a full notice plays.
+- A call that reaches a mandatory notice plays it. Only its own `done` moves the call on, and no waiting key outlasts it.
+- Every silence and mistake is counted, and no call goes on past `max_failures`. The engine ends a call only by a transfer or a closing prompt.
+- A call that gets no more keys ends, as long as the phone system sends `done` for each `play`, and its clock moves on. A call only ever waits for the ID of its latest `play`, which is new in that call, or for the step's `silence_seconds` from its latest `listen`.
+- A transfer is only to the line of a department whose hours cover the latest time that was reported, in the flow's time zone, and not on its holidays.
+- The numbers that go with a transfer are the digits that were typed at each step on the latest visit there, in order. Each is an unbroken run of the caller's keys, of a length that its step allows.
 
-The proof that calls end relies on notices and closed departments never looping, which is checked each time a flow is loaded.
+**Proved of the protocol:** each line is read as the request that it spells, and is answered once and in order. The reply spells out exactly what the engine decided, and `no_call`, `call_in_progress`, `clock_went_back` and `too_many_keys` change nothing.
 
-The rest is only tested. That includes which digits make up a number, when a silence begins and ends, each step's own tries, that an open department does get its calls, finding menus with no route to a person, reading flows and requests, and writing replies. Thousands of random calls and flows are compared with a plain model, and the built server is run with 300 callers at once and with a flow of 100,000 steps.
+**Proved of the check:** it exits with 0 only if every destination exists and every menu has a route to a person. The menus that it finds are exactly those with no route. A route ends at a department that has a shift on some day of the week, or at one that leaves its calls to such an operator. It needn't be open at the time of a given call.
+
+**Checked at run time:** the proof that calls end relies on notices and closed departments never looping. That's checked each time a flow is loaded.
+
+**Where the proofs stop.** They start from a flow that has been read and from whole lines, and end where a reply is handed to the connection. They take Stet's time zone rules and its reading of times as they are. These are only tested:
+- Reading the flow's file, with its defaults, and the command line.
+- Local time, including the days when clocks change.
+- That the check finds loops, that it passes a good flow, and the wording of its report.
+- That a real call can follow each route that the check finds.
+- Splitting input into lines, the limits on a line's length and on idle time, shutdown, and callers at the same time. Nothing tests `error server_full`.
+
+Thousands of random calls and flows are also compared with a plain model, and the built server is run with 300 callers at once and with a flow of 100,000 steps.
