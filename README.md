@@ -81,7 +81,7 @@ A key cuts the prompt of a menu or a number short. Both may have a `retry`, with
 - A transfer is only to the line of a department whose hours cover the latest time that was reported, in the flow's time zone, and not on its holidays.
 - The numbers that go with a transfer are the digits that were typed at each step on the latest visit there, in order. Each is an unbroken run of the caller's keys, of a length that its step allows.
 
-**Proved of the protocol:** each line is read as the request that it spells, and is answered once and in order. The reply spells out exactly what the engine decided, and `no_call`, `call_in_progress`, `clock_went_back` and `too_many_keys` change nothing.
+**Proved of the protocol:** each line is read as the request that it spells, and is answered once before the next is read. The reply spells out exactly what the engine decided, and `no_call`, `call_in_progress`, `clock_went_back` and `too_many_keys` change nothing.
 
 **Proved of the check:** it exits with 0 only if every destination exists and every menu has a route to a person. The menus that it finds are exactly those with no route. A route ends at a department that has a shift on some day of the week, or at one that leaves its calls to such an operator. It needn't be open at the time of a given call.
 
@@ -90,8 +90,8 @@ A key cuts the prompt of a menu or a number short. Both may have a `retry`, with
 **Where the proofs stop.** They start from a flow that has been read and from whole lines, and end where a reply is handed to the connection. They take Stet's time zone rules and its reading of times as they are. These are only tested:
 - Reading the flow's file, with its defaults, and the command line.
 - Local time, including the days when clocks change.
-- That the check finds loops, that it passes a good flow, and the wording of its report.
+- That the check finds loops, that a good flow passes it and loads, and the wording of its report.
 - That a real call can follow each route that the check finds.
-- Splitting input into lines, the limits on a line's length and on idle time, shutdown, and callers at the same time. Nothing tests `error server_full`.
+- Keeping a connection open, splitting its input into lines, the limits on a line's length and on idle time, shutdown, and callers at the same time. Nothing tests `error server_full`.
 
 Thousands of random calls and flows are also compared with a plain model, and the built server is run with 300 callers at once and with a flow of 100,000 steps.
