@@ -1,4 +1,5 @@
-import ./helpers { expect_dialogue, flow_of }
+import ./helpers { answer_line, expect_dialogue, flow_of }
+import ./protocol { Session }
 
 const bye = `"bye": {"type": "ending", "prompt": "thanks"}`
 
@@ -256,6 +257,21 @@ test "the late end of a prompt that was cut short doesn't end a mandatory notice
     "key 1 -> ok",
     "done 4 -> play 5 main",
   ])
+}
+
+test "the late end of an earlier call's prompt doesn't end a mandatory notice" {
+  steps = [
+    `"first": {"type": "notice", "kind": "mandatory", "prompt": "terms", "next": "agree"}`,
+    `"agree": {"type": "menu", "prompt": "agree", "keys": {"1": "night"}}`,
+    night_desk,
+  ]
+  flow = flow_of(steps.join(","))
+  var session = Session()
+  expect answer_line(edit session, flow, "call 2027-01-07T12:00:00Z") == "play 1 terms"
+  expect answer_line(edit session, flow, "hangup") == "ok"
+  expect answer_line(edit session, flow, "call 2027-01-07T12:00:01Z").ends_with(" terms")
+  expect answer_line(edit session, flow, "done 1") == "ok"
+  expect answer_line(edit session, flow, "key 1") == "ok"
 }
 
 test "silence is counted from the end of the prompt" {
