@@ -36,7 +36,7 @@ pub type Call {
   now: Moment,
   at: Name,
   phase: Phase = :ready(none),
-  play_id: Int = 0,
+  pub readonly play_id: Int = 0,
   ahead: List<Key> = [],     // The keys that haven't been used yet, oldest first.
   digits: List<Digit> = [],  // The number that's being typed.
   // The finished numbers, by the step that asked for them.

@@ -32,13 +32,17 @@ fn parse_time(text: Str) -> Moment? {
 }
 
 // A connection carries one call at a time.
-pub type Session { current: Call? = none }
+pub type Session {
+  current: Call? = none,
+  last_play_id: Int = 0,  // The latest that was sent on this connection, in any of its calls.
+}
 
 pub fn Session.new() -> Session { Session {} }
 
 // Whether the current call, if there is one, is in this flow and is waiting for an event.
 pub spec fn Session.follows(self, flow: Flow) -> Bool {
-  if @current is some(current) { current.is_waiting(flow) } else { true }
+  current = @current else return true
+  current.is_waiting(flow) and current.play_id == @last_play_id
 }
 
 pub fn Session.answer(edit self, flow: Flow, request: Request) -> Text {
@@ -46,43 +50,50 @@ pub fn Session.answer(edit self, flow: Flow, request: Request) -> Text {
   claim @follows(flow)
 
   // All that `call.start` and `Call.handle` claim is true of the reply, and of the call that's
-  // kept.
+  // kept. No play ID is sent twice, so no prompt is ended by the `done` of another, in any call.
   claim if request is :new_call(now) and old @current is none {
-    if call.start(flow, now) returns outcome { @passes_on(outcome, result) }
+    if call.start(flow, now) returns outcome {
+      @passes_on(outcome, result) and @repeats_no_play_id(outcome.1, old @last_play_id)
+    }
   }
 
   claim if request is :event(event)
       and old @current is some(current)
       and not current.refuses(event) {
-    if handled(current, flow, event) returns outcome { @passes_on(outcome, result) }
+    if handled(current, flow, event) returns outcome {
+      @passes_on(outcome, result) and @repeats_no_play_id(outcome.1, old @last_play_id)
+    }
   }
 
   claim if (old self).refusal(request) is some(reason) {
     result == "error " + reason and identical(self, old self)
   }
 
-  claim if request is :hang_up and old @current is not none { result == "ok" and @current is none }
+  claim if request is :hang_up and old @current is not none {
+    result == "ok" and @current is none and @last_play_id == old @last_play_id
+  }
 
   match request {
     :new_call(now) => {
       if @current is not none { return "error call_in_progress" }
       (started, action) = call.start(flow, now)
       if not started.is_over() { @current = started }
-      reply_for(action)
+      @reply(action)
     }
     :event(event) => {
       edit current = @current else return "error no_call"
       action = current.handle(flow, event) catch refusal { return "error {refusal.name}" }
       if current.is_over() { @current = none }
-      reply_for(action)
+      @reply(action)
     }
     :hang_up => if @current.take() is none { "error no_call" } else { "ok" }
   }
 }
 
-fn reply_for(action: Action) -> Text {
+fn Session.reply(edit self, action: Action) -> Text {
   claim result == spelling(action)
 
+  if action is :play(play_id, _) { @last_play_id = play_id }
   match action {
     :carry_on => "ok"
     :play(play_id, prompts) => "play {play_id} {prompts.join(" ")}"

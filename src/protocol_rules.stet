@@ -44,6 +44,12 @@ spec fn Session.passes_on(self, outcome: (Call, Action), reply: Str) -> Bool {
   is_kept and reply == spelling(action)
 }
 
+// Whether a `play` has a higher ID than all before it, and the session still knows the highest.
+spec fn Session.repeats_no_play_id(self, action: Action, highest_before: Int) -> Bool {
+  :play(play_id, _) = action else return @last_play_id == highest_before
+  play_id > highest_before and @last_play_id == play_id
+}
+
 spec fn Session.refusal(self, request: Request) -> Str? {
   current = @current else return if request is :new_call(_) { none } else { "no_call" }
   match request {
