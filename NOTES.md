@@ -11,9 +11,8 @@
   checking mode wants a route that a caller can choose.
 - **Should `silence_seconds` and `max_failures` have upper limits?** Here they don't, since SPEC.md gives
   none. So a flow that allows years of silence passes the check, and keeps a silent caller that long.
-- **Can an earlier call's `done` or `key` arrive after the next `call` on its connection?** Here it's
-  taken that it can't. Play IDs start at 1 in each call, so such a `done 1` would end the new call's
-  first prompt, even a mandatory one.
+- **Can an earlier call's `key` arrive after the next `call` on its connection?** Here it's taken that
+  it can't. A `key` doesn't name its call, so a late one would count as the new caller's.
 
 ## Rules that must always hold
 1. The keys that I press ahead are used once each, in the order that I pressed them, unless a mandatory

@@ -33,7 +33,7 @@ A connection carries one call at a time. Each request is a line, and gets one li
 |-|-|
 | `call TIME` | A call has come in. TIME is in RFC 3339 form, with its offset. |
 | `key K` | The caller pressed `0` to `9`, `*` or `#`. |
-| `done ID` | The `play` with that ID has finished. Any ID but the current one is ignored. |
+| `done ID` | The `play` with that ID has finished. Any ID but the current one is ignored. IDs never repeat on a connection, even from one call to the next. |
 | `tick TIME` | The time is now TIME. Send one about every second, during prompts too, since the server has no other clock. |
 | `hangup` | The caller has gone. |
 
@@ -77,7 +77,7 @@ A key cuts the prompt of a menu or a number short. Both may have a `retry`, with
 - Keys are handed to the menus once each and in the order they were accepted, and only a mandatory notice drops any before the call is over. They're only left waiting while a full notice plays.
 - A call that reaches a mandatory notice plays it. Only its own `done` moves the call on, and no waiting key outlasts it.
 - Every silence and mistake is counted, and no call goes on past `max_failures`. The engine ends a call only by a transfer or a closing prompt.
-- A call that gets no more keys ends, as long as the phone system sends `done` for each `play`, and its clock moves on. A call only ever waits for the ID of its latest `play`, which is new in that call, or for the step's `silence_seconds` from its latest `listen`.
+- A call that gets no more keys ends, as long as the phone system sends `done` for each `play`, and its clock moves on. A call only ever waits for the ID of its latest `play`, which is new on that connection, or for the step's `silence_seconds` from its latest `listen`.
 - A transfer is only to the line of a department whose hours cover the latest time that was reported, in the flow's time zone, and not on its holidays.
 - The numbers that go with a transfer are the digits that were typed at each step on the latest visit there, in order. Each is an unbroken run of the caller's keys, of a length that its step allows.
 

@@ -36,7 +36,7 @@ pub type Call {
   now: Moment,
   at: Name,
   phase: Phase = :ready(none),
-  pub readonly play_id: Int = 0,
+  pub readonly play_id: Int,
   ahead: List<Key> = [],     // The keys that haven't been used yet, oldest first.
   digits: List<Digit> = [],  // The number that's being typed.
   // The finished numbers, by the step that asked for them.
@@ -46,18 +46,19 @@ pub type Call {
   call_failures: Int = 0,
 }
 
-pub fn start(flow: Flow, now: Moment) -> (Call, Action) {
+// The call's play IDs carry on from `last_play_id`.
+pub fn start(flow: Flow, now: Moment, last_play_id: Int) -> (Call, Action) {
   claim terminates
   claim never panics except [Call.play]  // if a play ID passed 2^63
   claim result.0.is_over() or result.0.is_waiting(flow)
   claim result.0.is_over() == (result.1 is :transfer(_, _, _) | :end(_))
   claim result.0.now == now and result.0.ahead.is_empty()
   claim transfers_only_if_open(result.1, flow, now)
-  claim result.0.asks_for_what_it_awaits(result.1, 0, flow)
+  claim result.0.asks_for_what_it_awaits(result.1, last_play_id, flow)
   claim result.0.has_come_to(first_stop(flow, now), result.1)
   claim passes_on_only_typed_numbers(result.1, [], flow)
 
-  var call = Call { now, at: flow.script.start }
+  var call = Call { now, at: flow.script.start, play_id: last_play_id }
   action = call.run(flow)
   (call, action)
 }

@@ -1,5 +1,4 @@
-import ./helpers { answer_line, expect_dialogue, flow_of }
-import ./protocol { Session }
+import ./helpers { expect_dialogue, flow_of }
 
 const bye = `"bye": {"type": "ending", "prompt": "thanks"}`
 
@@ -33,11 +32,11 @@ test "a connection carries one call after another" {
     "call -> error call_in_progress",
     "hangup -> ok",
     "hangup -> error no_call",
-    "call -> play 1 welcome",
-    "done 1 -> play 2 outage",
-    "done 2 -> end thanks",
-    "done 2 -> error no_call",
-    "call -> play 1 welcome",
+    "call -> play 2 welcome",
+    "done 2 -> play 3 outage",
+    "done 3 -> end thanks",
+    "done 3 -> error no_call",
+    "call -> play 4 welcome",
   ])
 }
 
@@ -153,12 +152,12 @@ test "keys pressed ahead are used in order" {
     "key 1 -> ok",
     "key 2 -> ok",
     "done 1 -> transfer night 900",
-    "call -> play 1 welcome",
+    "call -> play 2 welcome",
     "key 2 -> ok",
     "key 1 -> ok",
-    "done 1 -> end thanks",
-    "call -> play 1 welcome",
-    "done 1 -> play 2 main",
+    "done 2 -> end thanks",
+    "call -> play 3 welcome",
+    "done 3 -> play 4 main",
   ])
 }
 
@@ -219,9 +218,9 @@ test "a key skips a skippable notice, and is still used" {
     "call -> play 1 welcome",
     "done 1 -> play 2 notice",
     "key 1 -> transfer night 900",
-    "call -> play 1 welcome",
+    "call -> play 3 welcome",
     "key 1 -> ok",
-    "done 1 -> transfer night 900",
+    "done 3 -> transfer night 900",
   ])
 }
 
@@ -265,13 +264,14 @@ test "the late end of an earlier call's prompt doesn't end a mandatory notice" {
     `"agree": {"type": "menu", "prompt": "agree", "keys": {"1": "night"}}`,
     night_desk,
   ]
-  flow = flow_of(steps.join(","))
-  var session = Session()
-  expect answer_line(edit session, flow, "call 2027-01-07T12:00:00Z") == "play 1 terms"
-  expect answer_line(edit session, flow, "hangup") == "ok"
-  expect answer_line(edit session, flow, "call 2027-01-07T12:00:01Z").ends_with(" terms")
-  expect answer_line(edit session, flow, "done 1") == "ok"
-  expect answer_line(edit session, flow, "key 1") == "ok"
+  expect_dialogue(flow_of(steps.join(",")), [
+    "call -> play 1 terms",
+    "hangup -> ok",
+    "call -> play 2 terms",
+    "done 1 -> ok",
+    "key 1 -> ok",
+    "done 2 -> play 3 agree",
+  ])
 }
 
 test "silence is counted from the end of the prompt" {

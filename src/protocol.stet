@@ -52,7 +52,7 @@ pub fn Session.answer(edit self, flow: Flow, request: Request) -> Text {
   // All that `call.start` and `Call.handle` claim is true of the reply, and of the call that's
   // kept. No play ID is sent twice, so no prompt is ended by the `done` of another, in any call.
   claim if request is :new_call(now) and old @current is none {
-    if call.start(flow, now) returns outcome {
+    if call.start(flow, now, old @last_play_id) returns outcome {
       @passes_on(outcome, result) and @repeats_no_play_id(outcome.1, old @last_play_id)
     }
   }
@@ -76,7 +76,7 @@ pub fn Session.answer(edit self, flow: Flow, request: Request) -> Text {
   match request {
     :new_call(now) => {
       if @current is not none { return "error call_in_progress" }
-      (started, action) = call.start(flow, now)
+      (started, action) = call.start(flow, now, @last_play_id)
       if not started.is_over() { @current = started }
       @reply(action)
     }
