@@ -172,6 +172,16 @@ test "a file that isn't a flow is refused" with scenarios {
   with_file(flow_with(steps), () => { expect run_command("check flow.json").exit_code == 2 })
 }
 
+test "a misspelled field is refused, whatever the environment says" with scenarios {
+  field = each("hours", "holidays", "closed", "kind", "give_up", "operator")
+  command = each("check flow.json", "serve flow.json --listen 127.0.0.1:8090")
+  with_file(carrier_flow.replace("\"{field}\":", "\"{field}z\":"), () => {
+    process = scenarios.start_command("STET_UNKNOWN_KEYS=warn {command}")
+    expect process.wait_for_exit(5s) == 2
+    expect process.stderr().contains("{field}z")
+  })
+}
+
 test "a flow with no route to a person is still served" with scenarios {
   with_server(flow_with(`"main": {"type": "menu", "prompt": "p", "keys": {}}`), () => {
     expect scenarios.Checkpoint {}.was_logged("main: no choice of keys leads to a person")
