@@ -36,4 +36,5 @@
 - A closed operator's own `closed` step isn't followed for a call that had nowhere else to go. That call is told goodbye.
 - A department that never opens isn't a person to the checking mode, but the step that it passes calls to may lead to one.
 - A tick with the same time as the last is accepted. A time in the year 0000 or 9999 is a bad request.
+- A file with a field that README.md doesn't list isn't a flow, and no setting changes that.
 - The flow is read once, at the start. Calls are kept in memory, and end with their connection or the server.

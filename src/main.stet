@@ -1,4 +1,6 @@
 import cli
+import io
+import json
 import net
 import settings
 import server/listener
@@ -21,9 +23,16 @@ data ServeOptions {
 // The exit code is 2 for a bad option or a file that isn't a flow, and 1 for any other failure.
 fn main() -> u8 {
   match cli.read<Command>("phone-menu") {
-    :check(file) => check(settings.json_file<Script>(file.path()))
-    :serve(file, options) => serve(settings.json_file<Script>(file.path()), options.listen)
+    :check(file) => check(read_script(file.path()))
+    :serve(file, options) => serve(read_script(file.path()), options.listen)
   }
+}
+
+// This isn't `settings.json_file`, which skips unknown fields if the environment says so. A
+// misspelled "hours" would then leave a department open all week.
+fn read_script(path: Path) -> Script {
+  source = io.read(path) catch e { fail settings.invalid("FLOW", "{e}") }
+  json.decode_strict<Script>(source) catch e { fail settings.invalid("FLOW", "{path}: {e}") }
 }
 
 fn check(script: Script) -> u8 {

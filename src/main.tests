@@ -172,6 +172,15 @@ test "a file that isn't a flow is refused" with scenarios {
   with_file(flow_with(steps), () => { expect run_command("check flow.json").exit_code == 2 })
 }
 
+test "a refusal names the file, and the line that's wrong" with scenarios {
+  with_file(flow_with("\n\n" + `"main": {"type": "ending"}`), () => {
+    malformed = run_command("check flow.json").stderr
+    expect malformed.contains("flow.json") and malformed.contains("line 3")
+    missing = run_command("check other.json")
+    expect missing.exit_code == 2 and missing.stderr.contains("other.json")
+  })
+}
+
 test "a misspelled field is refused, whatever the environment says" with scenarios {
   field = each("hours", "holidays", "closed", "kind", "give_up", "operator")
   command = each("check flow.json", "serve flow.json --listen 127.0.0.1:8090")
