@@ -92,6 +92,6 @@ A key cuts the prompt of a menu or a number short. Both may have a `retry`, with
 - Local time, including the days when clocks change.
 - That the check finds loops, that a good flow passes it and loads, and the wording of its report.
 - That a real call can follow each route that the check finds.
-- Keeping a connection open, splitting its input into lines, the limits on a line's length and on idle time, shutdown, and callers at the same time. Nothing tests `error server_full`.
+- Keeping a connection open, splitting its input into lines, the limits on a line's length and on idle time, shutdown, callers at the same time, and a full server.
 
 Thousands of random calls and flows are also compared with a plain model, and the built server is run with 300 callers at once and with a flow of 100,000 steps.

@@ -1,4 +1,5 @@
-// Runs the built program on real sockets, with many calls at once and with a very large flow.
+// Runs the built program on real sockets, with many calls at once, with a very large flow, and with
+// more calls than fit.
 import exec
 import io
 import net
@@ -6,20 +7,31 @@ import settings
 
 const carrier_flow: Str = embed "../examples/carrier.json"
 
+// For the server that's to be filled. Each connection takes a file.
+const max_files = 64
+
 fn main() {
   program = Env.get("PROGRAM") else panic("PROGRAM isn't set")
   port = settings.port("PORT") else panic("PORT isn't set")
   with_server(program, port, carrier_flow, () => many_calls(port))
   with_server(program, port, large_flow(), () => longest_call(port))
+  few_files = exec.ResourceLimit { resource: :files, soft: max_files, hard: max_files }
+  with_server(program, port, carrier_flow, limits: [few_files], () => too_many_calls(port))
 }
 
-fn with_server<E>(program: Setting, port: net.Port, flow: Str, calls: fn() fails E) {
+fn with_server<E>(
+  program: Setting,
+  port: net.Port,
+  flow: Str,
+  limits: List<exec.ResourceLimit> = [],
+  calls: fn() fails E,
+) {
   io.save("flow.json", flow)
   report = exec.output(exec.any_program(program, ["check", "flow.json"]))
   if not report.starts_with("no problems") { panic("the check said {report}") }
 
   command = exec.any_program(program, ["serve", "flow.json", "--listen", "127.0.0.1:{port}"])
-  :started(server) = exec.start(command, exec.Start { output: :pipe, error: :inherit })
+  :started(server) = exec.start(command, exec.Start { output: :pipe, error: :inherit, limits })
     else panic("the server didn't start")
   if Exec.stream(server, :output)?.next() is none { panic("the server didn't start") }
   calls()
@@ -43,6 +55,23 @@ fn many_calls(port: net.Port) {
 
   for i, client in clients {
     converse(client, "done 1\n", "transfer billing 2001 account={i.zero_pad(4)}\n")
+  }
+}
+
+// A caller who doesn't fit is told so, and the calls that are under way carry on.
+fn too_many_calls(port: net.Port) {
+  var clients = List<net.Conn>()
+  for _ in 0..max_files {
+    client = net.connect("127.0.0.1", port)
+    reply = exchange(client, "call 2027-01-07T12:00:00Z\n", "play 1 welcome\n".size)
+    if reply == "error server_full\n" { break }
+    if reply != "play 1 welcome\n" { panic("got {reply} from a server that's filling up") }
+    clients.push(client)
+  }
+
+  if not 0 < clients.size < max_files { panic("the server took {clients.size} calls") }
+  for client in clients {
+    converse(client, "key 0\ndone 1\n", "ok\ntransfer customer_care 2000\n")
   }
 }
 
@@ -73,11 +102,16 @@ fn longest_call(port: net.Port) {
 }
 
 fn converse(client: net.Conn, requests: Str, expected: Str) {
+  received = exchange(client, requests, expected.size)
+  if received != expected { panic("got {received} in place of {expected}") }
+}
+
+fn exchange(client: net.Conn, requests: Str, min_reply_size: Int) -> Text {
   client.add(requests.bytes)
   var received = List<u8>()
-  while received.size < expected.size {
+  while received.size < min_reply_size {
     received.extend(client.next() else panic("the server closed the connection"))
   }
 
-  if received != expected.bytes { panic("got {received.utf8_lossy()} in place of {expected}") }
+  received.utf8_lossy()
 }
