@@ -1,8 +1,17 @@
 # Notes
 
 ## Open questions
+- **Should a pause end a number that's typed ahead?** Here it doesn't, since waiting keys keep their order
+  but not their times. In the example flow, a caller who types 1 and 4821 during the welcome, waits, and
+  presses 2 for the next menu has given the account 48212. Keeping each key's time would mend that, but
+  would cut the number of a caller who stops to listen.
+- **Should a silence be timed from the tick before a key, or the tick after?** Here it's the one before,
+  which is exact if the phone system ticks just before each `key` and `done`. If it only ticks each second,
+  a caller gets up to a second less than `silence_seconds`, and with a value of 1 any tick ends a number
+  that's being typed. Timing from the tick after would make each silence up to one tick too long instead.
 - **Should a wrong key throw away the keys pressed after it?** Many phone menus do that. SPEC.md lets
-  only a mandatory notice clear keys, so here each later key is the caller's next try.
+  only a mandatory notice clear keys, so here each later key is the caller's next try. So 12*3456# gives
+  the number 3456, and a caller who typed it ahead hears no apology.
 - **Does a mandatory notice also clear the keys pressed while it plays?** Here it does, so that no key
   answers a question before the caller has heard the notice.
 - **Whose clock says that a department is closed?** Here it's the phone system's latest tick, and never

@@ -34,7 +34,7 @@ A connection carries one call at a time. Each request is a line, and gets one li
 | `call TIME` | A call has come in. TIME is in RFC 3339 form, with its offset. |
 | `key K` | The caller pressed `0` to `9`, `*` or `#`. |
 | `done ID` | The `play` with that ID has finished. Any ID but the current one is ignored. IDs never repeat on a connection, even from one call to the next. |
-| `tick TIME` | The time is now TIME. Send one about every second, during prompts too, since the server has no other clock. |
+| `tick TIME` | The time is now TIME. Send one about every second, during prompts too, since the server has no other clock. A `key` or a `done` is taken to happen at the latest tick, so unless a tick comes just before it, the silence after it is cut short by the difference. |
 | `hangup` | The caller has gone. |
 
 | Reply | What the phone system does |
@@ -46,14 +46,14 @@ A connection carries one call at a time. Each request is a line, and gets one li
 | `end PROMPT` | Plays the prompt and hangs up. The call is over. |
 | `error REASON` | Nothing has changed. REASON is `no_call`, `call_in_progress`, `clock_went_back`, or `too_many_keys` if 256 are already waiting. |
 
-The server closes the connection after `error bad_request` (a line that isn't a request, or is over 256 bytes), after `error server_full`, and after 60 seconds with no request.
+The server closes the connection after `error bad_request` (a line that isn't a request, or is over 256 bytes), after `error server_full`, and after 60 seconds in which nothing arrives.
 
 ## The flow
 A flow is a JSON file, such as [examples/carrier.json](examples/carrier.json). Names of steps, prompts and lines are single words.
 
 | Field | Meaning |
 |-|-|
-| `time_zone` | The zone of all opening hours, such as `Europe/London`. Zone rules are built into the program. |
+| `time_zone` | The zone of all opening hours, such as `Europe/London`. Zone rules are built into the program, so if a country changes them, build it again with a Stet that has the new ones. |
 | `start`, `steps` | The name of the first step, and each step by its name. |
 | `operator` | Optional. A call with nowhere else to go is transferred to this department if it's open, and is otherwise told goodbye. |
 | `max_failures` | A call has nowhere else to go after this many silences and mistakes in all. The default is 10. |
@@ -63,7 +63,7 @@ Each step has a `type`:
 
 - **`notice`** plays `prompt` and goes to `next`. Its `kind` says what keys do. They cut a `skippable` notice short (the default) and are then used. They wait for a `full` one to end. A `mandatory` one plays in full, and clears every key pressed before its end.
 - **`menu`** plays `prompt`, and `keys` gives the step for each key. Any other key is a mistake.
-- **`number`** plays `prompt`, collects from `min_digits` to `max_digits` digits (64 at most) and goes to `next`. A number ends at `#` or a pause, and with `"wait_for_hash": false` at `max_digits` too. A wrong length or a `*` is a mistake.
+- **`number`** plays `prompt`, collects from `min_digits` to `max_digits` digits (64 at most) and goes to `next`. A number ends at `#` or a pause of `silence_seconds`, and with `"wait_for_hash": false` at `max_digits` too. A pause among keys that wait for a full notice doesn't count. A wrong length or a `*` is a mistake.
 - **`department`** transfers to `line` if it's open. Otherwise the call goes to `closed`, or has nowhere to go if that's left out. Without `hours` it's open all week. A shift runs from `from` until just before `to`, within one day, so split a night shift at `24:00`. It's closed all day on its `holidays`.
 - **`ending`** plays `prompt` and hangs up.
 
@@ -77,9 +77,10 @@ A key cuts the prompt of a menu or a number short. Both may have a `retry`, with
 - Keys are handed to the menus once each and in the order they were accepted, and only a mandatory notice drops any before the call is over. They're only left waiting while a full notice plays.
 - A call that reaches a mandatory notice plays it. Only its own `done` moves the call on, and no waiting key outlasts it.
 - Every silence and mistake is counted, and no call goes on past `max_failures`. The engine ends a call only by a transfer or a closing prompt.
-- A call that gets no more keys ends, as long as the phone system sends `done` for each `play`, and its clock moves on. A call only ever waits for the ID of its latest `play`, which is new on that connection, or for the step's `silence_seconds` from its latest `listen`.
+- A call that gets no more keys ends, as long as the phone system sends `done` for each `play`, and its clock reaches the end of each silence. That sets no time limit, since a flow may ask for a silence of any length, even one that no tick can reach.
+- A call only ever waits for the ID of its latest `play`, which is new on that connection, or for the step's `silence_seconds` from the last time that was reported before its latest `listen`.
 - A transfer is only to the line of a department whose hours cover the latest time that was reported, in the flow's time zone, and not on its holidays.
-- The numbers that go with a transfer are the digits that were typed at each step on the latest visit there, in order. Each is an unbroken run of the caller's keys, of a length that its step allows.
+- The numbers that go with a transfer are the digits that were typed at each step on the latest visit there, in order. Each is an unbroken run of the keys that were accepted, of a length that its step allows.
 
 **Proved of the protocol:** each line is read as the request that it spells, and is answered once before the next is read. The reply spells out exactly what the engine decided, and `no_call`, `call_in_progress`, `clock_went_back` and `too_many_keys` change nothing.
 
