@@ -1,3 +1,4 @@
+import json
 import ./helpers { expect_dialogue, flow_of }
 
 const bye = `"bye": {"type": "ending", "prompt": "thanks"}`
@@ -399,4 +400,79 @@ test "a silence too long for the calendar never runs out, and keys still work" {
     "tick 9998-12-31T23:59:59Z -> ok",
     "key 2 -> transfer night 900",
   ])
+}
+
+const carrier_json: Str = embed "../examples/carrier.json"
+
+// Calls the example flow, whose welcome is a full notice. In its menu, 1 asks for an account of 4
+// to 8 digits, which a pause of 8 seconds ends. In the menu after that, 2 is billing.
+fn expect_carrier_call(dialogue: [Text]) {
+  flow = Flow(json.decode_strict<script.Script>(carrier_json))
+  expect_dialogue(flow, ["call 10:00:00 -> play 1 welcome"] + dialogue.map(line => line[..]))
+}
+
+fn ahead(keys: Str) -> List<Text> { keys.bytes.map(key => "key {Char(key)} -> ok") }
+
+test "a pause ends a number that's typed ahead" {
+  pause: List<Text> = ["tick 10:00:{each("10", "08")} -> ok"]
+  expect_carrier_call(
+    ahead("14821") + pause + ["key 2 -> ok", "done 1 -> transfer billing 2001 account=4821"]
+  )
+}
+
+test "a shorter wait doesn't end a number that's typed ahead" {
+  expect_carrier_call(
+    ahead("14821") + [
+      "tick 10:00:07 -> ok",
+      "key 2 -> ok",
+      "done 1 -> listen",
+      "tick 10:00:14 -> ok",
+      "tick 10:00:15 -> play 2 bills_menu",
+      "key 2 -> transfer billing 2001 account=48212",
+    ]
+  )
+}
+
+test "a number whose pause passed during a notice ends with the notice" {
+  expect_carrier_call(
+    ahead("14821") + [
+      "tick 10:00:{each("20", "08")} -> ok",
+      "done 1 -> play 2 bills_menu",
+      "key 2 -> transfer billing 2001 account=4821",
+    ]
+  )
+}
+
+test "only the rest of a pause is waited for after a notice" {
+  expect_carrier_call(
+    ahead("14821") + [
+      "tick 10:00:05 -> ok",
+      "done 1 -> listen",
+      "tick 10:00:07 -> ok",
+      "tick 10:00:08 -> play 2 bills_menu",
+    ]
+  )
+}
+
+test "a number that a pause leaves too short is a mistake, and the next key begins the next try" {
+  (keys, reply) = each(
+    ("5566#2", "transfer billing 2001 account=5566"),
+    ("", "play 2 not_valid enter_account_then_hash"),
+  )
+  expect_carrier_call(ahead("148") + ["tick 10:00:10 -> ok"] + ahead(keys) + ["done 1 -> {reply}"])
+}
+
+test "a wait before a number's first digit or a menu's key means nothing among waiting keys" {
+  start = ahead("1") + ["tick 10:00:30 -> ok"]
+  expect_carrier_call(start + ["done 1 -> play 2 enter_account_then_hash"])
+  expect_carrier_call(
+    start
+      + ahead("4821#")
+      + ["tick 10:00:50 -> ok", "key 2 -> ok", "done 1 -> transfer billing 2001 account=4821"]
+  )
+}
+
+test "a hash or a star after a pause is a key for the next step" {
+  (key, reply) = each(("#", "play 2 not_valid bills_menu"), ("*", "play 2 main_menu"))
+  expect_carrier_call(ahead("14821") + ["tick 10:00:10 -> ok"] + ahead(key) + ["done 1 -> {reply}"])
 }
