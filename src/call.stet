@@ -24,6 +24,9 @@ pub type Action =
   | transfer(department: Name, line: Name, numbers: Map<Name, List<Digit>>)
   | end(prompt: Name)  // play it, and hang up
 
+// A key counts as pressed at the latest tick.
+data Press { key: Key, time: Moment }
+
 // A call is only `ready` or `stranded` while it's handling an event.
 type Phase =
   | ready(apology: Name?)  // The step has yet to run, or to run again after a failure.
@@ -37,11 +40,11 @@ pub type Call {
   at: Name,
   phase: Phase = :ready(none),
   pub readonly play_id: Int,
-  ahead: List<Key> = [],     // The keys that haven't been used yet, oldest first.
+  ahead: List<Press> = [],   // The keys that haven't been used yet, oldest first.
   digits: List<Digit> = [],  // The number that's being typed.
   // The finished numbers, by the step that asked for them.
   numbers: Map<Name, List<Digit>> = Map(),
-  used: ProofOnly<List<Key>> = proof_only([]),  // Every key that a step has acted on, in order.
+  used: ProofOnly<List<Press>> = proof_only([]),  // Every key that a step has acted on, in order.
   step_failures: Int = 0,
   call_failures: Int = 0,
 }
@@ -80,7 +83,9 @@ pub fn Call.handle(edit self, flow: Flow, event: Event) -> Action {
   claim @is_over() == (succeeds and result is :transfer(_, _, _) | :end(_))
 
   // Keys are used once each and in order, and only a mandatory notice drops any.
-  claim if succeeds { @accounts_for(old @used + old @ahead + keys_in(event), flow) }
+  claim if succeeds {
+    @accounts_for(old @used + old @ahead + presses_in(event, old @now), flow)
+  }
 
   // Nothing but its own end interrupts a mandatory notice, and no key outlasts it.
   claim if succeeds and (old self).is_hearing(:mandatory, flow) and event != :done(old @play_id) {
@@ -112,7 +117,7 @@ pub fn Call.handle(edit self, flow: Flow, event: Event) -> Action {
     }
   }
 
-  // No number is made up, or put together from digits that the caller didn't press in a row.
+  // No number is made up, or put together from digits that had another key or a pause between them.
   claim if succeeds { passes_on_only_typed_numbers(result, @used, flow) }
 
   // Nobody is transferred to a department that's closed at the latest time that was reported.
@@ -139,11 +144,11 @@ fn Call.press(edit self, flow: Flow, key: Key) -> Action {
   match flow.step(@at) {
     :notice(Notice { kind: :mandatory, .. }) => :carry_on
     :notice(Notice { kind: :full, .. }) => {
-      @ahead.push(key)
+      @ahead.push(Press { key, time: @now })
       :carry_on
     }
     else => {
-      @ahead.push(key)
+      @ahead.push(Press { key, time: @now })
       @phase = :ready(none)
       @run(flow)
     }
@@ -300,13 +305,13 @@ fn Call.advance(edit self, flow: Flow) -> Action? {
   match flow.step(@at) {
     :notice(notice) => @give_notice(notice)
     :menu(menu) => {
-      key = @next_key() else return @play(menu.prompt)
-      @choose(flow, menu, key)
+      press = @next_press() else return @play(menu.prompt)
+      @choose(flow, menu, press)
       none
     }
     :number(number) => {
-      key = @next_key() else return @ask_for_digits(number)
-      @type_key(flow, number, key)
+      press = @next_press() else return @ask_for_digits(number)
+      @type_key(flow, number, press)
       none
     }
     :department(department) => {
@@ -330,22 +335,24 @@ fn Call.give_notice(edit self, notice: Notice) -> Action? {
   @play(notice.prompt)
 }
 
-fn Call.next_key(edit self) -> Key? {
+fn Call.next_press(edit self) -> Press? {
   if @ahead.is_empty() { none } else { @ahead.remove(0) }
 }
 
-fn Call.choose(edit self, flow: Flow, menu: Menu, key: Key) {
+fn Call.choose(edit self, flow: Flow, menu: Menu, press: Press) {
   proved require @phase is :ready(_)
     and flow.script.steps.get(@at) is some(:menu(here))
     and identical(here, menu)
   proved require @is_moving(flow)
-  claim @is_moving(flow) and @used == old @used + [key] and @ahead == old @ahead
-  claim identical(@place(), (old self).place().after_choice(key, menu, flow))
-  claim if menu.keys.get(key) is some(destination) { @at == destination and @phase is :ready(_) }
+  claim @is_moving(flow) and @used == old @used + [press] and @ahead == old @ahead
+  claim identical(@place(), (old self).place().after_choice(press.key, menu, flow))
+  claim if menu.keys.get(press.key) is some(destination) {
+    @at == destination and @phase is :ready(_)
+  }
 
-  proof one_more_key(@numbers, @digits, @used, key, flow)
-  @used = proof_only(@used + [key])
-  if menu.keys.get(key) is some(destination) {
+  proof numbers_stay(@numbers, @used, press, flow)
+  @used = proof_only(@used + [press])
+  if menu.keys.get(press.key) is some(destination) {
     @go_to(destination)
   } else {
     @count_failure(flow, menu.retry, flow.script.prompts.mistake)
@@ -356,15 +363,16 @@ fn Call.ask_for_digits(edit self, number: Number) -> Action {
   if @digits.is_empty() { @play(number.prompt) } else { @listen(number.retry) }
 }
 
-fn Call.type_key(edit self, flow: Flow, number: Number, key: Key) {
+fn Call.type_key(edit self, flow: Flow, number: Number, press: Press) {
   proved require @phase is :ready(_) and flow.script.steps.get(@at) == :number(number)
   proved require @is_moving(flow)
-  claim identical(@place(), (old self).place().after_typing(key, number, flow))
-  claim @is_moving(flow) and @used == old @used + [key] and @ahead == old @ahead
+  claim identical(@place(), (old self).place().after_typing(press.key, number, flow))
+  claim @is_moving(flow) and @used == old @used + [press] and @ahead == old @ahead
 
-  proof one_more_key(@numbers, @digits, @used, key, flow)
-  @used = proof_only(@used + [key])
-  match key {
+  proof numbers_stay(@numbers, @used, press, flow)
+  proof one_more_key(@digits, @used, press, number)
+  @used = proof_only(@used + [press])
+  match press.key {
     :digit(digit) => {
       @digits.push(digit)
 
@@ -382,7 +390,7 @@ fn Call.type_key(edit self, flow: Flow, number: Number, key: Key) {
 
 fn Call.finish_number(edit self, flow: Flow, number: Number) {
   proved require @phase is not :stranded and flow.script.steps.get(@at) == :number(number)
-  proved require were_typed(@numbers, @used, flow) and is_run_in(@digits, @used)
+  proved require were_typed(@numbers, @used, flow) and is_run_in(@digits, @used, number)
   proved require @is_within_limit(flow)
   claim identical(@place(), (old self).place().after_number(number, flow))
   claim @is_moving(flow) and @used == old @used and @ahead == old @ahead

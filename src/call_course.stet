@@ -7,7 +7,7 @@ part of call
 spec data Place {
   at: Name?,  // This is none if the call has nowhere to go.
   apology: Name? = none,
-  keys: List<Key> = [],
+  keys: List<Press> = [],
   digits: List<Digit> = [],
   numbers: SpecMap<Name, List<Digit>> = SpecMap<Name, List<Digit>>(),
   failures_here: Int = 0,
@@ -64,7 +64,7 @@ spec fn Call.stop_after(self, event: Event, flow: Flow) -> Stop? {
   match event {
     :key(key) => {
       if step is :notice(notice) and notice.kind is not :skippable { return none }
-      Place { ..place, keys: place.keys + [key] }.next_stop(flow, @now)
+      Place { ..place, keys: place.keys + [Press { key, time: @now }] }.next_stop(flow, @now)
     }
     :done(_) => {
       if not @awaits(event) { return none }
@@ -93,12 +93,13 @@ spec fn Place.next_stop(self, flow: Flow, now: Moment) -> Stop {
       :skippable | :full => @prompted(notice.prompt)
     }
     :menu(menu) => {
-      key = @keys.first() else return @prompted(menu.prompt)
-      Place { ..self, keys: @keys[1..] }.after_choice(key, menu, flow).next_stop(flow, now)
+      press = @keys.first() else return @prompted(menu.prompt)
+      Place { ..self, keys: @keys[1..] }.after_choice(press.key, menu, flow).next_stop(flow, now)
     }
     :number(number) => {
-      if @keys.first() is some(key) {
-        Place { ..self, keys: @keys[1..] }.after_typing(key, number, flow).next_stop(flow, now)
+      if @keys.first() is some(press) {
+        Place { ..self, keys: @keys[1..] }.after_typing(press.key, number, flow)
+          .next_stop(flow, now)
       } else if @digits.is_empty() {
         @prompted(number.prompt)
       } else {

@@ -52,13 +52,13 @@ pub spec fn Call.refuses(self, event: Event) -> Bool {
   }
 }
 
-spec fn keys_in(event: Event) -> [Key] {
-  if event is :key(key) { [key] } else { [] }
+spec fn presses_in(event: Event, now: Moment) -> [Press] {
+  if event is :key(key) { [Press { key, time: now }] } else { [] }
 }
 
 // Whether these are exactly the keys that were used, followed by those that are waiting. A
 // mandatory notice may have dropped some from the end.
-spec fn Call.accounts_for(self, keys: [Key], flow: Flow) -> Bool {
+spec fn Call.accounts_for(self, keys: [Press], flow: Flow) -> Bool {
   if @is_hearing(:mandatory, flow) { @used.is_prefix_of(keys) } else { @used + @ahead == keys }
 }
 
@@ -100,7 +100,7 @@ spec fn Call.is_failure(self, event: Event, flow: Flow) -> Bool {
 }
 
 spec fn Call.is_about_to_fail(self, flow: Flow) -> Bool {
-  @phase is :ready(_) and @ahead.first() is some(key) and @is_wrong_key(key, flow)
+  @phase is :ready(_) and @ahead.first() is some(press) and @is_wrong_key(press.key, flow)
 }
 
 spec fn Call.is_wrong_key(self, key: Key, flow: Flow) -> Bool {
@@ -131,55 +131,68 @@ spec fn Call.distance(self, flow: Flow) -> (Int, Int, Int, Int) {
   (failures_left, input_left, flow.ranks.of(@at), stages_left)
 }
 
-spec fn passes_on_only_typed_numbers(action: Action, keys: [Key], flow: Flow) -> Bool {
+spec fn passes_on_only_typed_numbers(action: Action, keys: [Press], flow: Flow) -> Bool {
   if action is :transfer(_, _, numbers) { were_typed(numbers, keys, flow) } else { true }
 }
 
 // The number that's being typed is the last of the keys that were used.
 spec fn Call.has_only_typed_numbers(self, flow: Flow) -> Bool {
-  were_typed(@numbers, @used, flow) and is_run_at(@digits, @used, @used.size - @digits.size)
+  if not were_typed(@numbers, @used, flow) { return false }
+  some(:number(number)) = flow.script.steps.get(@at) else return true
+  is_run_at(@digits, @used, @used.size - @digits.size, number)
 }
 
 // Whether each number is an unbroken run of these keys, of a length that its step asks for.
-spec fn were_typed(numbers: Map<Name, List<Digit>>, keys: [Key], flow: Flow) -> Bool {
+spec fn were_typed(numbers: Map<Name, List<Digit>>, keys: [Press], flow: Flow) -> Bool {
   opaque
   every name, digits in numbers {
     flow.script.steps.get(name) is some(:number(number))
       and number.min_digits <= digits.size <= number.max_digits
-      and is_run_in(digits, keys)
+      and is_run_in(digits, keys, number)
   }
 }
 
-spec fn is_run_in(digits: [Digit], keys: [Key]) -> Bool {
-  any from in 0..=keys.size { is_run_at(digits, keys, from) }
+spec fn is_run_in(digits: [Digit], keys: [Press], number: Number) -> Bool {
+  any from in 0..=keys.size { is_run_at(digits, keys, from, number) }
 }
 
-spec fn is_run_at(digits: [Digit], keys: [Key], from: Int) -> Bool {
+// A run is broken by any other key, and by a wait of the step's `silence_seconds` or more.
+spec fn is_run_at(digits: [Digit], keys: [Press], from: Int, number: Number) -> Bool {
   0 <= from <= keys.size - digits.size
-    and every i, digit in digits { keys[from + i] == :digit(digit) }
+    and (every i, digit in digits { keys[from + i].key == :digit(digit) })
+    and every i in from + 1..from + digits.size { follows_promptly(keys[i - 1], keys[i], number) }
 }
 
-proof fn one_more_key(
-  numbers: Map<Name, List<Digit>>,
-  digits: [Digit],
-  keys: [Key],
-  key: Key,
-  flow: Flow,
-) {
-  require were_typed(numbers, keys, flow) and is_run_at(digits, keys, keys.size - digits.size)
-  claim were_typed(numbers, keys + [key], flow) and is_run_in(digits, keys + [key])
-  claim if key is :digit(digit) { is_run_in(digits + [digit], keys + [key]) }
+spec fn follows_promptly(first: Press, second: Press, number: Number) -> Bool {
+  second.time.micros() - first.time.micros() < number.retry.silence_seconds * 1_000_000
+}
 
-  prove every _, number in numbers { is_run_in(number, keys + [key]) } by {
-    run_stays(number, keys, key)
+proof fn one_more_key(digits: [Digit], keys: [Press], press: Press, number: Number) {
+  require is_run_at(digits, keys, keys.size - digits.size, number)
+  require digits.is_empty() or follows_promptly(keys[keys.size - 1], press, number)
+  claim is_run_in(digits, keys + [press], number)
+  claim if press.key is :digit(digit) {
+    is_run_at(digits + [digit], keys + [press], keys.size - digits.size, number)
   }
 
-  if key is :digit(digit) {
-    prove is_run_at(digits + [digit], keys + [key], keys.size - digits.size)
+  run_stays(digits, keys, press, number)
+}
+
+proof fn numbers_stay(numbers: Map<Name, List<Digit>>, keys: [Press], press: Press, flow: Flow) {
+  require were_typed(numbers, keys, flow)
+  claim were_typed(numbers, keys + [press], flow)
+
+  prove every name, digits in numbers {
+    flow.script.steps.get(name) is some(:number(number))
+      and is_run_in(digits, keys + [press], number)
+  } by {
+    if flow.script.steps.get(name) is some(:number(number)) {
+      run_stays(digits, keys, press, number)
+    }
   }
 }
 
-proof fn run_stays(digits: [Digit], keys: [Key], key: Key) {
-  require is_run_in(digits, keys)
-  claim is_run_in(digits, keys + [key])
+proof fn run_stays(digits: [Digit], keys: [Press], press: Press, number: Number) {
+  require is_run_in(digits, keys, number)
+  claim is_run_in(digits, keys + [press], number)
 }

@@ -6,7 +6,7 @@ import ./flow { Flow }
 import ./helpers { answer_line }
 import ./protocol { Session }
 import ./random_flows { random_script }
-import ./script { Department, Name, Number, Retry, Script }
+import ./script { Department, Name, Notice, Number, Retry, Script }
 
 // Its methods return the reply that the server should send.
 type Model {
@@ -189,6 +189,57 @@ test "random calls through random flows agree with the model, and end" {
   expect endings.count(reply => reply.starts_with("transfer ")) > 1000
   expect endings.count(reply => reply.contains("=")) > 100
   expect endings.count(reply => reply == "end goodbye") > 1000
+}
+
+// Sends the lines until the call is over, and returns the last reply that wasn't "ok", with no play
+// ID.
+fn last_heard(edit session: Session, flow: Flow, lines: [Text]) -> Text {
+  var heard = ""
+  for line in lines {
+    reply = answer_line(edit session, flow, line)
+    match reply.words().list() {
+      ["ok"] | ["error", "no_call"] => {}
+      ["play", _, ..] => heard = reply.words().list()[2..].join(" ")
+      else => heard = reply
+    }
+  }
+
+  heard
+}
+
+test "keys and waits during a full notice do just what they would after it" {
+  var rng = random.new(4), outcomes = List<Text>()
+  for _ in 0..4000 {
+    var script = random_script(edit rng)
+    script.steps["welcome"] = :notice(Notice { prompt: "welcome", next: script.start, kind: :full })
+    flow = Flow(Script { ..script, start: "welcome" }) catch _ { continue }
+
+    // No department opens or closes during these calls, and no prompt but the welcome ends.
+    var seconds = 120, input = List<Text>()
+    call: List<Text> = ["call {clock_text(seconds)}"]
+    for _ in 0..rng.below(20) {
+      if rng.below(3) == 0 {
+        seconds += rng.below(10)
+        input.push("tick {clock_text(seconds)}")
+      } else {
+        input.push("key {random_flows.keys[rng.below(random_flows.keys.size)]}")
+      }
+    }
+
+    var early = Session(), patient = Session()
+    outcome = last_heard(edit patient, flow, call + ["done 1"] + input)
+    expect last_heard(edit early, flow, call + input + ["done 1"]) == outcome
+    outcomes.push(outcome)
+
+    // A pause that has begun ends at the same time for both.
+    for later in 1..10 {
+      tick: List<Text> = ["tick {clock_text(seconds + later)}"]
+      expect last_heard(edit early, flow, tick) == last_heard(edit patient, flow, tick)
+    }
+  }
+
+  expect outcomes.count(outcome => outcome.contains("=")) > 20
+  expect outcomes.count(outcome => outcome == "listen") > 20
 }
 
 fn has_route(script: Script, name: Name, path: List<Name>) -> Bool {
