@@ -1,10 +1,6 @@
 # Notes
 
 ## Open questions
-- **Should a pause end a number that's typed ahead?** Here it doesn't, since waiting keys keep their order
-  but not their times. In the example flow, a caller who types 1 and 4821 during the welcome, waits, and
-  presses 2 for the next menu has given the account 48212. Keeping each key's time would mend that, but
-  would cut the number of a caller who stops to listen.
 - **Should a silence be timed from the tick before a key, or the tick after?** Here it's the one before,
   which is exact if the phone system ticks just before each `key` and `done`. If it only ticks each second,
   a caller gets up to a second less than `silence_seconds`, and with a value of 1 any tick ends a number
@@ -24,12 +20,13 @@
   it can't. A `key` doesn't name its call, so a late one would count as the new caller's.
 
 ## Rules that must always hold
-1. The keys that I press ahead are used once each, in the order that I pressed them, unless a mandatory
-   notice clears them.
+1. The keys that I press ahead are used once each, in the order that I pressed them, however long I wait
+   between them, unless a mandatory notice clears them.
 2. I hear a mandatory notice to its end, and nothing that I pressed before its end counts afterwards.
 3. If I keep silent or keep making mistakes, I'm transferred or told goodbye. I never go round forever.
 4. I'm never transferred to a department that is closed.
-5. The number that's passed on with my call is the one that I typed.
+5. The number that's passed on with my call is the one that I typed. It never has digits from both sides
+   of a pause, whether or not I typed ahead.
 6. If the checking mode passes my flow, every destination exists and every menu has a route to a person.
 
 ## Other rules

@@ -63,9 +63,11 @@ Each step has a `type`:
 
 - **`notice`** plays `prompt` and goes to `next`. Its `kind` says what keys do. They cut a `skippable` notice short (the default) and are then used. They wait for a `full` one to end. A `mandatory` one plays in full, and clears every key pressed before its end.
 - **`menu`** plays `prompt`, and `keys` gives the step for each key. Any other key is a mistake.
-- **`number`** plays `prompt`, collects from `min_digits` to `max_digits` digits (64 at most) and goes to `next`. A number ends at `#` or a pause of `silence_seconds`, and with `"wait_for_hash": false` at `max_digits` too. A pause among keys that wait for a full notice doesn't count. A wrong length or a `*` is a mistake.
+- **`number`** plays `prompt`, collects from `min_digits` to `max_digits` digits (64 at most) and goes to `next`. A number ends at `#` or a pause of `silence_seconds`, and with `"wait_for_hash": false` at `max_digits` too. A wrong length or a `*` is a mistake.
 - **`department`** transfers to `line` if it's open. Otherwise the call goes to `closed`, or has nowhere to go if that's left out. Without `hours` it's open all week. A shift runs from `from` until just before `to`, within one day, so split a night shift at `24:00`. It's closed all day on its `holidays`.
 - **`ending`** plays `prompt` and hangs up.
+
+A pause is `silence_seconds` or more after one of a number's digits with no other key, even if a full notice was playing at the time. So a caller who types half of a number ahead and stops to listen has it cut there. A key after the pause, even `#`, goes to the next step, or begins the next try if the length was wrong. If the waiting keys run out in the middle of a number, only the rest of its pause is waited for, and if none is left, the number ends with the notice. Among waiting keys, time before a number's first digit or a menu's key never counts as a silence.
 
 A key cuts the prompt of a menu or a number short. Both may have a `retry`, with `silence_seconds` (5), `tries` (3) and `give_up`, the step to go to when the tries run out. Without `give_up`, the call then has nowhere to go.
 
@@ -78,9 +80,9 @@ A key cuts the prompt of a menu or a number short. Both may have a `retry`, with
 - A call that reaches a mandatory notice plays it. Only its own `done` moves the call on, and no waiting key outlasts it.
 - Every silence and mistake is counted, and no call goes on past `max_failures`. The engine ends a call only by a transfer or a closing prompt.
 - A call that gets no more keys ends, as long as the phone system sends `done` for each `play`, and its clock reaches the end of each silence. That sets no time limit, since a flow may ask for a silence of any length, even one that no tick can reach.
-- A call only ever waits for the ID of its latest `play`, which is new on that connection, or for the step's `silence_seconds` from the last time that was reported before its latest `listen`.
+- A call only ever waits for the ID of its latest `play`, which is new on that connection, or for the step's `silence_seconds`. Those run from the last digit of an unfinished number, and otherwise from the last time that was reported before its latest `listen`.
 - A transfer is only to the line of a department whose hours cover the latest time that was reported, in the flow's time zone, and not on its holidays.
-- The numbers that go with a transfer are the digits that were typed at each step on the latest visit there, in order. Each is an unbroken run of the keys that were accepted, of a length that its step allows.
+- The numbers that go with a transfer are the digits that were typed at each step on the latest visit there, in order. Each is an unbroken run of the keys that were accepted, of a length that its step allows, and has no pause between two of its digits, whether or not they were typed ahead. A key's time is that of the latest tick.
 
 **Proved of the protocol:** each line is read as the request that it spells, and is answered once before the next is read. The reply spells out exactly what the engine decided, and `no_call`, `call_in_progress`, `clock_went_back` and `too_many_keys` change nothing.
 
@@ -95,4 +97,4 @@ A key cuts the prompt of a menu or a number short. Both may have a `retry`, with
 - That a real call can follow each route that the check finds.
 - Keeping a connection open, splitting its input into lines, the limits on a line's length and on idle time, shutdown, callers at the same time, and a full server.
 
-Thousands of random calls and flows are also compared with a plain model, and the built server is run with 300 callers at once and with a flow of 100,000 steps.
+Thousands of random calls and flows are also compared with a plain model, typing ahead is compared with typing after the notice, and the built server is run with 300 callers at once and with a flow of 100,000 steps.

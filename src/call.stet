@@ -40,8 +40,9 @@ pub type Call {
   at: Name,
   phase: Phase = :ready(none),
   pub readonly play_id: Int,
-  ahead: List<Press> = [],   // The keys that haven't been used yet, oldest first.
-  digits: List<Digit> = [],  // The number that's being typed.
+  ahead: List<Press> = [],                   // The keys that haven't been used yet, oldest first.
+  digits: List<Digit> = [],                  // The number that's being typed.
+  last_digit_time: Moment = Moment.epoch(),  // This only counts while there are digits.
   // The finished numbers, by the step that asked for them.
   numbers: Map<Name, List<Digit>> = Map(),
   used: ProofOnly<List<Press>> = proof_only([]),  // Every key that a step has acted on, in order.
@@ -138,6 +139,10 @@ fn Call.press(edit self, flow: Flow, key: Key) -> Action {
     @is_on_course((old self).stop_after(:key(key), flow), result)
   }
 
+  claim if succeeds and result is not :carry_on {
+    @asks_for_what_it_awaits(result, old @play_id, flow)
+  }
+
   claim if (old self).is_failure(:key(key), flow) { @call_failures > old @call_failures }
 
   if @ahead.size >= max_keys_ahead { fail Refusal.too_many_keys }
@@ -160,6 +165,10 @@ fn Call.tick(edit self, flow: Flow, now: Moment) -> Action {
   claim never panics except [Call.play]
   claim if succeeds {
     @is_on_course((old self).stop_after(:tick(now), flow), result)
+  }
+
+  claim if succeeds and result is not :carry_on {
+    @asks_for_what_it_awaits(result, old @play_id, flow)
   }
 
   claim if (old self).is_failure(:tick(now), flow) { @call_failures > old @call_failures }
@@ -190,6 +199,7 @@ fn Call.finish_prompt(edit self, flow: Flow, play_id: Int) -> Action {
     @is_on_course((old self).stop_after(:done(play_id), flow), result)
   }
 
+  claim if result is not :carry_on { @asks_for_what_it_awaits(result, old @play_id, flow) }
   claim if (old self).awaits(:done(play_id)) {
     @is_over() or @distance(flow) < (old self).distance(flow)
   } else {
@@ -203,8 +213,8 @@ fn Call.finish_prompt(edit self, flow: Flow, play_id: Int) -> Action {
       @go_to(notice.next)
       @run(flow)
     }
-    :menu(menu) => @listen(menu.retry)
-    :number(number) => @listen(number.retry)
+    :menu(menu) => @listen(menu.retry, since: @now)
+    :number(number) => @listen(number.retry, since: @now)
     :department(_) | :ending(_) => panic("a call never waits at such a step")
   }
 }
@@ -310,8 +320,13 @@ fn Call.advance(edit self, flow: Flow) -> Action? {
       none
     }
     :number(number) => {
-      press = @next_press() else return @ask_for_digits(number)
-      @type_key(flow, number, press)
+      if @has_paused(number) {
+        @finish_number(flow, number)
+      } else {
+        press = @next_press() else return @ask_for_digits(number)
+        @type_key(flow, number, press)
+      }
+
       none
     }
     :department(department) => {
@@ -359,14 +374,25 @@ fn Call.choose(edit self, flow: Flow, menu: Menu, press: Press) {
   }
 }
 
+// Whether a pause followed the last digit, before the next waiting key or else by now.
+fn Call.has_paused(self, number: Number) -> Bool {
+  quiet_until = @ahead.first()?.time else @now
+  not @digits.is_empty() and quiet_until >= end_of_silence(number.retry, @last_digit_time)
+}
+
 fn Call.ask_for_digits(edit self, number: Number) -> Action {
-  if @digits.is_empty() { @play(number.prompt) } else { @listen(number.retry) }
+  if @digits.is_empty() {
+    @play(number.prompt)
+  } else {
+    @listen(number.retry, since: @last_digit_time)
+  }
 }
 
 fn Call.type_key(edit self, flow: Flow, number: Number, press: Press) {
   proved require @phase is :ready(_) and flow.script.steps.get(@at) == :number(number)
   proved require @is_moving(flow)
-  claim identical(@place(), (old self).place().after_typing(press.key, number, flow))
+  proved require @digits.is_empty() or follows_promptly(@used[@used.size - 1], press, number)
+  claim identical(@place(), (old self).place().after_typing(press, number, flow))
   claim @is_moving(flow) and @used == old @used + [press] and @ahead == old @ahead
 
   proof numbers_stay(@numbers, @used, press, flow)
@@ -375,6 +401,7 @@ fn Call.type_key(edit self, flow: Flow, number: Number, press: Press) {
   match press.key {
     :digit(digit) => {
       @digits.push(digit)
+      @last_digit_time = press.time
 
       // A number that's too long is heard out, so that its tail isn't taken for the next try.
       limit = if number.wait_for_hash { script.max_number_size + 1 } else { number.max_digits }
@@ -445,9 +472,13 @@ fn Call.play(edit self, prompt: Name) -> Action {
   :play(@play_id, prompts)
 }
 
-fn Call.listen(edit self, retry: Retry) -> Action {
-  @phase = :listening(@now + Duration.from_seconds(retry.silence_seconds))
+fn Call.listen(edit self, retry: Retry, since: Moment) -> Action {
+  @phase = :listening(end_of_silence(retry, since))
   :listen
+}
+
+fn end_of_silence(retry: Retry, since: Moment) -> Moment {
+  since + Duration.from_seconds(retry.silence_seconds)
 }
 
 fn Call.finish(edit self, take action: Action) -> Action {

@@ -9,6 +9,7 @@ spec data Place {
   apology: Name? = none,
   keys: List<Press> = [],
   digits: List<Digit> = [],
+  last_digit_time: Moment? = none,  // This is none if there are no digits.
   numbers: SpecMap<Name, List<Digit>> = SpecMap<Name, List<Digit>>(),
   failures_here: Int = 0,
   failures: Int = 0,
@@ -46,6 +47,7 @@ spec fn Call.place(self) -> Place {
     apology: if @phase is :ready(apology) { apology } else { none },
     keys: @ahead,
     digits: @digits,
+    last_digit_time: if @digits.is_empty() { none } else { @last_digit_time },
     numbers: SpecMap.of(@numbers),
     failures_here: @step_failures,
     failures: @call_failures,
@@ -82,7 +84,10 @@ spec fn Call.stop_after(self, event: Event, flow: Flow) -> Stop? {
 spec fn Place.next_stop(self, flow: Flow, now: Moment) -> Stop {
   opaque
 
-  decreases (@keys.size, if @at is some(name) { flow.ranks.of(name) + 1 } else { 0 })
+  decreases (
+    2 * @keys.size + min(@digits.size, 1),
+    if @at is some(name) { flow.ranks.of(name) + 1 } else { 0 },
+  )
 
   name = @at else return @last_stop(flow, now)
   step = flow.script.steps.get(name) else return @last_stop(flow, now)
@@ -97,9 +102,10 @@ spec fn Place.next_stop(self, flow: Flow, now: Moment) -> Stop {
       Place { ..self, keys: @keys[1..] }.after_choice(press.key, menu, flow).next_stop(flow, now)
     }
     :number(number) => {
-      if @keys.first() is some(press) {
-        Place { ..self, keys: @keys[1..] }.after_typing(press.key, number, flow)
-          .next_stop(flow, now)
+      if @has_pause_next(number, now) {
+        @after_number(number, flow).next_stop(flow, now)
+      } else if @keys.first() is some(press) {
+        Place { ..self, keys: @keys[1..] }.after_typing(press, number, flow).next_stop(flow, now)
       } else if @digits.is_empty() {
         @prompted(number.prompt)
       } else {
@@ -115,6 +121,14 @@ spec fn Place.next_stop(self, flow: Flow, now: Moment) -> Stop {
     }
     :ending(ending) => :is_told_goodbye(ending.prompt)
   }
+}
+
+// Whether the step's `silence_seconds` have passed after the last digit with no other key.
+spec fn Place.has_pause_next(self, number: Number, now: Moment) -> Bool {
+  if @digits.is_empty() { return false }
+  typed = @last_digit_time else return false
+  pause_ends = typed + Duration.from_seconds(number.retry.silence_seconds)
+  if @keys.first() is some(next) { next.time >= pause_ends } else { now >= pause_ends }
 }
 
 spec fn Place.last_stop(self, flow: Flow, now: Moment) -> Stop {
@@ -142,6 +156,8 @@ spec fn Place.sent_to(self, destination: Name?) -> Place {
   Place { at: name, keys: @keys, numbers: @numbers.without(name), failures: @failures }
 }
 
+spec fn Place.without_digits(self) -> Place { Place { ..self, digits: [], last_digit_time: none } }
+
 spec fn Place.after_choice(self, key: Key, menu: Menu, flow: Flow) -> Place {
   if menu.keys.get(key) is some(destination) {
     @sent_to(destination)
@@ -150,12 +166,12 @@ spec fn Place.after_choice(self, key: Key, menu: Menu, flow: Flow) -> Place {
   }
 }
 
-spec fn Place.after_typing(self, key: Key, number: Number, flow: Flow) -> Place {
-  match key {
+spec fn Place.after_typing(self, press: Press, number: Number, flow: Flow) -> Place {
+  match press.key {
     :star => @after_failure(flow.script.prompts.mistake, number.retry, flow)
     :hash => @after_number(number, flow)
     :digit(digit) => {
-      typed = Place { ..self, digits: @digits + [digit] }
+      typed = Place { ..self, digits: @digits + [digit], last_digit_time: press.time }
       is_last = typed.digits.size > 64
         or (not number.wait_for_hash and typed.digits.size >= number.max_digits)
       if is_last { typed.after_number(number, flow) } else { typed }
@@ -165,7 +181,7 @@ spec fn Place.after_typing(self, key: Key, number: Number, flow: Flow) -> Place 
 
 spec fn Place.after_number(self, number: Number, flow: Flow) -> Place {
   if @at is some(name) and number.min_digits <= @digits.size <= number.max_digits {
-    Place { ..self, digits: [], numbers: @numbers.with_entry(name, @digits) }.sent_to(number.next)
+    Place { ..@without_digits(), numbers: @numbers.with_entry(name, @digits) }.sent_to(number.next)
   } else {
     @after_failure(flow.script.prompts.mistake, number.retry, flow)
   }
@@ -181,7 +197,12 @@ spec fn Place.after_pause(self, step: Step, flow: Flow) -> Place {
 }
 
 spec fn Place.after_failure(self, apology: Name, retry: Retry, flow: Flow) -> Place {
-  counted = Place { ..self, digits: [], failures_here: @failures_here + 1, failures: @failures + 1 }
+  counted = Place {
+    ..@without_digits(),
+    failures_here: @failures_here + 1,
+    failures: @failures + 1,
+  }
+
   if counted.failures >= flow.script.max_failures {
     counted.sent_to(none)
   } else if counted.failures_here >= retry.tries {

@@ -12,7 +12,12 @@ spec fn transfers_only_if_open(action: Action, flow: Flow, now: Moment) -> Bool 
 pub spec fn Call.is_waiting(self, flow: Flow) -> Bool {
   // Keys are only left waiting for a notice that can't be skipped.
   keys_may_wait = @ahead.is_empty() or @is_hearing(:full, flow)
+
+  // A number is only left unfinished until its pause has passed.
+  digits_may_wait = @digits.is_empty()
+    or (@is_timing_silence(flow) and @phase is :listening(deadline) and @now < deadline)
   keys_may_wait
+    and digits_may_wait
     and @is_within_limit(flow)
     and @has_no_stray_digits(flow)
     and @has_only_typed_numbers(flow)
@@ -76,16 +81,19 @@ spec fn Call.awaits(self, event: Event) -> Bool {
 spec fn Call.asks_for_what_it_awaits(self, action: Action, last_play_id: Int, flow: Flow) -> Bool {
   match action {
     :play(play_id, _) => @phase is :playing and play_id == @play_id and play_id == last_play_id + 1
-    :listen => @play_id == last_play_id and @has_just_begun_listening(flow)
+    :listen => @play_id == last_play_id and @is_timing_silence(flow)
     :transfer(_, _, _) | :end(_) => @is_over()
     :carry_on => false
   }
 }
 
-spec fn Call.has_just_begun_listening(self, flow: Flow) -> Bool {
+// Whether the call is listening for its step's `silence_seconds`, counted from the last digit of an
+// unfinished number, or else from now.
+spec fn Call.is_timing_silence(self, flow: Flow) -> Bool {
+  since = if @digits.is_empty() { @now } else { @last_digit_time }
   match flow.script.steps.get(@at) {
     some(:menu(Menu { retry, .. })) | some(:number(Number { retry, .. })) =>
-      @phase == :listening(@now + Duration.from_seconds(retry.silence_seconds))
+      @phase == :listening(since + Duration.from_seconds(retry.silence_seconds))
     else => false
   }
 }
@@ -100,7 +108,12 @@ spec fn Call.is_failure(self, event: Event, flow: Flow) -> Bool {
 }
 
 spec fn Call.is_about_to_fail(self, flow: Flow) -> Bool {
-  @phase is :ready(_) and @ahead.first() is some(press) and @is_wrong_key(press.key, flow)
+  if @phase is not :ready(_) { return false }
+  if flow.script.steps.get(@at) is some(:number(number)) and @place().has_pause_next(number, @now) {
+    return not @has_whole_number(flow)
+  }
+
+  @ahead.first() is some(press) and @is_wrong_key(press.key, flow)
 }
 
 spec fn Call.is_wrong_key(self, key: Key, flow: Flow) -> Bool {
@@ -140,6 +153,7 @@ spec fn Call.has_only_typed_numbers(self, flow: Flow) -> Bool {
   if not were_typed(@numbers, @used, flow) { return false }
   some(:number(number)) = flow.script.steps.get(@at) else return true
   is_run_at(@digits, @used, @used.size - @digits.size, number)
+    and (@digits.is_empty() or @used[@used.size - 1].time == @last_digit_time)
 }
 
 // Whether each number is an unbroken run of these keys, of a length that its step asks for.

@@ -14,16 +14,17 @@ type Model {
   seconds: Int = 0,  // since noon on a Thursday
   at: Name,
   plays: Int = 0,
-  quiet_since: Int? = none,  // This is none while a prompt is playing.
-  keys: List<Text> = [],
+  quiet_since: Int? = none,      // This is none while a prompt is playing.
+  keys: List<(Text, Int)> = [],  // each with its time
   typed: Text = "",
+  typed_at: Int = 0,
   numbers: List<(Text, Text)> = [],
   failures_here: Int = 0,
   failures: Int = 0,
 }
 
 fn Model.key(edit self, key: Str) -> Text {
-  @keys.push(key)
+  @keys.push((key, @seconds))
   if @script.steps.get(@at) is some(:notice(notice)) and notice.kind != :skippable {
     if notice.kind == :mandatory { @keys = [] }
     return "ok"
@@ -73,7 +74,7 @@ fn Model.act(edit self, apology: Str) -> Text {
     }
     :menu(menu) => {
       if @keys == [] { return @play(apology + menu.prompt) }
-      pressed = @keys.remove(0)
+      (pressed, _) = @keys.remove(0)
       for key, to in copy menu.keys {
         if "{key}" == pressed { return @arrive(to) }
       }
@@ -82,17 +83,23 @@ fn Model.act(edit self, apology: Str) -> Text {
     }
     :number(number) => {
       while @keys != [] {
-        key = @keys.remove(0)
+        if @typed != "" and @keys[0].1 - @typed_at >= number.retry.silence_seconds {
+          return @judge(number)
+        }
+
+        (key, seconds) = @keys.remove(0)
         if key == "*" { return @slip(number.retry, "not_valid ") }
         if key == "#" { return @judge(number) }
         @typed += key
+        @typed_at = seconds
         if @typed.size == (if number.wait_for_hash { 65 } else { number.max_digits }) {
           return @judge(number)
         }
       }
 
       if @typed == "" { return @play(apology + number.prompt) }
-      @quiet_since = @seconds
+      if @seconds - @typed_at >= number.retry.silence_seconds { return @judge(number) }
+      @quiet_since = @typed_at
       "listen"
     }
   }
@@ -207,39 +214,45 @@ fn last_heard(edit session: Session, flow: Flow, lines: [Text]) -> Text {
   heard
 }
 
+// One caller sends random keys and ticks during the welcome, and another sends them after it. No
+// other prompt ends, and no department opens or closes. Returns what they both heard last.
+fn compare_typing_ahead(flow: Flow, edit rng: Rng) -> Text {
+  var seconds = 120, input = List<Text>()
+  call: List<Text> = ["call {clock_text(seconds)}"]
+  for _ in 0..rng.below(20) {
+    if rng.below(3) == 0 {
+      seconds += rng.below(10)
+      input.push("tick {clock_text(seconds)}")
+    } else {
+      input.push("key {random_flows.keys[rng.below(random_flows.keys.size)]}")
+    }
+  }
+
+  var early = Session(), patient = Session()
+  outcome = last_heard(edit patient, flow, call + ["done 1"] + input)
+  expect last_heard(edit early, flow, call + input + ["done 1"]) == outcome
+
+  // A pause that has begun ends at the same time for both.
+  for later in 1..10 {
+    tick: List<Text> = ["tick {clock_text(seconds + later)}"]
+    expect last_heard(edit early, flow, tick) == last_heard(edit patient, flow, tick)
+  }
+
+  outcome
+}
+
 test "keys and waits during a full notice do just what they would after it" {
   var rng = random.new(4), outcomes = List<Text>()
   for _ in 0..4000 {
     var script = random_script(edit rng)
     script.steps["welcome"] = :notice(Notice { prompt: "welcome", next: script.start, kind: :full })
     flow = Flow(Script { ..script, start: "welcome" }) catch _ { continue }
-
-    // No department opens or closes during these calls, and no prompt but the welcome ends.
-    var seconds = 120, input = List<Text>()
-    call: List<Text> = ["call {clock_text(seconds)}"]
-    for _ in 0..rng.below(20) {
-      if rng.below(3) == 0 {
-        seconds += rng.below(10)
-        input.push("tick {clock_text(seconds)}")
-      } else {
-        input.push("key {random_flows.keys[rng.below(random_flows.keys.size)]}")
-      }
-    }
-
-    var early = Session(), patient = Session()
-    outcome = last_heard(edit patient, flow, call + ["done 1"] + input)
-    expect last_heard(edit early, flow, call + input + ["done 1"]) == outcome
-    outcomes.push(outcome)
-
-    // A pause that has begun ends at the same time for both.
-    for later in 1..10 {
-      tick: List<Text> = ["tick {clock_text(seconds + later)}"]
-      expect last_heard(edit early, flow, tick) == last_heard(edit patient, flow, tick)
-    }
+    for _ in 0..8 { outcomes.push(compare_typing_ahead(flow, edit rng)) }
   }
 
-  expect outcomes.count(outcome => outcome.contains("=")) > 20
-  expect outcomes.count(outcome => outcome == "listen") > 20
+  // Enough calls pass on a number, or stop in the middle of one.
+  expect outcomes.count(outcome => outcome.contains("=")) > 50
+  expect outcomes.count(outcome => outcome == "listen") > 50
 }
 
 fn has_route(script: Script, name: Name, path: List<Name>) -> Bool {
