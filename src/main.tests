@@ -197,3 +197,33 @@ test "a flow with no route to a person is still served" with scenarios {
     expect send("a", "call 2027-01-07T12:00:00Z\n") == "play 1 p\n"
   })
 }
+
+// The example flow, with the account step's `silence_seconds` and the call's `max_failures`.
+fn carrier_with(silence_seconds: Int, max_failures: Int) -> Text {
+  carrier_flow
+    .replace(`"silence_seconds": 8`, "\"silence_seconds\": {silence_seconds}")
+    .replace(`"max_failures": 6`, "\"max_failures\": {max_failures}")
+}
+
+test "a flow may use the whole range of its silences and failures" with scenarios {
+  with_file(carrier_with(each(1, 60), each(1, 50)), () => {
+    expect run_command("check flow.json").exit_code == 0
+  })
+}
+
+test "a silence or a count of failures that's out of range is refused by name" with scenarios {
+  (flow, field, range) = each(
+    (carrier_with(61, 50), "silence_seconds", "1 to 60"),
+    (carrier_with(5000, 50), "silence_seconds", "1 to 60"),
+    (carrier_with(0, 50), "silence_seconds", "1 to 60"),
+    (carrier_with(60, 51), "max_failures", "1 to 50"),
+    (carrier_with(60, 1_000_000_000), "max_failures", "1 to 50"),
+    (carrier_with(60, 0), "max_failures", "1 to 50"),
+  )
+  command = each("check flow.json", "serve flow.json --listen 127.0.0.1:8090")
+  with_file(flow, () => {
+    process = scenarios.start_command(command)
+    expect process.wait_for_exit(5s) == 2
+    expect process.stderr().contains(field) and process.stderr().contains(range)
+  })
+}
