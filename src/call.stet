@@ -109,6 +109,13 @@ pub fn Call.handle(edit self, flow: Flow, event: Event) -> Action {
     }
   }
 
+  // Whatever its flow says, no call listens for over a minute, or outlasts 50 failures.
+  claim if succeeds and result is :listen {
+    @phase is :listening(deadline) and deadline <= @now + 60s
+  }
+
+  claim @is_over() or @call_failures < 50
+
   // The phone system has been told what the call is waiting for.
   claim if succeeds {
     if result is :carry_on {
@@ -390,7 +397,7 @@ fn Call.ask_for_digits(edit self, number: Number) -> Action {
 
 fn Call.type_key(edit self, flow: Flow, number: Number, press: Press) {
   proved require @phase is :ready(_) and flow.script.steps.get(@at) == :number(number)
-  proved require @is_moving(flow)
+  proved require @is_moving(flow) and press.time <= @now
   proved require @digits.is_empty() or follows_promptly(@used[@used.size - 1], press, number)
   claim identical(@place(), (old self).place().after_typing(press, number, flow))
   claim @is_moving(flow) and @used == old @used + [press] and @ahead == old @ahead
@@ -418,7 +425,7 @@ fn Call.type_key(edit self, flow: Flow, number: Number, press: Press) {
 fn Call.finish_number(edit self, flow: Flow, number: Number) {
   proved require @phase is not :stranded and flow.script.steps.get(@at) == :number(number)
   proved require were_typed(@numbers, @used, flow) and is_run_in(@digits, @used, number)
-  proved require @is_within_limit(flow)
+  proved require @is_within_limit(flow) and @has_no_future_keys()
   claim identical(@place(), (old self).place().after_number(number, flow))
   claim @is_moving(flow) and @used == old @used and @ahead == old @ahead
 

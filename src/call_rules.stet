@@ -20,6 +20,7 @@ pub spec fn Call.is_waiting(self, flow: Flow) -> Bool {
     and digits_may_wait
     and @is_within_limit(flow)
     and @has_no_stray_digits(flow)
+    and @has_no_future_keys()
     and @has_only_typed_numbers(flow)
     and match flow.script.steps.get(@at) {
       some(:notice(_)) => @phase is :playing
@@ -34,7 +35,7 @@ spec fn Call.is_moving(self, flow: Flow) -> Bool {
     and flow.script.steps.has(@at)
     and @is_within_limit(flow)
     and @has_no_stray_digits(flow)
-  @has_only_typed_numbers(flow) and (is_at_step or @phase is :stranded)
+  @has_only_typed_numbers(flow) and @has_no_future_keys() and (is_at_step or @phase is :stranded)
 }
 
 spec fn Call.is_within_limit(self, flow: Flow) -> Bool {
@@ -43,6 +44,10 @@ spec fn Call.is_within_limit(self, flow: Flow) -> Bool {
 
 spec fn Call.has_no_stray_digits(self, flow: Flow) -> Bool {
   @digits.is_empty() or flow.script.steps.get(@at) is some(:number(_))
+}
+
+spec fn Call.has_no_future_keys(self) -> Bool {
+  (@digits.is_empty() or @last_digit_time <= @now) and every press in @ahead { press.time <= @now }
 }
 
 spec fn Call.is_hearing(self, kind: NoticeKind, flow: Flow) -> Bool {
