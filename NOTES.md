@@ -14,8 +14,6 @@
   the server's own clock. A phone system that stops ticking gets answers for the time it last gave.
 - **Is running out of tries a "route to a person"?** Here it isn't, or every menu would have one. The
   checking mode wants a route that a caller can choose.
-- **Should `silence_seconds` and `max_failures` have upper limits?** Here they don't, since SPEC.md gives
-  none. So a flow that allows years of silence passes the check, and keeps a silent caller that long.
 - **Can an earlier call's `key` arrive after the next `call` on its connection?** Here it's taken that
   it can't. A `key` doesn't name its call, so a late one would count as the new caller's.
 
@@ -43,4 +41,5 @@
 - A department that never opens isn't a person to the checking mode, but the step that it passes calls to may lead to one.
 - A tick with the same time as the last is accepted. A time in the year 0000 or 9999 is a bad request.
 - A file with a field that README.md doesn't list isn't a flow, and no setting changes that.
+- A value that can't be read as a 64-bit whole number, such as 2.5, is refused by its field's name, without the field's range.
 - The flow is read once, at the start. Calls are kept in memory, and end with their connection or the server.

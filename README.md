@@ -56,7 +56,7 @@ A flow is a JSON file, such as [examples/carrier.json](examples/carrier.json). N
 | `time_zone` | The zone of all opening hours, such as `Europe/London`. Zone rules are built into the program, so if a country changes them, build it again with a Stet that has the new ones. |
 | `start`, `steps` | The name of the first step, and each step by its name. |
 | `operator` | Optional. A call with nowhere else to go is transferred to this department if it's open, and is otherwise told goodbye. |
-| `max_failures` | A call has nowhere else to go after this many silences and mistakes in all. The default is 10. |
+| `max_failures` | A call has nowhere else to go after this many silences and mistakes in all. It's from 1 to 50, and the default is 10. |
 | `prompts` | Names for the `silence`, `mistake` and `goodbye` prompts. The defaults are `no_input`, `not_valid` and `goodbye`. |
 
 Each step has a `type`:
@@ -69,9 +69,9 @@ Each step has a `type`:
 
 A pause is `silence_seconds` or more after one of a number's digits with no other key, even if a full notice was playing at the time. So a caller who types half of a number ahead and stops to listen has it cut there. A key after the pause, even `#`, goes to the next step, or begins the next try if the length was wrong. If the waiting keys run out in the middle of a number, only the rest of its pause is waited for, and if none is left, the number ends with the notice. Among waiting keys, time before a number's first digit or a menu's key never counts as a silence.
 
-A key cuts the prompt of a menu or a number short. Both may have a `retry`, with `silence_seconds` (5), `tries` (3) and `give_up`, the step to go to when the tries run out. Without `give_up`, the call then has nowhere to go.
+A key cuts the prompt of a menu or a number short. Both may have a `retry`, with `silence_seconds` (from 1 to 60, and 5 by default), `tries` (at least 1, and 3 by default) and `give_up`, the step to go to when the tries run out. Without `give_up`, the call then has nowhere to go.
 
-`check` lists missing destinations, menus with no choice of keys that leads to a person, loops of notices and closed departments, an unknown time zone and an operator that isn't a department. It exits with 0 if there are none, 1 if there are some, and 2 if the file isn't a flow. `serve` only warns of a menu with no route, and won't start with any of the others.
+`check` lists missing destinations, menus with no choice of keys that leads to a person, loops of notices and closed departments, an unknown time zone and an operator that isn't a department. It exits with 0 if there are none, 1 if there are some, and 2 if the file isn't a flow, as when a number is out of its range. `serve` only warns of a menu with no route, and won't start with any of the others.
 
 ## What's proved, and what's tested
 **Proved of calls,** for every flow that loads and every sequence of events:
@@ -79,7 +79,7 @@ A key cuts the prompt of a menu or a number short. Both may have a `retry`, with
 - Keys are handed to the menus once each and in the order they were accepted, and only a mandatory notice drops any before the call is over. They're only left waiting while a full notice plays.
 - A call that reaches a mandatory notice plays it. Only its own `done` moves the call on, and no waiting key outlasts it.
 - Every silence and mistake is counted, and no call goes on past `max_failures`. The engine ends a call only by a transfer or a closing prompt.
-- A call that gets no more keys ends, as long as the phone system sends `done` for each `play`, and its clock reaches the end of each silence. That sets no time limit, since a flow may ask for a silence of any length, even one that no tick can reach.
+- A call that gets no more keys ends, as long as the phone system sends `done` for each `play`, and its clock reaches the end of each silence. Whatever its flow says, no `listen` waits for more than 60 seconds by that clock, and no call goes on after 50 silences and mistakes. Nothing limits how long prompts take.
 - A call only ever waits for the ID of its latest `play`, which is new on that connection, or for the step's `silence_seconds`. Those run from the last digit of an unfinished number, and otherwise from the last time that was reported before its latest `listen`.
 - A transfer is only to the line of a department whose hours cover the latest time that was reported, in the flow's time zone, and not on its holidays.
 - The numbers that go with a transfer are the digits that were typed at each step on the latest visit there, in order. Each is an unbroken run of the keys that were accepted, of a length that its step allows, and has no pause between two of its digits, whether or not they were typed ahead. A key's time is that of the latest tick.

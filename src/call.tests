@@ -391,13 +391,16 @@ test "a number that the caller came back to correct isn't passed on" {
   )
 }
 
-test "a silence too long for the calendar never runs out, and keys still work" {
-  expect_dialogue(menus(`"silence_seconds": 9223372036854775807`), [
+test "the longest silence lasts a minute, and keys still work" {
+  expect_dialogue(menus(`"silence_seconds": 60`), [
     "call -> play 1 welcome",
     "key 1 -> ok",
     "done 1 -> play 2 sub",
     "done 2 -> listen",
-    "tick 9998-12-31T23:59:59Z -> ok",
+    "tick 12:00:59.999 -> ok",
+    "tick 12:01:00 -> play 3 no_input sub",
+    "done 3 -> listen",
+    "tick 9998-12-31T23:59:59Z -> play 4 no_input sub",
     "key 2 -> transfer night 900",
   ])
 }

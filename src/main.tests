@@ -215,6 +215,7 @@ test "a silence or a count of failures that's out of range is refused by name" w
   (flow, field, range) = each(
     (carrier_with(61, 50), "silence_seconds", "1 to 60"),
     (carrier_with(5000, 50), "silence_seconds", "1 to 60"),
+    (carrier_with(Int.max_value(), 50), "silence_seconds", "1 to 60"),
     (carrier_with(0, 50), "silence_seconds", "1 to 60"),
     (carrier_with(60, 51), "max_failures", "1 to 50"),
     (carrier_with(60, 1_000_000_000), "max_failures", "1 to 50"),

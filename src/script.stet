@@ -20,11 +20,15 @@ fn is_name(text: Str) -> Bool {
 
 pub type Count = Int where it >= 1
 
+// Between them, these limit how long a flow can keep a silent caller.
+pub type SilenceSeconds = Int where 1 <= it <= 60
+pub type FailureLimit = Int where 1 <= it <= 50
+
 pub data Script is Json {
   time_zone: Text,
   start: Name,
-  operator: Name? = none,    // The department for a call that has nowhere else to go.
-  max_failures: Count = 10,  // For the whole call, however the caller moves between steps.
+  operator: Name? = none,           // The department for a call that has nowhere else to go.
+  max_failures: FailureLimit = 10,  // For the whole call, however the caller moves between steps.
   prompts: Prompts = Prompts {},
   steps: Map<Name, Step>,
 }
@@ -69,7 +73,7 @@ pub data Number {
 } where min_digits <= max_digits, "min_digits is more than max_digits"
 
 // What a step that asks for keys does about a caller who is silent or makes mistakes.
-pub data Retry { silence_seconds: Count = 5, tries: Count = 3, give_up: Name? = none }
+pub data Retry { silence_seconds: SilenceSeconds = 5, tries: Count = 3, give_up: Name? = none }
 
 pub data Department {
   line: Name,

@@ -41,3 +41,9 @@ test "a limit that no caller could keep to is refused" {
 }
 
 expect script_of("", `"max_failures": 0,`) fails json.Error { .. }
+
+test "a menu's silence has a limit too, and its tries have none" {
+  menu = `"first": {"type": "menu", "prompt": "p", "keys": {}, "retry": `
+  expect script_of(menu + `{"silence_seconds": 60, "tries": 1000000000}}`) succeeds
+  expect script_of(menu + `{"silence_seconds": 61}}`) fails json.Error { .. }
+}
