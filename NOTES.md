@@ -1,21 +1,7 @@
 # Notes
 
 ## Open questions
-- **Should a silence be timed from the tick before a key, or the tick after?** Here it's the one before,
-  which is exact if the phone system ticks just before each `key` and `done`. If it only ticks each second,
-  a caller gets up to a second less than `silence_seconds`, and with a value of 1 any tick ends a number
-  that's being typed. Timing from the tick after would make each silence up to one tick too long instead.
-- **Should a wrong key throw away the keys pressed after it?** Many phone menus do that. SPEC.md lets
-  only a mandatory notice clear keys, so here each later key is the caller's next try. So 12*3456# gives
-  the number 3456, and a caller who typed it ahead hears no apology.
-- **Does a mandatory notice also clear the keys pressed while it plays?** Here it does, so that no key
-  answers a question before the caller has heard the notice.
-- **Whose clock says that a department is closed?** Here it's the phone system's latest tick, and never
-  the server's own clock. A phone system that stops ticking gets answers for the time it last gave.
-- **Is running out of tries a "route to a person"?** Here it isn't, or every menu would have one. The
-  checking mode wants a route that a caller can choose.
-- **Can an earlier call's `key` arrive after the next `call` on its connection?** Here it's taken that
-  it can't. A `key` doesn't name its call, so a late one would count as the new caller's.
+There are none.
 
 ## Rules that must always hold
 1. The keys that I press ahead are used once each, in the order that I pressed them, however long I wait
@@ -28,11 +14,18 @@
 6. If the checking mode passes my flow, every destination exists and every menu has a route to a person.
 
 ## Other rules
+- A silence is timed from the tick before a key or a `done`, so it can be up to one tick short.
+- The keys after a wrong key are the caller's next try, so 12*3456# gives the number 3456.
+- A mandatory notice also clears the keys pressed while it plays.
+- "Closed" goes by the phone system's latest tick, and never by the server's own clock.
+- Running out of tries is no route to a person. The checking mode wants one that a caller can choose.
+- A `key` belongs to the connection's current call.
 - Keys that are still waiting when a call is transferred or ended are dropped with the call.
 - A step's tries start again each time that the call arrives there. The call's own count never does.
 - When the call's limit and a step's tries run out together, the call's limit wins, and `give_up` isn't followed.
 - The last failure at a step gets no apology, and an apology is skipped if another key is already waiting.
 - One tick counts as at most one silence, however far it moves the clock.
+- A key that's refused with `too_many_keys` doesn't put off a number's pause.
 - A number that was finished before a mandatory notice still goes with the transfer. The notice clears only unused keys.
 - A caller who comes back to a number step withdraws the number that they gave there before.
 - A number that's too long is heard out to its `#` or pause, so that its tail isn't taken for the next try. The 65th digit is a mistake at once.

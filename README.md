@@ -32,7 +32,7 @@ A connection carries one call at a time. Each request is a line, and gets one li
 | Request | Meaning |
 |-|-|
 | `call TIME` | A call has come in. TIME is in RFC 3339 form, with its offset. |
-| `key K` | The caller pressed `0` to `9`, `*` or `#`. |
+| `key K` | The caller pressed `0` to `9`, `*` or `#`. A key belongs to the connection's current call, so the phone system must send none of an earlier call's keys after the next `call`. |
 | `done ID` | The `play` with that ID has finished. Any ID but the current one is ignored. IDs never repeat on a connection, even from one call to the next. |
 | `tick TIME` | The time is now TIME. Send one about every second, during prompts too, since the server has no other clock. A `key` or a `done` is taken to happen at the latest tick, so unless a tick comes just before it, the silence after it is cut short by the difference. |
 | `hangup` | The caller has gone. |
