@@ -97,4 +97,4 @@ A key cuts the prompt of a menu or a number short. Both may have a `retry`, with
 - That a real call can follow each route that the check finds.
 - Keeping a connection open, splitting its input into lines, the limits on a line's length and on idle time, shutdown, callers at the same time, and a full server.
 
-Thousands of random calls and flows are also compared with a plain model, typing ahead is compared with typing after the notice, and the built server is run with 300 callers at once and with a flow of 100,000 steps.
+Thousands of random calls and flows are also compared with a plain model, typing ahead is compared with typing after the notice, and the built server is run with 300 callers at once, with a flow of 100,000 steps, and with a pause after each of 256 waiting keys.

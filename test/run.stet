@@ -15,6 +15,7 @@ fn main() {
   port = settings.port("PORT") else panic("PORT isn't set")
   with_server(program, port, carrier_flow, () => many_calls(port))
   with_server(program, port, large_flow(), () => longest_call(port))
+  with_server(program, port, many_numbers_flow(), () => most_pauses(port))
   few_files = exec.ResourceLimit { resource: :files, soft: max_files, hard: max_files }
   with_server(program, port, carrier_flow, limits: [few_files], () => too_many_calls(port))
 }
@@ -99,6 +100,32 @@ fn longest_call(port: net.Port) {
   converse(client, "call 2027-01-07T12:00:00Z\n", "play 1 p\n")
   converse(client, List.filled_by(256, i => "key {i % 10}\n").join(""), "ok\n".repeat(256))
   converse(client, "key 1\ndone 1\n", "error too_many_keys\ntransfer m256 1\n")
+}
+
+// A full notice, 256 numbers in a row with the longest pause that's allowed, and a department.
+fn many_numbers_flow() -> Text {
+  var steps: List<Text> = [`"w": {"type": "notice", "kind": "full", "prompt": "p", "next": "n000"}`]
+  fields = `"prompt": "p", "min_digits": 1, "max_digits": 64, "retry": {"silence_seconds": 60}`
+  for i in 0..256 {
+    next = "n{(i + 1).zero_pad(3)}"
+    steps.push("\"n{i.zero_pad(3)}\": \{\"type\": \"number\", {fields}, \"next\": \"{next}\"}")
+  }
+
+  steps.push(`"n256": {"type": "department", "line": "1"}`)
+  `{"time_zone": "UTC", "start": "w", "steps": {` + steps.join(",") + `}}`
+}
+
+// Presses as many keys ahead as a call may, with a pause after each, so each is a whole number.
+fn most_pauses(port: net.Port) {
+  client = net.connect("127.0.0.1", port)
+  converse(client, "call 2027-01-07T00:00:00Z\n", "play 1 p\n")
+  for i in 0..256 {
+    clock = "{((i + 1) / 60).zero_pad(2)}:{((i + 1) % 60).zero_pad(2)}"
+    converse(client, "key {i % 10}\ntick 2027-01-07T{clock}:00Z\n", "ok\nok\n")
+  }
+
+  numbers = List.filled_by(256, i => " n{i.zero_pad(3)}={i % 10}").join("")
+  converse(client, "done 1\n", "transfer n256 1{numbers}\n")
 }
 
 fn converse(client: net.Conn, requests: Str, expected: Str) {
