@@ -200,15 +200,6 @@ proof fn one_more_key(digits: [Digit], keys: [Press], press: Press, number: Numb
 proof fn numbers_stay(numbers: Map<Name, List<Digit>>, keys: [Press], press: Press, flow: Flow) {
   require were_typed(numbers, keys, flow)
   claim were_typed(numbers, keys + [press], flow)
-
-  prove every name, digits in numbers {
-    flow.script.steps.get(name) is some(:number(number))
-      and is_run_in(digits, keys + [press], number)
-  } by {
-    if flow.script.steps.get(name) is some(:number(number)) {
-      run_stays(digits, keys, press, number)
-    }
-  }
 }
 
 proof fn run_stays(digits: [Digit], keys: [Press], press: Press, number: Number) {
