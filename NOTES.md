@@ -1,7 +1,9 @@
 # Notes
 
 ## Open questions
-There are none.
+- Should a number be kept when an `overflow` leads back to the step that asked for it? Numbers stay with a call
+  through every overflow, but coming back to a number step has always withdrawn its number. For now it still does,
+  so a caller who then fails to type it again is passed on without it. Their other numbers stay.
 
 ## Rules that must always hold
 1. The keys that I press ahead are used once each, in the order that I pressed them, however long I wait
@@ -12,6 +14,10 @@ There are none.
 5. The number that's passed on with my call is the one that I typed. It never has digits from both sides
    of a pause, whether or not I typed ahead.
 6. If the checking mode passes my flow, every destination exists and every menu has a route to a person.
+7. I'm only transferred to a department with a `ring` when it has answered the ring that's now sounding for me,
+   and is still open.
+8. Until I make another menu choice, no department is rung for me more than its `tries`. If I press nothing, my
+   call ends, however busy the lines are.
 
 ## Other rules
 - A silence is timed from the tick before a key or a `done`, so it can be up to one tick short.
@@ -21,7 +27,7 @@ There are none.
 - Running out of tries is no route to a person. The checking mode wants one that a caller can choose.
 - A `key` belongs to the connection's current call.
 - Keys that are still waiting when a call is transferred or ended are dropped with the call.
-- A step's tries start again each time that the call arrives there. The call's own count never does.
+- The tries of a menu or a number start again each time that the call arrives there. The call's own count never does.
 - When the call's limit and a step's tries run out together, the call's limit wins, and `give_up` isn't followed.
 - The last failure at a step gets no apology, and an apology is skipped if another key is already waiting.
 - One tick counts as at most one silence, however far it moves the clock.
@@ -31,7 +37,12 @@ There are none.
 - A number that's too long is heard out to its `#` or pause, so that its tail isn't taken for the next try. The 65th digit is a mistake at once.
 - After a number that ended at `max_digits`, a `#` is a key for the next step.
 - A closed operator's own `closed` step isn't followed for a call that had nowhere else to go. That call is told goodbye.
-- A department that never opens isn't a person to the checking mode, but the step that it passes calls to may lead to one.
+- Keys are still accepted while the operator is rung for a call that had nowhere else to go, but they're never used.
+- A ring's tries are counted by step, so two departments that share a line each have their own.
+- A ring that's stopped by a closing has still spent its try, and typing a number gives no tries back.
+- A department that closes and opens again between two ticks counts as having stayed open.
+- A department that never opens isn't a person to the checking mode, but its `closed` step may lead to one.
+- A department that opens is a person to the checking mode, even if it has a `ring` that may go unanswered.
 - A tick with the same time as the last is accepted. A time in the year 0000 or 9999 is a bad request.
 - A file with a field that README.md doesn't list isn't a flow, and no setting changes that.
 - A value that can't be read as a 64-bit whole number, such as 2.5, is refused by its field's name, without the field's range.
