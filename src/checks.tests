@@ -110,3 +110,25 @@ test "a department that never opens is only a route if it passes calls on to one
   expect stuck_menus([first, shut + `, "closed": "desk"}`, desk]).is_empty()
   expect stuck_menus([first, shut + `, "closed": "first"}`, desk], operator) == [:no_route("first")]
 }
+
+fn overflowing(name: Str, overflow: Str, fields: Str = "") -> Text {
+  ring = `"ring": {"overflow": "` + overflow + `"}`
+  `"` + name + `": {"type": "department", "line": "1", ` + fields + ring + `}`
+}
+
+test "a loop that passes through an overflow is no problem" {
+  expect report([overflowing("first", "first")]).is_empty()
+  expect report([overflowing("first", "a"), notice("a", "b"), department("b", "first")]).is_empty()
+}
+
+test "an overflow doesn't excuse a loop of closed departments" {
+  expect report([overflowing("first", "desk", `"closed": "first",`), desk])
+    == ["first: a loop that never listens to the caller"]
+}
+
+test "a department that's rung is a person, but its overflow is no route" {
+  first = menu("first", `"1": "a"`)
+  expect stuck_menus([first, overflowing("a", "first")]).is_empty()
+  expect stuck_menus([first, overflowing("a", "desk", `"hours": [],`), desk])
+    == [:no_route("first")]
+}

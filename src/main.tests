@@ -6,6 +6,7 @@ const goodbye_flow =
   `{"time_zone": "UTC", "start": "bye", "steps": {"bye": {"type": "ending", "prompt": "goodbye"}}}`
 
 const carrier_flow: Str = embed "../examples/carrier.json"
+const ringing_flow: Str = embed "../examples/carrier_ringing.json"
 
 fn flow_with(steps: Str) -> Text {
   `{"time_zone": "UTC", "start": "main", "steps": {` + steps + `}}`
@@ -141,7 +142,7 @@ test "callers at the same time each keep their own keys and clock" with scenario
 }
 
 test "the example flow passes the check" with scenarios {
-  with_file(carrier_flow, () => {
+  with_file(each(carrier_flow, ringing_flow), () => {
     result = run_command("check flow.json")
     expect result.exit_code == 0
     expect result.stdout == "no problems in 13 steps\n"
@@ -163,6 +164,7 @@ test "a file that isn't a flow is refused" with scenarios {
     `"main": {"type": "ending", "prompt": "p"}, "main": {"type": "ending", "prompt": "q"}`,
     `"main": {"type": "department", "line": "1", "huors": []}`,
     `"main": {"type": "department", "line": "1", "hours": null}`,
+    `"main": {"type": "department", "line": "1", "ring": {"overflwo": "main"}}`,
     `"main": {"type": "menu", "prompt": "p", "keys": {"10": "main"}}`,
     `"main": {"type": "menu", "prompt": "p", "keys": {"1": "main", "1": "other"}}`,
     `"main": {"type": "menu", "prompt": "p", "keys": {}, "retry": {"tries": 0}}`,
@@ -220,6 +222,42 @@ test "a silence or a count of failures that's out of range is refused by name" w
     (carrier_with(60, 51), "max_failures", "1 to 50"),
     (carrier_with(60, 1_000_000_000), "max_failures", "1 to 50"),
     (carrier_with(60, 0), "max_failures", "1 to 50"),
+  )
+  command = each("check flow.json", "serve flow.json --listen 127.0.0.1:8090")
+  with_file(flow, () => {
+    process = scenarios.start_command(command)
+    expect process.wait_for_exit(5s) == 2
+    expect process.stderr().contains(field) and process.stderr().contains(range)
+  })
+}
+
+test "neither the check nor the server accepts a missing overflow" with scenarios {
+  problem = "billing.ring.overflow: there is no step named sales"
+  with_file(ringing_flow.replace(`"overflow": "customer_care"`, `"overflow": "sales"`), () => {
+    checked = run_command("check flow.json")
+    expect checked.exit_code == 1 and checked.stdout == "{problem}\n"
+    served = run_command("serve flow.json --listen 127.0.0.1:8090")
+    expect served.exit_code == 1 and served.stderr.contains(problem)
+  })
+}
+
+// The second example flow, with billing's `seconds` and `tries`.
+fn ringing_with(seconds: Int, tries: Int) -> Text {
+  ringing_flow.replace(`"seconds": 15, "tries": 2`, "\"seconds\": {seconds}, \"tries\": {tries}")
+}
+
+test "a ring may use the whole range of its seconds and tries" with scenarios {
+  with_file(ringing_with(each(1, 120), each(1, 10)), () => {
+    expect run_command("check flow.json").exit_code == 0
+  })
+}
+
+test "a ring's seconds or tries that are out of range are refused by name" with scenarios {
+  (flow, field, range) = each(
+    (ringing_with(121, 2), "ring.seconds", "1 to 120"),
+    (ringing_with(0, 2), "ring.seconds", "1 to 120"),
+    (ringing_with(15, 11), "ring.tries", "1 to 10"),
+    (ringing_with(15, 0), "ring.tries", "1 to 10"),
   )
   command = each("check flow.json", "serve flow.json --listen 127.0.0.1:8090")
   with_file(flow, () => {

@@ -80,6 +80,18 @@ pub data Department {
   hours: List<Shift> = hours.always,
   holidays: List<Date> = [],
   closed: Name? = none,
+  ring: Ring? = none,  // Without this, a call is transferred at once.
+}
+
+pub type RingSeconds = Int where 1 <= it <= 120
+pub type RingTries = Int where 1 <= it <= 10
+
+// How a department is rung while the call is kept.
+pub data Ring {
+  seconds: RingSeconds = 20,
+  tries: RingTries = 1,
+  hold: Name = "please_hold",
+  overflow: Name? = none,
 }
 
 pub fn Department.is_open(self, now: LocalTime) -> Bool { hours.is_open(@hours, @holidays, now) }
@@ -101,6 +113,7 @@ pub fn Step.exits(self) -> List<Exit> {
     :menu(menu) => menu.keys.map((key, to) => Exit { field: "keys.{key}", to }) + menu.retry.exits()
     :number(number) => [Exit { field: "next", to: number.next }] + number.retry.exits()
     :department(department) => optional_exit("closed", department.closed)
+      + optional_exit("ring.overflow", department.ring?.overflow)
     :ending(_) => []
   }
 }
@@ -111,7 +124,8 @@ fn optional_exit(field: Str, destination: Name?) -> List<Exit> {
   if destination is some(to) { [Exit { field, to }] } else { [] }
 }
 
-// Returns where a call may go from this step without listening to the caller.
+// Returns where a call may go from this step without listening to the caller. That leaves out an
+// overflow, which can't keep a call going, since each one follows a try that has been spent.
 pub fn Step.automatic_exit(self) -> Name? {
   match self {
     :notice(notice) => notice.next
@@ -132,7 +146,7 @@ pub spec fn Script.has_destinations_of(self, step: Step) -> Bool {
     :notice(notice) => @steps.has(notice.next)
     :menu(menu) => @has_step(menu.retry.give_up) and every _, to in menu.keys { @steps.has(to) }
     :number(number) => @has_step(number.retry.give_up) and @steps.has(number.next)
-    :department(department) => @has_step(department.closed)
+    :department(department) => @has_step(department.closed) and @has_step(department.ring?.overflow)
     :ending(_) => true
   }
 }

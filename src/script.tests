@@ -14,8 +14,19 @@ test "fields that are left out have the values that README.md gives" {
   expect script.steps.get("pin") is some(:number(number))
     and number.wait_for_hash
     and number.retry == Retry { silence_seconds: 5, tries: 3, give_up: none }
-  expect script.steps.get("desk")
-    == :department(Department { line: "1", hours: hours.always, holidays: [], closed: none })
+  expect script.steps.get("desk") == :department(Department {
+    line: "1",
+    hours: hours.always,
+    holidays: [],
+    closed: none,
+    ring: none,
+  })
+}
+
+test "each field of a ring is optional" {
+  script = script_of(`"first": {"type": "department", "line": "1", "ring": {}}`)
+  expect script.steps.get("first") is some(:department(department))
+    and department.ring == Ring { seconds: 20, tries: 1, hold: "please_hold", overflow: none }
 }
 
 test "a name is one word, wherever it's written" {
@@ -24,6 +35,7 @@ test "a name is one word, wherever it's written" {
     `"NAME": {"type": "ending", "prompt": "p"}`,
     `"first": {"type": "ending", "prompt": "NAME"}`,
     `"first": {"type": "department", "line": "NAME"}`,
+    `"first": {"type": "department", "line": "1", "ring": {"hold": "NAME"}}`,
   )
   expect script_of(steps.replace("NAME", "sip:+44_20-7.1/a@b")) succeeds
   expect script_of(steps.replace("NAME", name)) fails json.Error { .. }
