@@ -11,7 +11,7 @@ import ./script { Department, Menu, Name, Notice, NoticeKind, Number, Retry, Ste
 const max_keys_ahead = 256
 
 // What the phone system reports.
-pub type Event = key(Key) | done(play_id: Int) | tick(now: Moment)
+pub type Event = key(Key) | done(play_id: Int) | tick(now: Moment) | answered(ring_id: Int)
 
 // An event that's refused leaves the call as it was.
 pub type Refusal = clock_went_back | too_many_keys
@@ -21,6 +21,7 @@ pub type Action =
   | carry_on
   | play(play_id: Int, prompts: List<Name>)  // in place of whatever is playing
   | listen                                   // stop whatever is playing
+  | ring(ring_id: Int, department: Name, line: Name, numbers: Map<Name, List<Digit>>)
   | transfer(department: Name, line: Name, numbers: Map<Name, List<Digit>>)
   | end(prompt: Name)  // play it, and hang up
 
@@ -33,15 +34,16 @@ type Phase =
   | stranded               // The call has nowhere to go but the operator.
   | playing
   | listening(deadline: Moment)
+  | ringing
   | over
 
 pub type Call {
   now: Moment,
   at: Name,
   phase: Phase = :ready(none),
-  pub readonly play_id: Int,
-  ahead: List<Press> = [],                   // The keys that haven't been used yet, oldest first.
-  digits: List<Digit> = [],                  // The number that's being typed.
+  pub readonly play_id: Int,  // That of the latest `play` or `ring`, which share one series.
+  ahead: List<Press> = [],  // The keys that haven't been used yet, oldest first.
+  digits: List<Digit> = [],  // The number that's being typed.
   last_digit_time: Moment = Moment.epoch(),  // This only counts while there are digits.
   // The finished numbers, by the step that asked for them.
   numbers: Map<Name, List<Digit>> = Map(),
@@ -136,6 +138,11 @@ pub fn Call.handle(edit self, flow: Flow, event: Event) -> Action {
     :key(key) => @press(flow, key)
     :done(play_id) => @finish_prompt(flow, play_id)
     :tick(now) => @tick(flow, now)
+    :answered(ring_id) => if @is_ringing(ring_id) {
+      @transfer(@department(flow))
+    } else {
+      :carry_on
+    }
   }
 }
 
@@ -155,14 +162,13 @@ fn Call.press(edit self, flow: Flow, key: Key) -> Action {
   if @ahead.size >= max_keys_ahead { fail Refusal.too_many_keys }
   match flow.step(@at) {
     :notice(Notice { kind: :mandatory, .. }) => :carry_on
-    :notice(Notice { kind: :full, .. }) => {
+    :notice(Notice { kind: :full, .. }) | :department(_) => {
       @ahead.push(Press { key, time: @now })
       :carry_on
     }
     else => {
       @ahead.push(Press { key, time: @now })
-      @phase = :ready(none)
-      @run(flow)
+      @reach_again(flow)
     }
   }
 }
@@ -187,6 +193,7 @@ fn Call.tick(edit self, flow: Flow, now: Moment) -> Action {
 
   if now < @now { fail Refusal.clock_went_back }
   @now = now
+  if @phase is :ringing { return @watch_ring(flow) }
   :listening(deadline) = @phase else return :carry_on
   if now < deadline { return :carry_on }
   match flow.step(@at) {
@@ -224,6 +231,27 @@ fn Call.finish_prompt(edit self, flow: Flow, play_id: Int) -> Action {
     :number(number) => @listen(number.retry, since: @now)
     :department(_) | :ending(_) => panic("a call never waits at such a step")
   }
+}
+
+fn Call.is_ringing(self, ring_id: Int) -> Bool { @phase is :ringing and ring_id == @play_id }
+
+// The department that the call is waiting for.
+fn Call.department(self, flow: Flow) -> read Department {
+  from flow
+  proved require flow.script.steps.get(@at) is some(:department(_))
+
+  :department(department) = flow.step(@at) else panic("a call only rings at a department")
+  department
+}
+
+fn Call.watch_ring(edit self, flow: Flow) -> Action {
+  if @department(flow).is_open(flow.local_time(@now)) { return :carry_on }
+  @reach_again(flow)
+}
+
+fn Call.reach_again(edit self, flow: Flow) -> Action {
+  @phase = :ready(none)
+  @run(flow)
 }
 
 fn Call.go_to(edit self, destination: Name?) {
@@ -337,7 +365,7 @@ fn Call.advance(edit self, flow: Flow) -> Action? {
       none
     }
     :department(department) => {
-      if @transfer_if_open(flow, @at, department) is some(action) { return action }
+      if department.is_open(flow.local_time(@now)) { return @connect(department) }
       @go_to(department.closed)
       none
     }
@@ -461,15 +489,23 @@ fn Call.count_failure(edit self, flow: Flow, retry: Retry, apology: Name) {
 fn Call.last_resort(edit self, flow: Flow) -> Action {
   if flow.script.operator is some(name) {
     :department(operator) = flow.step(name) else panic("the operator was checked with the flow")
-    if @transfer_if_open(flow, name, operator) is some(action) { return action }
+    @at = name
+    if operator.is_open(flow.local_time(@now)) { return @transfer(operator) }
   }
 
   @finish(:end(flow.script.prompts.goodbye))
 }
 
-fn Call.transfer_if_open(edit self, flow: Flow, name: Name, department: Department) -> Action? {
-  if not department.is_open(flow.local_time(@now)) { return none }
-  @finish(:transfer(name, department.line, @numbers))
+// Rings or transfers to an open department.
+fn Call.connect(edit self, department: Department) -> Action {
+  if department.ring is none { return @transfer(department) }
+  @phase = :ringing
+  @play_id += 1
+  :ring(@play_id, @at, department.line, @numbers)
+}
+
+fn Call.transfer(edit self, department: Department) -> Action {
+  @finish(:transfer(@at, department.line, @numbers))
 }
 
 fn Call.play(edit self, prompt: Name) -> Action {

@@ -479,3 +479,66 @@ test "a hash or a star after a pause is a key for the next step" {
   (key, reply) = each(("#", "play 2 not_valid bills_menu"), ("*", "play 2 main_menu"))
   expect_carrier_call(ahead("14821") + ["tick 10:00:10 -> ok"] + ahead(key) + ["done 1 -> {reply}"])
 }
+
+const ringing_json: Str = embed "../examples/carrier_ringing.json"
+
+// The second example flow. Billing is rung twice for 15 seconds and overflows to customer care, the
+// operator, which is rung once for 20 and overflows to billing. Billing closes at 17:30.
+fn ringing_flow(max_failures: Int = 6) -> Flow {
+  Flow(script.Script { ..json.decode_strict<script.Script>(ringing_json), max_failures })
+}
+
+fn call_with(keys: Str, time: Str = "10:00:00") -> List<Text> {
+  ["call {time} -> play 1 welcome"] + ahead(keys)
+}
+
+fn ring_billing(time: Str = "10:00:00") -> List<Text> {
+  call_with("14821#2", time) + ["done 1 -> ring 2 billing 2001 account=4821"]
+}
+
+fn expect_ringing_call(dialogue: [Text], max_failures: Int = 6) {
+  expect_dialogue(ringing_flow(max_failures), dialogue.map(line => line[..]))
+}
+
+test "a department with a ring is only transferred to when it answers that ring" {
+  expect_ringing_call(
+    ring_billing() + [
+      "done 2 -> ok",
+      "answered 3 -> ok",
+      "tick 10:00:14 -> ok",
+      "answered 2 -> transfer billing 2001 account=4821",
+      "answered 2 -> error no_call",
+    ]
+  )
+}
+
+test "a closing stops a ring, and the call goes on as from a closed department" {
+  expect_ringing_call(
+    ring_billing("17:29:45") + [
+      "tick 17:29:59 -> ok",
+      "tick 17:30:00 -> play 3 that_team_is_closed",
+      "answered 2 -> ok",
+      "done 3 -> play 4 main_menu",
+    ]
+  )
+}
+
+test "the late answer to an earlier call's ring doesn't transfer the next caller" {
+  expect_dialogue(flow_of(office("first", `"ring": {},`)), [
+    "call -> ring 1 first 200",
+    "hangup -> ok",
+    "call -> ring 2 first 200",
+    "answered 1 -> ok",
+    "answered 2 -> transfer first 200",
+  ])
+}
+
+test "as many keys wait during a ring as during a full notice" {
+  expect_ringing_call(
+    ring_billing("17:29:59") + ahead("*".repeat(255) + "2") + [
+      "key 1 -> error too_many_keys",
+      "tick 17:30:00 -> play 3 that_team_is_closed",
+      "done 3 -> play 4 support_menu",
+    ]
+  )
+}

@@ -77,6 +77,11 @@ spec fn Call.stop_after(self, event: Event, flow: Flow) -> Stop? {
       if not @awaits(event) { return none }
       place.after_pause(step, flow).next_stop(flow, now)
     }
+    :answered(_) => {
+      if not @awaits(event) { return none }
+      :department(department) = step else return none
+      :is_put_through(@at, department.line, place.numbers)
+    }
   }
 }
 

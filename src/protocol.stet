@@ -19,11 +19,14 @@ pub fn parse_request(line: [u8]) -> Request? {
     ["call", now] => :new_call(try parse_time(now))
     ["tick", now] => :event(:tick(try parse_time(now)))
     ["key", key] => :event(:key(try Key.read(key)))
-    ["done", play_id] => :event(:done(try Int.of(try play_id.to_u64())))
+    ["done", play_id] => :event(:done(try parse_id(play_id)))
+    ["answered", ring_id] => :event(:answered(try parse_id(ring_id)))
     ["hangup"] => :hang_up
     else => none
   }
 }
+
+fn parse_id(text: Str) -> Int? { Int.of(try text.to_u64()) }
 
 // A time in the calendar's first or last year may have no local date in the flow's zone.
 fn parse_time(text: Str) -> Moment? {
@@ -50,7 +53,7 @@ pub fn Session.answer(edit self, flow: Flow, request: Request) -> Text {
   claim @follows(flow)
 
   // All that `call.start` and `Call.handle` claim is true of the reply, and of the call that's
-  // kept. No play ID is sent twice, so no prompt is ended by the `done` of another, in any call.
+  // kept. No ID is sent twice, so no prompt or ring is ended by a report of another, in any call.
   claim if request is :new_call(now) and old @current is none {
     if call.start(flow, now, old @last_play_id) returns outcome {
       @passes_on(outcome, result) and @repeats_no_play_id(outcome.1, old @last_play_id)
@@ -93,11 +96,13 @@ pub fn Session.answer(edit self, flow: Flow, request: Request) -> Text {
 fn Session.reply(edit self, action: Action) -> Text {
   claim result == spelling(action)
 
-  if action is :play(play_id, _) { @last_play_id = play_id }
+  if action is :play(id, _) | :ring(id, _, _, _) { @last_play_id = id }
   match action {
     :carry_on => "ok"
     :play(play_id, prompts) => "play {play_id} {prompts.join(" ")}"
     :listen => "listen"
+    :ring(ring_id, department, line, numbers) =>
+      "ring {ring_id} {department} {line}{number_fields(sorted_by_step(numbers))}"
     :transfer(department, line, numbers) =>
       "transfer {department} {line}{number_fields(sorted_by_step(numbers))}"
     :end(prompt) => "end {prompt}"

@@ -4,6 +4,10 @@ test "a request has to be well formed" {
   expect parse_request(line) is none
 }
 
+test "a report on a ring names one ID" {
+  expect parse_request("answered" + each("", " -1", " 1 2", " x", " 9223372036854775808")) is none
+}
+
 test "a key is one of the twelve" { expect parse_request(each("key", "key 12", "key A")) is none }
 
 test "numbers and times out of range are refused" {

@@ -9,6 +9,7 @@ pub spec fn asks_for(line: [u8], request: Request) -> Bool {
     :event(:tick(now)) => words[0] == "tick" and is_time(words[1], now)
     :event(:key(key)) => words[0] == "key" and words[1] == [key.symbol()]
     :event(:done(play_id)) => words[0] == "done" and is_number(words[1], play_id)
+    :event(:answered(ring_id)) => words[0] == "answered" and is_number(words[1], ring_id)
     :hang_up => false
   }
 }
@@ -44,10 +45,13 @@ spec fn Session.passes_on(self, outcome: (Call, Action), reply: Str) -> Bool {
   is_kept and reply == spelling(action)
 }
 
-// Whether a `play` has a higher ID than all before it, and the session still knows the highest.
+// Whether a `play` or a `ring` has a higher ID than all before it, and the session still knows the
+// highest.
 spec fn Session.repeats_no_play_id(self, action: Action, highest_before: Int) -> Bool {
-  :play(play_id, _) = action else return @last_play_id == highest_before
-  play_id > highest_before and @last_play_id == play_id
+  match action {
+    :play(id, _) | :ring(id, _, _, _) => id > highest_before and @last_play_id == id
+    else => @last_play_id == highest_before
+  }
 }
 
 spec fn Session.refusal(self, request: Request) -> Str? {
@@ -65,6 +69,13 @@ spec fn spelling(action: Action) -> [u8] {
     :carry_on => "ok"
     :play(play_id, prompts) => "play " + signed_decimal(play_id) + " " + prompts.join(" ")
     :listen => "listen"
+    :ring(ring_id, department, line, numbers) => "ring "
+      + signed_decimal(ring_id)
+      + " "
+      + department
+      + " "
+      + line
+      + spelled_numbers(sorted_by_step(numbers))
     :transfer(department, line, numbers) =>
       "transfer " + department + " " + line + spelled_numbers(sorted_by_step(numbers))
     :end(prompt) => "end " + prompt
