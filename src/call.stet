@@ -5,13 +5,18 @@ part call_course, call_rules
 import ./flow { Flow }
 import ./hours
 import ./keypad { Digit, Key }
-import ./script { Department, Menu, Name, Notice, NoticeKind, Number, Retry, Step }
+import ./script { Department, Menu, Name, Notice, NoticeKind, Number, Retry, Ring, Step }
 
 // Far more than a caller could press during one notice.
 const max_keys_ahead = 256
 
 // What the phone system reports.
-pub type Event = key(Key) | done(play_id: Int) | tick(now: Moment) | answered(ring_id: Int)
+pub type Event =
+  | key(Key)
+  | done(play_id: Int)
+  | tick(now: Moment)
+  | answered(ring_id: Int)
+  | busy(ring_id: Int)
 
 // An event that's refused leaves the call as it was.
 pub type Refusal = clock_went_back | too_many_keys
@@ -32,9 +37,9 @@ data Press { key: Key, time: Moment }
 type Phase =
   | ready(apology: Name?)  // The step has yet to run, or to run again after a failure.
   | stranded               // The call has nowhere to go but the operator.
-  | playing
+  | playing                // At a department, that's its `hold`.
   | listening(deadline: Moment)
-  | ringing
+  | ringing(deadline: Moment)
   | over
 
 pub type Call {
@@ -50,6 +55,7 @@ pub type Call {
   used: ProofOnly<List<Press>> = proof_only([]),  // Every key that a step has acted on, in order.
   step_failures: Int = 0,
   call_failures: Int = 0,
+  rings: Map<Name, Int> = Map(),  // The tries that each department has spent since the last choice.
 }
 
 // The call's play IDs carry on from `last_play_id`.
@@ -143,6 +149,7 @@ pub fn Call.handle(edit self, flow: Flow, event: Event) -> Action {
     } else {
       :carry_on
     }
+    :busy(ring_id) => if @is_ringing(ring_id) { @fail_try(flow) } else { :carry_on }
   }
 }
 
@@ -193,7 +200,7 @@ fn Call.tick(edit self, flow: Flow, now: Moment) -> Action {
 
   if now < @now { fail Refusal.clock_went_back }
   @now = now
-  if @phase is :ringing { return @watch_ring(flow) }
+  if @phase is :ringing(deadline) { return @watch_ring(flow, deadline) }
   :listening(deadline) = @phase else return :carry_on
   if now < deadline { return :carry_on }
   match flow.step(@at) {
@@ -229,11 +236,12 @@ fn Call.finish_prompt(edit self, flow: Flow, play_id: Int) -> Action {
     }
     :menu(menu) => @listen(menu.retry, since: @now)
     :number(number) => @listen(number.retry, since: @now)
-    :department(_) | :ending(_) => panic("a call never waits at such a step")
+    :department(_) => @reach_again(flow)
+    :ending(_) => panic("a call never waits at such a step")
   }
 }
 
-fn Call.is_ringing(self, ring_id: Int) -> Bool { @phase is :ringing and ring_id == @play_id }
+fn Call.is_ringing(self, ring_id: Int) -> Bool { @phase is :ringing(_) and ring_id == @play_id }
 
 // The department that the call is waiting for.
 fn Call.department(self, flow: Flow) -> read Department {
@@ -244,10 +252,20 @@ fn Call.department(self, flow: Flow) -> read Department {
   department
 }
 
-fn Call.watch_ring(edit self, flow: Flow) -> Action {
-  if @department(flow).is_open(flow.local_time(@now)) { return :carry_on }
-  @reach_again(flow)
+// A closing comes first, even if the try's time is up too.
+fn Call.watch_ring(edit self, flow: Flow, deadline: Moment) -> Action {
+  if not @department(flow).is_open(flow.local_time(@now)) { return @reach_again(flow) }
+  if @now < deadline { :carry_on } else { @fail_try(flow) }
 }
+
+fn Call.fail_try(edit self, flow: Flow) -> Action {
+  ring = @department(flow).ring else panic("only a department with a `ring` is rung")
+  if @has_tries_left(ring) { return @play(ring.hold) }
+  @go_to(ring.overflow)
+  @run(flow)
+}
+
+fn Call.has_tries_left(self, ring: Ring) -> Bool { (@rings.get(@at) else 0) < ring.tries }
 
 fn Call.reach_again(edit self, flow: Flow) -> Action {
   @phase = :ready(none)
@@ -365,8 +383,13 @@ fn Call.advance(edit self, flow: Flow) -> Action? {
       none
     }
     :department(department) => {
-      if department.is_open(flow.local_time(@now)) { return @connect(department) }
-      @go_to(department.closed)
+      if department.is_open(flow.local_time(@now)) {
+        if @connect(department) is some(action) { return action }
+        @go_to(none)
+      } else {
+        @go_to(department.closed)
+      }
+
       none
     }
     :ending(ending) => @finish(:end(ending.prompt))
@@ -403,6 +426,7 @@ fn Call.choose(edit self, flow: Flow, menu: Menu, press: Press) {
   proof numbers_stay(@numbers, @used, press, flow)
   @used = proof_only(@used + [press])
   if menu.keys.get(press.key) is some(destination) {
+    @rings = Map()
     @go_to(destination)
   } else {
     @count_failure(flow, menu.retry, flow.script.prompts.mistake)
@@ -496,10 +520,12 @@ fn Call.last_resort(edit self, flow: Flow) -> Action {
   @finish(:end(flow.script.prompts.goodbye))
 }
 
-// Rings or transfers to an open department.
-fn Call.connect(edit self, department: Department) -> Action {
-  if department.ring is none { return @transfer(department) }
-  @phase = :ringing
+// Rings or transfers to an open department. Returns none if it has no tries left.
+fn Call.connect(edit self, department: Department) -> Action? {
+  ring = department.ring else return @transfer(department)
+  if not @has_tries_left(ring) { return none }
+  @rings.increment(@at)
+  @phase = :ringing(@now + Duration.from_seconds(ring.seconds))
   @play_id += 1
   :ring(@play_id, @at, department.line, @numbers)
 }

@@ -504,10 +504,12 @@ test "a department with a ring is only transferred to when it answers that ring"
   expect_ringing_call(
     ring_billing() + [
       "done 2 -> ok",
+      "busy 1 -> ok",
       "answered 3 -> ok",
       "tick 10:00:14 -> ok",
       "answered 2 -> transfer billing 2001 account=4821",
       "answered 2 -> error no_call",
+      "busy 2 -> error no_call",
     ]
   )
 }
@@ -541,4 +543,144 @@ test "as many keys wait during a ring as during a full notice" {
       "done 3 -> play 4 support_menu",
     ]
   )
+}
+
+test "a ring that times out is held, tried again and passed on with its numbers" {
+  expect_ringing_call(
+    ring_billing() + [
+      "tick 10:00:15 -> play 3 please_hold",
+      "answered 2 -> ok",
+      "key 5 -> ok",
+      "done 3 -> ring 4 billing 2001 account=4821",
+      "busy 4 -> ring 5 customer_care 2000 account=4821",
+      "answered 5 -> transfer customer_care 2000 account=4821",
+    ]
+  )
+}
+
+test "a hold isn't a ring, and each ring is timed from its own start" {
+  expect_ringing_call(
+    ring_billing() + [
+      "busy 2 -> play 3 please_hold",
+      "busy 2 -> ok",
+      "busy 3 -> ok",
+      "answered 3 -> ok",
+      "tick 10:01:00 -> ok",
+      "done 3 -> ring 4 billing 2001 account=4821",
+      "tick 10:01:14.999 -> ok",
+      "tick 10:01:15 -> ring 5 customer_care 2000 account=4821",
+    ]
+  )
+}
+
+test "a closing during a hold is noticed when the hold ends" {
+  expect_ringing_call(
+    ring_billing("17:29:45") + [
+      "busy 2 -> play 3 please_hold",
+      "tick 17:30:00 -> ok",
+      "done 3 -> play 4 that_team_is_closed",
+    ]
+  )
+}
+
+test "a menu choice gives every department its tries back, even if it was pressed ahead" {
+  expect_ringing_call(
+    call_with("21") + [
+      "done 1 -> ring 2 lost_phone 2999",
+      "key 1 -> ok",
+      "busy 2 -> ring 3 lost_phone 2999",
+      "busy 3 -> play 4 support_menu",
+      "key 0 -> ring 5 customer_care 2000",
+      "busy 5 -> ring 6 billing 2001",
+    ]
+  )
+}
+
+test "a failed try isn't one of the caller's failures" {
+  rest: List<Text> = [
+    "busy 2 -> play 3 please_hold",
+    "done 3 -> ring 4 billing 2001 account=4821",
+    "answered 4 -> transfer billing 2001 account=4821",
+  ]
+  expect_ringing_call(ring_billing() + rest, max_failures: 1)
+}
+
+// A department that's rung once, and overflows to the step "next", which has these fields.
+fn overflowing_to(fields: Str) -> Flow {
+  first = office("first", `"ring": {"overflow": "next"},`)
+  flow_of([first, `"next": {"prompt": "p", ` + fields + `}`, night_desk].join(","))
+}
+
+test "a mistake or a silence gives no tries back" {
+  menu = `"type": "menu", "keys": {"1": "first"}, "retry": {"tries": 2, "give_up": "first"}`
+  expect_dialogue(overflowing_to(menu), [
+    "call 12:00:00 -> ring 1 first 200",
+    "busy 1 -> play 2 p",
+    "key 9 -> play 3 not_valid p",
+    "done 3 -> listen",
+    "tick 12:00:05 -> end goodbye",
+  ])
+}
+
+const two_digits = `"type": "number", "min_digits": 2, "max_digits": 3, `
+
+test "a number gives no tries back" {
+  expect_dialogue(overflowing_to(two_digits + `"next": "first"`), [
+    "call -> ring 1 first 200",
+    "busy 1 -> play 2 p",
+    "key 1 -> listen",
+    "key 2 -> listen",
+    "key # -> end goodbye",
+  ])
+}
+
+test "a pause ends a number that's typed during a ring" {
+  expect_dialogue(overflowing_to(two_digits + `"next": "night"`), [
+    "call 12:00:00 -> ring 1 first 200",
+    "key 1 -> ok",
+    "key 2 -> ok",
+    "tick 12:00:05 -> ok",
+    "key 3 -> ok",
+    "busy 1 -> transfer night 900 next=12",
+  ])
+}
+
+test "an overflow to a number step asks for its number afresh" {
+  steps = [
+    `"first": {"prompt": "p", `
+      + two_digits
+      + `"next": "desk", "retry": {"tries": 1, "give_up": "night"}}`,
+    office("desk", `"ring": {"overflow": "first"},`),
+    night_desk,
+  ]
+  expect_dialogue(flow_of(steps.join(",")), [
+    "call -> play 1 p",
+    "key 1 -> listen",
+    "key 2 -> listen",
+    "key # -> ring 2 desk 200 first=12",
+    "busy 2 -> play 3 p",
+    "key * -> transfer night 900",
+  ])
+}
+
+test "a last try with no overflow, or one that comes back, leaves the call nowhere to go" {
+  first =
+    office("first", each(`"ring": {},`, `"ring": {"overflow": "first"},`) + `"closed": "bye",`)
+  expect_dialogue(flow_of([first, night_desk, bye].join(","), `"operator": "night",`), [
+    "call -> ring 1 first 200",
+    "busy 1 -> transfer night 900",
+    "call -> ring 2 first 200",
+    "tick 12:00:20 -> transfer night 900",
+  ])
+}
+
+test "a department that's closed follows its closed step, even with no tries left" {
+  first = office("first", `"ring": {"overflow": "sorry"}, "closed": "bye",`)
+  sorry = `"sorry": {"type": "notice", "prompt": "sorry", "next": "first"}`
+  expect_dialogue(flow_of([first, sorry, bye].join(",")), [
+    "call 16:59:59 -> ring 1 first 200",
+    "busy 1 -> play 2 sorry",
+    "tick 17:00:00 -> ok",
+    "done 2 -> end thanks",
+  ])
 }

@@ -13,6 +13,7 @@ spec data Place {
   numbers: SpecMap<Name, List<Digit>> = SpecMap<Name, List<Digit>>(),
   failures_here: Int = 0,
   failures: Int = 0,
+  rings: SpecMap<Name, Int> = SpecMap<Name, Int>(),  // The tries that each department has spent.
 }
 
 // The next thing that the caller notices.
@@ -51,6 +52,7 @@ spec fn Call.place(self) -> Place {
     numbers: SpecMap.of(@numbers),
     failures_here: @step_failures,
     failures: @call_failures,
+    rings: SpecMap.of(@rings),
   }
 }
 
@@ -81,6 +83,10 @@ spec fn Call.stop_after(self, event: Event, flow: Flow) -> Stop? {
       if not @awaits(event) { return none }
       :department(department) = step else return none
       :is_put_through(@at, department.line, place.numbers)
+    }
+    :busy(_) => {
+      if not @awaits(event) { return none }
+      place.after_failed_try(step, flow, @now)
     }
   }
 }
@@ -146,6 +152,16 @@ spec fn Place.last_stop(self, flow: Flow, now: Moment) -> Stop {
   }
 }
 
+spec fn Place.after_failed_try(self, step: Step, flow: Flow, now: Moment) -> Stop? {
+  name = try @at
+  :department(department) = step else return none
+  ring = try department.ring
+  if @tries_spent(name) < ring.tries { return @prompted(ring.hold) }
+  @sent_to(ring.overflow).next_stop(flow, now)
+}
+
+spec fn Place.tries_spent(self, department: Name) -> Int { @rings.get(department) else 0 }
+
 spec fn takes_calls(department: Department, flow: Flow, now: Moment) -> Bool {
   hours.is_open(department.hours, department.holidays, flow.local_time(now))
 }
@@ -158,14 +174,20 @@ spec fn Place.prompted(self, prompt: Name) -> Stop {
 // Each step starts afresh, and a number that was given there before is withdrawn.
 spec fn Place.sent_to(self, destination: Name?) -> Place {
   name = destination else return Place { ..self, at: none, apology: none }
-  Place { at: name, keys: @keys, numbers: @numbers.without(name), failures: @failures }
+  Place {
+    at: name,
+    keys: @keys,
+    numbers: @numbers.without(name),
+    failures: @failures,
+    rings: @rings,
+  }
 }
 
 spec fn Place.without_digits(self) -> Place { Place { ..self, digits: [], last_digit_time: none } }
 
 spec fn Place.after_choice(self, key: Key, menu: Menu, flow: Flow) -> Place {
   if menu.keys.get(key) is some(destination) {
-    @sent_to(destination)
+    Place { ..self, rings: SpecMap<Name, Int>() }.sent_to(destination)
   } else {
     @after_failure(flow.script.prompts.mistake, menu.retry, flow)
   }

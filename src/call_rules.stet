@@ -58,7 +58,7 @@ pub spec fn Call.refuses(self, event: Event) -> Bool {
   match event {
     :key(_) => @ahead.size >= 256
     :tick(now) => now < @now
-    :done(_) | :answered(_) => false
+    :done(_) | :answered(_) | :busy(_) => false
   }
 }
 
@@ -88,7 +88,7 @@ spec fn Call.asks_for_what_it_awaits(self, action: Action, last_play_id: Int, fl
     :play(play_id, _) => @phase is :playing and play_id == @play_id and play_id == last_play_id + 1
     :listen => @play_id == last_play_id and @is_timing_silence(flow)
     :ring(ring_id, name, _, _) =>
-      @phase is :ringing and name == @at and ring_id == @play_id and ring_id == last_play_id + 1
+      @phase is :ringing(_) and name == @at and ring_id == @play_id and ring_id == last_play_id + 1
     :transfer(_, _, _) | :end(_) => @is_over()
     :carry_on => false
   }
@@ -110,7 +110,7 @@ spec fn Call.is_failure(self, event: Event, flow: Flow) -> Bool {
   match event {
     :key(key) => @is_wrong_key(key, flow)
     :tick(_) => @awaits(event) and not @has_whole_number(flow)
-    :done(_) | :answered(_) => false
+    :done(_) | :answered(_) | :busy(_) => false
   }
 }
 

@@ -21,6 +21,7 @@ pub fn parse_request(line: [u8]) -> Request? {
     ["key", key] => :event(:key(try Key.read(key)))
     ["done", play_id] => :event(:done(try parse_id(play_id)))
     ["answered", ring_id] => :event(:answered(try parse_id(ring_id)))
+    ["busy", ring_id] => :event(:busy(try parse_id(ring_id)))
     ["hangup"] => :hang_up
     else => none
   }

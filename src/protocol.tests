@@ -5,7 +5,8 @@ test "a request has to be well formed" {
 }
 
 test "a report on a ring names one ID" {
-  expect parse_request("answered" + each("", " -1", " 1 2", " x", " 9223372036854775808")) is none
+  line = each("answered", "busy") + each("", " -1", " 1 2", " x", " 9223372036854775808")
+  expect parse_request(line) is none
 }
 
 test "a key is one of the twelve" { expect parse_request(each("key", "key 12", "key A")) is none }

@@ -10,6 +10,7 @@ pub spec fn asks_for(line: [u8], request: Request) -> Bool {
     :event(:key(key)) => words[0] == "key" and words[1] == [key.symbol()]
     :event(:done(play_id)) => words[0] == "done" and is_number(words[1], play_id)
     :event(:answered(ring_id)) => words[0] == "answered" and is_number(words[1], ring_id)
+    :event(:busy(ring_id)) => words[0] == "busy" and is_number(words[1], ring_id)
     :hang_up => false
   }
 }
