@@ -33,10 +33,9 @@ pub type Action =
 // A key counts as pressed at the latest tick.
 data Press { key: Key, time: Moment }
 
-// A call is only `ready` or `stranded` while it's handling an event.
+// A call is only `ready` while it's handling an event.
 type Phase =
   | ready(apology: Name?)  // The step has yet to run, or to run again after a failure.
-  | stranded               // The call has nowhere to go but the operator.
   | playing                // At a department, that's its `hold`.
   | listening(deadline: Moment)
   | ringing(deadline: Moment)
@@ -46,6 +45,7 @@ pub type Call {
   now: Moment,
   at: Name,
   phase: Phase = :ready(none),
+  is_stranded: Bool = false,  // The call has nowhere to go but the operator, from now on.
   pub readonly play_id: Int,  // That of the latest `play` or `ring`, which share one series.
   ahead: List<Press> = [],  // The keys that haven't been used yet, oldest first.
   digits: List<Digit> = [],  // The number that's being typed.
@@ -261,6 +261,7 @@ fn Call.watch_ring(edit self, flow: Flow, deadline: Moment) -> Action {
 fn Call.fail_try(edit self, flow: Flow) -> Action {
   ring = @department(flow).ring else panic("only a department with a `ring` is rung")
   if @has_tries_left(ring) { return @play(ring.hold) }
+  if @is_stranded { return @say_goodbye(flow) }
   @go_to(ring.overflow)
   @run(flow)
 }
@@ -273,21 +274,21 @@ fn Call.reach_again(edit self, flow: Flow) -> Action {
 }
 
 fn Call.go_to(edit self, destination: Name?) {
-  proved require @digits.is_empty()
+  proved require @digits.is_empty() and not @is_stranded
   claim identical(@place(), (old self).place().sent_to(destination))
   claim every flow: Flow {
     if were_typed(old @numbers, @used, flow) { were_typed(@numbers, @used, flow) }
   }
 
+  @phase = :ready(none)
   if destination is some(name) {
     @at = name
-    @phase = :ready(none)
     @step_failures = 0
 
     // A caller who comes back to correct a number has withdrawn the old one.
     @numbers.swap_remove(name)
   } else {
-    @phase = :stranded
+    @is_stranded = true
   }
 }
 
@@ -356,7 +357,7 @@ fn Call.advance(edit self, flow: Flow) -> Action? {
   }
 
   // A call that reaches a mandatory notice plays it, whatever keys are waiting.
-  claim if old @phase is :ready(_)
+  claim if not old @is_stranded
       and flow.script.steps.get(old @at) is some(:notice(notice))
       and notice.kind is :mandatory {
     result is some(:play(_, prompts))
@@ -364,7 +365,7 @@ fn Call.advance(edit self, flow: Flow) -> Action? {
       and @is_hearing(:mandatory, flow)
   }
 
-  if @phase is :stranded { return @last_resort(flow) }
+  if @is_stranded { return @last_resort(flow) }
   match flow.step(@at) {
     :notice(notice) => @give_notice(notice)
     :menu(menu) => {
@@ -397,7 +398,7 @@ fn Call.advance(edit self, flow: Flow) -> Action? {
 }
 
 fn Call.give_notice(edit self, notice: Notice) -> Action? {
-  proved require @digits.is_empty()
+  proved require @digits.is_empty() and not @is_stranded
 
   if notice.kind is :skippable and not @ahead.is_empty() {
     @go_to(notice.next)
@@ -413,7 +414,7 @@ fn Call.next_press(edit self) -> Press? {
 }
 
 fn Call.choose(edit self, flow: Flow, menu: Menu, press: Press) {
-  proved require @phase is :ready(_)
+  proved require not @is_stranded
     and flow.script.steps.get(@at) is some(:menu(here))
     and identical(here, menu)
   proved require @is_moving(flow)
@@ -448,7 +449,7 @@ fn Call.ask_for_digits(edit self, number: Number) -> Action {
 }
 
 fn Call.type_key(edit self, flow: Flow, number: Number, press: Press) {
-  proved require @phase is :ready(_) and flow.script.steps.get(@at) == :number(number)
+  proved require not @is_stranded and flow.script.steps.get(@at) == :number(number)
   proved require @is_moving(flow) and press.time <= @now
   proved require @digits.is_empty() or follows_promptly(@used[@used.size - 1], press, number)
   claim identical(@place(), (old self).place().after_typing(press, number, flow))
@@ -475,7 +476,7 @@ fn Call.type_key(edit self, flow: Flow, number: Number, press: Press) {
 }
 
 fn Call.finish_number(edit self, flow: Flow, number: Number) {
-  proved require @phase is not :stranded and flow.script.steps.get(@at) == :number(number)
+  proved require not @is_stranded and flow.script.steps.get(@at) == :number(number)
   proved require were_typed(@numbers, @used, flow) and is_run_in(@digits, @used, number)
   proved require @is_within_limit(flow) and @has_no_future_keys()
   claim identical(@place(), (old self).place().after_number(number, flow))
@@ -494,14 +495,14 @@ fn Call.finish_number(edit self, flow: Flow, number: Number) {
 }
 
 fn Call.count_failure(edit self, flow: Flow, retry: Retry, apology: Name) {
-  proved require @digits.is_empty() and @phase is not :stranded and @is_within_limit(flow)
+  proved require @digits.is_empty() and not @is_stranded and @is_within_limit(flow)
   claim never panics
   claim identical(@place(), (old self).place().after_failure(apology, retry, flow))
 
   @call_failures += 1
   @step_failures += 1
   if @call_failures >= flow.script.max_failures {
-    @phase = :stranded
+    @go_to(none)
   } else if @step_failures >= retry.tries {
     @go_to(retry.give_up)
   } else {
@@ -514,11 +515,15 @@ fn Call.last_resort(edit self, flow: Flow) -> Action {
   if flow.script.operator is some(name) {
     :department(operator) = flow.step(name) else panic("the operator was checked with the flow")
     @at = name
-    if operator.is_open(flow.local_time(@now)) { return @transfer(operator) }
+    if operator.is_open(flow.local_time(@now)) {
+      if @connect(operator) is some(action) { return action }
+    }
   }
 
-  @finish(:end(flow.script.prompts.goodbye))
+  @say_goodbye(flow)
 }
+
+fn Call.say_goodbye(edit self, flow: Flow) -> Action { @finish(:end(flow.script.prompts.goodbye)) }
 
 // Rings or transfers to an open department. Returns none if it has no tries left.
 fn Call.connect(edit self, department: Department) -> Action? {

@@ -684,3 +684,66 @@ test "a department that's closed follows its closed step, even with no tries lef
     "done 2 -> end thanks",
   ])
 }
+
+test "two teams that overflow to each other run out of tries" {
+  expect_ringing_call(
+    ring_billing() + [
+      "busy 2 -> play 3 please_hold",
+      "done 3 -> ring 4 billing 2001 account=4821",
+      "busy 4 -> ring 5 customer_care 2000 account=4821",
+      "tick 10:00:19 -> ok",
+      "tick 10:00:20 -> end goodbye",
+    ]
+  )
+}
+
+test "a call with nowhere to go rings the operator, and doesn't follow its overflow" {
+  (keys, max_failures) = each(("999", 6), ("9", 1))
+  last: Text = each("busy 2 -> end goodbye", "answered 2 -> transfer customer_care 2000")
+  expect_ringing_call(call_with(keys) + ["done 1 -> ring 2 customer_care 2000", last], max_failures)
+}
+
+// A menu whose first mistake leaves the call to an operator who is rung twice.
+fn last_resort_flow() -> Flow {
+  steps = [
+    `"first": {"type": "menu", "prompt": "main", "keys": {"1": "desk"}, "retry": {"tries": 1}}`,
+    office(
+      "desk",
+      `"closed": "night", "ring": {"tries": 2, "hold": "music", "overflow": "first"},`,
+    ),
+    night_desk,
+  ]
+  flow_of(steps.join(","), `"operator": "desk",`)
+}
+
+test "a call with nowhere to go holds between the operator's tries, and no key gets it out" {
+  expect_dialogue(last_resort_flow(), [
+    "call 12:00:00 -> play 1 main",
+    "key 9 -> ring 2 desk 200",
+    "key 1 -> ok",
+    "tick 12:00:20 -> play 3 music",
+    "key 1 -> ok",
+    "done 3 -> ring 4 desk 200",
+    "busy 4 -> end goodbye",
+  ])
+}
+
+test "a call with nowhere to go is told goodbye if the operator closes during a ring or a hold" {
+  rest: List<Str> = each(
+    ["tick 17:00:00 -> end goodbye"],
+    ["busy 2 -> play 3 music", "tick 17:00:00 -> ok", "done 3 -> end goodbye"],
+  )
+  start: List<Str> = ["call 16:59:59 -> play 1 main", "key 9 -> ring 2 desk 200"]
+  expect_dialogue(last_resort_flow(), start + rest)
+}
+
+test "an operator that the caller chose has its overflow followed, and keeps its count of tries" {
+  expect_dialogue(last_resort_flow(), [
+    "call -> play 1 main",
+    "key 1 -> ring 2 desk 200",
+    "busy 2 -> play 3 music",
+    "done 3 -> ring 4 desk 200",
+    "busy 4 -> play 5 main",
+    "key 9 -> end goodbye",
+  ])
+}

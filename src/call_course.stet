@@ -44,7 +44,7 @@ spec fn Call.has_come_to(self, stop: Stop, action: Action) -> Bool {
 
 spec fn Call.place(self) -> Place {
   Place {
-    at: if @phase is :stranded { none } else { @at },
+    at: if @is_stranded { none } else { @at },
     apology: if @phase is :ready(apology) { apology } else { none },
     keys: @ahead,
     digits: @digits,

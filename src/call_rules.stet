@@ -31,11 +31,11 @@ pub spec fn Call.is_waiting(self, flow: Flow) -> Bool {
 
 // Whether the call is as it has to be in the middle of an event.
 spec fn Call.is_moving(self, flow: Flow) -> Bool {
-  is_at_step = @phase is :ready(_)
-    and flow.script.steps.has(@at)
-    and @is_within_limit(flow)
-    and @has_no_stray_digits(flow)
-  @has_only_typed_numbers(flow) and @has_no_future_keys() and (is_at_step or @phase is :stranded)
+  is_at_step = flow.script.steps.has(@at) and @is_within_limit(flow) and @has_no_stray_digits(flow)
+  @phase is :ready(_)
+    and @has_only_typed_numbers(flow)
+    and @has_no_future_keys()
+    and (is_at_step or @is_stranded)
 }
 
 spec fn Call.is_within_limit(self, flow: Flow) -> Bool {
@@ -115,7 +115,7 @@ spec fn Call.is_failure(self, event: Event, flow: Flow) -> Bool {
 }
 
 spec fn Call.is_about_to_fail(self, flow: Flow) -> Bool {
-  if @phase is not :ready(_) { return false }
+  if @is_stranded { return false }
   if flow.script.steps.get(@at) is some(:number(number)) and @place().has_pause_next(number, @now) {
     return not @has_whole_number(flow)
   }
@@ -139,7 +139,7 @@ spec fn Call.has_whole_number(self, flow: Flow) -> Bool {
 // How far the call is from its end, if no more keys come. No part is ever negative, so this can't
 // go on falling forever.
 spec fn Call.distance(self, flow: Flow) -> (Int, Int, Int, Int) {
-  if @phase is :stranded { return (0, 0, 0, 0) }
+  if @is_stranded { return (0, 0, 0, 0) }
   failures_left = flow.script.max_failures - @call_failures
   input_left = 2 * @ahead.size + min(@digits.size, 1)
   stages_left = match @phase {
