@@ -5,7 +5,7 @@ import ./checks
 import ./flow { Flow }
 import ./helpers { answer_line }
 import ./protocol { Session }
-import ./random_flows { random_script }
+import ./random_flows { random_ringing_script, random_script }
 import ./script { Department, Name, Notice, Number, Retry, Script }
 
 // Its methods return the reply that the server should send.
@@ -21,10 +21,18 @@ type Model {
   numbers: List<(Text, Text)> = [],
   failures_here: Int = 0,
   failures: Int = 0,
+  ringing_since: Int? = none,
+  rung: List<Name> = [],  // an item for each ring since the last menu choice
+  has_given_up: Bool = false,
+}
+
+fn Model.department(self) -> Department? {
+  if @script.steps.get(@at) is some(:department(department)) { department } else { none }
 }
 
 fn Model.key(edit self, key: Str) -> Text {
   @keys.push((key, @seconds))
+  if @department() is not none { return "ok" }
   if @script.steps.get(@at) is some(:notice(notice)) and notice.kind != :skippable {
     if notice.kind == :mandatory { @keys = [] }
     return "ok"
@@ -34,14 +42,42 @@ fn Model.key(edit self, key: Str) -> Text {
 }
 
 fn Model.done(edit self, id: Int) -> Text {
-  if id != @plays or @quiet_since is not none { return "ok" }
+  if id != @plays or @quiet_since is not none or @ringing_since is not none { return "ok" }
+  if @department() is not none { return @come_back() }
   if @script.steps.get(@at) is some(:notice(notice)) { return @arrive(notice.next) }
   @quiet_since = @seconds
   "listen"
 }
 
+fn Model.answered(self, id: Int) -> Text {
+  if id != @plays or @ringing_since is none { return "ok" }
+  "transfer {@details(@department() else panic("no department"))}"
+}
+
+fn Model.busy(edit self, id: Int) -> Text {
+  if id != @plays or @ringing_since is none { return "ok" }
+  @ringing_since = none
+  ring = @department()?.ring else panic("no ring")
+  if @rung.count(name => name == @at) < ring.tries { return @play(ring.hold) }
+  if @has_given_up { "end goodbye" } else { @arrive(ring.overflow) }
+}
+
+fn Model.come_back(edit self) -> Text {
+  if @has_given_up { @give_up() } else { @arrive(copy @at) }
+}
+
 fn Model.tick(edit self, seconds: Int) -> Text {
   @seconds = seconds
+  if @ringing_since is some(since) and @department() is some(department) {
+    if not @is_open(department) {
+      @ringing_since = none
+      return if @has_given_up { "end goodbye" } else { @arrive(department.closed) }
+    }
+
+    ring = department.ring else panic("no ring")
+    return if seconds - since >= ring.seconds { @busy(@plays) } else { "ok" }
+  }
+
   quiet = seconds - (@quiet_since else return "ok")
   match @script.steps.get(@at) {
     some(:menu(menu)) if quiet >= menu.retry.silence_seconds => @slip(menu.retry, "no_input ")
@@ -63,7 +99,10 @@ fn Model.arrive(edit self, place: Name?) -> Text {
 fn Model.act(edit self, apology: Str) -> Text {
   match @script.steps.get(@at) else panic("no such step") {
     :ending(ending) => "end {ending.prompt}"
-    :department(department) => @transfer(@at, department) else @arrive(department.closed)
+    :department(department) => {
+      if not @is_open(department) { return @arrive(department.closed) }
+      @put_through(department) else @give_up()
+    }
     :notice(notice) => {
       if notice.kind == :mandatory { @keys = [] }
       if notice.kind == :skippable and @keys != [] {
@@ -76,7 +115,10 @@ fn Model.act(edit self, apology: Str) -> Text {
       if @keys == [] { return @play(apology + menu.prompt) }
       (pressed, _) = @keys.remove(0)
       for key, to in copy menu.keys {
-        if "{key}" == pressed { return @arrive(to) }
+        if "{key}" == pressed {
+          @rung = []
+          return @arrive(to)
+        }
       }
 
       @slip(menu.retry, "not_valid ")
@@ -123,22 +165,34 @@ fn Model.slip(edit self, retry: Retry, apology: Str) -> Text {
   if @failures_here == retry.tries { @arrive(retry.give_up) } else { @act(apology) }
 }
 
-fn Model.give_up(self) -> Text {
+fn Model.give_up(edit self) -> Text {
+  @has_given_up = true
   if @script.operator is some(name) and @script.steps.get(name) is some(:department(department)) {
-    if @transfer(name, department) is some(reply) { return reply }
+    @at = name
+    if @is_open(department) { return @put_through(department) else "end goodbye" }
   }
 
   "end goodbye"
 }
 
-fn Model.transfer(self, name: Name, department: Department) -> Text? {
+fn Model.is_open(self, department: Department) -> Bool {
   clock = 12 * 3600 + @seconds
-  if not department.hours.any(shift => shift.from.minutes * 60 <= clock < shift.to.minutes * 60) {
-    return none
-  }
+  department.hours.any(shift => shift.from.minutes * 60 <= clock < shift.to.minutes * 60)
+}
 
+fn Model.put_through(edit self, department: Department) -> Text? {
+  ring = department.ring else return "transfer {@details(department)}"
+  if @rung.count(name => name == @at) == ring.tries { return none }
+  @rung.push(@at)
+  @plays += 1
+  @quiet_since = none
+  @ringing_since = @seconds
+  "ring {@plays} {@details(department)}"
+}
+
+fn Model.details(self, department: Department) -> Text {
   numbers = @numbers.sorted().map(((step, digits)) => " {step}={digits}")
-  "transfer {name} {department.line}{numbers.join("")}"
+  "{@at} {department.line}{numbers.join("")}"
 }
 
 fn Model.play(edit self, prompts: Str) -> Text {
@@ -161,7 +215,11 @@ fn Model.random_event(edit self, edit rng: Rng, may_press: Bool) -> (Text, Text)
     }
     1 => {
       id = if rng.below(5) == 0 { @plays - 1 } else { @plays }
-      ("done {id}", @done(id))
+      match rng.below(12) {
+        0 => ("answered {id}", @answered(id))
+        1..=3 => ("busy {id}", @busy(id))
+        else => ("done {id}", @done(id))
+      }
     }
     else => {
       key = "{random_flows.keys[rng.below(random_flows.keys.size)]}"
@@ -170,15 +228,17 @@ fn Model.random_event(edit self, edit rng: Rng, may_press: Bool) -> (Text, Text)
   }
 }
 
-// The caller presses keys at random, and then falls silent. Returns the call's last reply.
-fn compare_call(flow: Flow, edit rng: Rng) -> Text {
+// The caller presses keys at random, and then falls silent. Returns the call's replies.
+fn compare_call(flow: Flow, edit rng: Rng) -> List<Text> {
   var model = Model { script: flow.script, at: flow.script.start, seconds: rng.below(120) }
   var session = Session(), turn = ("call {clock_text(model.seconds)}", model.act(""))
+  var replies = List<Text>()
   silent_from = rng.below(60)
   for count in 0..5000 {
     (line, expected) = turn
     expect answer_line(edit session, flow, line) == expected
-    if expected.starts_with("transfer ") or expected.starts_with("end ") { return expected }
+    replies.push(expected)
+    if expected.starts_with("transfer ") or expected.starts_with("end ") { return replies }
     turn = model.random_event(edit rng, may_press: count < silent_from)
   }
 
@@ -189,13 +249,26 @@ test "random calls through random flows agree with the model, and end" {
   var rng = random.new(1), endings = List<Text>()
   for _ in 0..1500 {
     flow = Flow(random_script(edit rng)) catch _ { continue }
-    for _ in 0..8 { endings.push(compare_call(flow, edit rng)) }
+    for _ in 0..8 { endings.extend(compare_call(flow, edit rng).last_items(1)) }
   }
 
   // Enough calls get far enough for the comparison to mean something.
   expect endings.count(reply => reply.starts_with("transfer ")) > 1000
   expect endings.count(reply => reply.contains("=")) > 100
   expect endings.count(reply => reply == "end goodbye") > 1000
+}
+
+test "random calls through random flows with rings agree with the model, and end" {
+  var rng = random.new(5), calls = List<Text>()
+  for _ in 0..1500 {
+    flow = Flow(random_ringing_script(edit rng)) catch _ { continue }
+    for _ in 0..8 { calls.push(compare_call(flow, edit rng).join("\n")) }
+  }
+
+  // Enough calls are held, are rung more than one department allows, or are rung with a number.
+  expect calls.count(call => call.contains("hold_")) > 500
+  expect calls.count(call => call.count("ring ") > 3) > 100
+  expect calls.count(call => call.contains("ring ") and call.contains("=")) > 50
 }
 
 // Sends the lines until the call is over, and returns the last reply that wasn't "ok", with no play
@@ -287,8 +360,9 @@ fn never_listens(script: Script, start: Name) -> Bool {
 
 test "the check agrees with trying every path" {
   var rng = random.new(2)
+  has_rings = each(false, true)
   for _ in 0..1000 {
-    script = random_script(edit rng)
+    script = if has_rings { random_ringing_script(edit rng) } else { random_script(edit rng) }
     problems = checks.problems(script)
     for name, step in script.steps {
       expect problems.has(:no_route(name)) == (step is :menu(_) and not has_route(script, name, []))
@@ -304,6 +378,11 @@ test "the check agrees with trying every path" {
 // is named after its step.
 fn can_be_transferred(flow: Flow, session: Session, reply: Str, heard: List<Text>) -> Bool {
   if reply.starts_with("transfer ") { return true }
+  if reply.words().list() is ["ring", ring_id, ..] {
+    var answered = session
+    return answer_line(edit answered, flow, "answered {ring_id}").starts_with("transfer ")
+  }
+
   ["play", id, prompt] = reply.words().list() else return false
   if heard.has(prompt) { return false }
   attempts: List<List<Text>> = match flow.script.steps.get(prompt) {
@@ -324,8 +403,9 @@ fn can_be_transferred(flow: Flow, session: Session, reply: Str, heard: List<Text
 
 test "the check finds a route from a menu exactly when a real call there can get through" {
   var rng = random.new(3), verdicts = List<Bool>()
+  has_rings = each(false, true)
   for _ in 0..1000 {
-    script = random_script(edit rng)
+    script = if has_rings { random_ringing_script(edit rng) } else { random_script(edit rng) }
     for name, step in script.steps {
       if step is not :menu(_) { continue }
       flow = Flow(Script { ..script, start: name }) catch _ { continue }

@@ -2,7 +2,9 @@
 import random { Rng }
 import ./hours { ClockTime, Shift }
 import ./keypad { Key }
-import ./script { Department, Ending, Menu, Name, Notice, NoticeKind, Number, Retry, Script, Step }
+import ./script {
+  Department, Ending, Menu, Name, Notice, NoticeKind, Number, Retry, Ring, Script, Step,
+}
 
 const names: List<Name> = ["a", "b", "c", "d", "e", "f"]
 
@@ -21,6 +23,30 @@ pub fn random_script(edit rng: Rng) -> Script {
     max_failures: 1 + rng.below(8),
     steps,
   }
+}
+
+// The same, with more departments, so that they overflow to each other. Most of them have a ring.
+pub fn random_ringing_script(edit rng: Rng) -> Script {
+  var script = random_script(edit rng)
+  for name in names {
+    if name != script.start and rng.below(4) == 0 {
+      script.steps[name] = :department(Department { line: name, hours: random_hours(edit rng) })
+    }
+
+    some(:department(department)) = script.steps.get(name) else continue
+    if rng.below(5) == 0 { continue }
+    overflow: Name? = if rng.below(4) > 0 { random_name(edit rng) } else { none }
+    ring = Ring {
+      seconds: 1 + rng.below(20),
+      tries: 1 + rng.below(3),
+      hold: "hold_{name}",
+      overflow,
+    }
+
+    script.steps[name] = :department(Department { ..department, ring })
+  }
+
+  script
 }
 
 fn random_step(edit rng: Rng, name: Name) -> Step {
