@@ -33,6 +33,8 @@ pub type Action =
 // A key counts as pressed at the latest tick.
 data Press { key: Key, time: Moment }
 
+type TriesSpent = Int where 0 <= it <= script.max_ring_tries
+
 // A call is only `ready` while it's handling an event.
 type Phase =
   | ready(apology: Name?)  // The step has yet to run, or to run again after a failure.
@@ -55,13 +57,13 @@ pub type Call {
   used: ProofOnly<List<Press>> = proof_only([]),  // Every key that a step has acted on, in order.
   step_failures: Int = 0,
   call_failures: Int = 0,
-  rings: Map<Name, Int> = Map(),  // The tries that each department has spent since the last choice.
+  rings: Map<Name, TriesSpent> = Map(),  // For each department, since the last menu choice.
 }
 
 // The call's play IDs carry on from `last_play_id`.
 pub fn start(flow: Flow, now: Moment, last_play_id: Int) -> (Call, Action) {
   claim terminates
-  claim never panics except [Call.play]  // if a play ID passed 2^63
+  claim never panics except [Call.next_id]  // if a play ID passed 2^63
   claim result.0.is_over() or result.0.is_waiting(flow)
   claim result.0.is_over() == (result.1 is :transfer(_, _, _) | :end(_))
   claim result.0.now == now and result.0.ahead.is_empty()
@@ -69,6 +71,9 @@ pub fn start(flow: Flow, now: Moment, last_play_id: Int) -> (Call, Action) {
   claim result.0.asks_for_what_it_awaits(result.1, last_play_id, flow)
   claim result.0.has_come_to(first_stop(flow, now), result.1)
   claim passes_on_only_typed_numbers(result.1, [], flow)
+  claim not needs_an_answer(result.1, flow)
+  claim result.0.keeps_to_tries(result.1, flow)
+  claim if result.0.phase is :ringing(deadline) { deadline <= now + 120s }
 
   var call = Call { now, at: flow.script.start, play_id: last_play_id }
   action = call.run(flow)
@@ -80,7 +85,7 @@ pub fn Call.is_over(self) -> Bool { @phase is :over }
 pub fn Call.handle(edit self, flow: Flow, event: Event) -> Action {
   proved require @is_waiting(flow)
   claim terminates
-  claim never panics except [Call.play]  // if a play ID passed 2^63
+  claim never panics except [Call.next_id]  // if a play ID passed 2^63
   claim fails == (old self).refuses(event)
   claim if fails { identical(self, old self) }
 
@@ -103,26 +108,31 @@ pub fn Call.handle(edit self, flow: Flow, event: Event) -> Action {
 
   claim if @is_hearing(:mandatory, flow) { @ahead.is_empty() }
 
-  // Each failure is counted, and `is_waiting` has a call end when they reach the flow's limit.
+  // Each failure is counted, and at the flow's limit `is_waiting` leaves a call only the operator.
   claim @call_failures >= old @call_failures
   claim if (old self).is_failure(event, flow) { @call_failures > old @call_failures }
 
   // A call that gets no keys comes to an end. Whatever it's waiting for brings that closer, and no
   // other event puts it off.
   claim if event is not :key(_) {
-    if (old self).awaits(event) {
+    if (old self).awaits(event, flow) {
       succeeds and (@is_over() or @distance(flow) < (old self).distance(flow))
     } else {
       identical(self, Call { ..old self, now: @now })
     }
   }
 
-  // Whatever its flow says, no call listens for over a minute, or outlasts 50 failures.
+  // Whatever its flow says, no call listens for over a minute, rings for over two, or goes on to
+  // anything but the operator after 50 failures.
   claim if succeeds and result is :listen {
     @phase is :listening(deadline) and deadline <= @now + 60s
   }
 
-  claim @is_over() or @call_failures < 50
+  claim if succeeds and result is :ring(_, _, _, _) {
+    @phase is :ringing(deadline) and deadline <= @now + 120s
+  }
+
+  claim @is_over() or @call_failures < 50 or (@is_stranded and flow.script.operator == @at)
 
   // The phone system has been told what the call is waiting for.
   claim if succeeds {
@@ -140,22 +150,27 @@ pub fn Call.handle(edit self, flow: Flow, event: Event) -> Action {
   claim if succeeds { transfers_only_if_open(result, flow, @now) }
   claim @now == if event is :tick(now) and now > old @now { now } else { old @now }
 
+  // A department with a `ring` only gets the call by answering the ring that's now sounding.
+  claim if succeeds and result is :transfer(name, _, _) and ring_of(name, flow) is not none {
+    old @phase is :ringing(_) and name == old @at and event == :answered(old @play_id)
+  }
+
+  // No department is rung more than its tries, and no count is forgotten unless a key is used.
+  claim if succeeds { @keeps_to_tries(result, flow) }
+  claim if succeeds and @used.size == old @used.size { counts_ring(@rings, old @rings, result) }
+
   match event {
     :key(key) => @press(flow, key)
     :done(play_id) => @finish_prompt(flow, play_id)
     :tick(now) => @tick(flow, now)
-    :answered(ring_id) => if @is_ringing(ring_id) {
-      @transfer(@department(flow))
-    } else {
-      :carry_on
-    }
+    :answered(ring_id) => if @is_ringing(ring_id) { @put_through(flow) } else { :carry_on }
     :busy(ring_id) => if @is_ringing(ring_id) { @fail_try(flow) } else { :carry_on }
   }
 }
 
 fn Call.press(edit self, flow: Flow, key: Key) -> Action {
   proved require @is_waiting(flow)
-  claim never panics except [Call.play]
+  claim never panics except [Call.next_id]
   claim if succeeds {
     @is_on_course((old self).stop_after(:key(key), flow), result)
   }
@@ -182,7 +197,7 @@ fn Call.press(edit self, flow: Flow, key: Key) -> Action {
 
 fn Call.tick(edit self, flow: Flow, now: Moment) -> Action {
   proved require @is_waiting(flow)
-  claim never panics except [Call.play]
+  claim never panics except [Call.next_id]
   claim if succeeds {
     @is_on_course((old self).stop_after(:tick(now), flow), result)
   }
@@ -191,8 +206,14 @@ fn Call.tick(edit self, flow: Flow, now: Moment) -> Action {
     @asks_for_what_it_awaits(result, old @play_id, flow)
   }
 
+  claim @now == max(now, old @now)
+  claim if succeeds and (old self).awaits(:tick(now), flow) {
+    @has_moved_on(Call { ..old self, now }, result, flow)
+  }
+
+  claim if succeeds and not (old self).awaits(:tick(now), flow) { result is :carry_on }
   claim if (old self).is_failure(:tick(now), flow) { @call_failures > old @call_failures }
-  claim if (old self).awaits(:tick(now)) {
+  claim if (old self).awaits(:tick(now), flow) {
     succeeds and (@is_over() or @distance(flow) < (old self).distance(flow))
   } else {
     identical(self, Call { ..old self, now: @now })
@@ -215,13 +236,13 @@ fn Call.tick(edit self, flow: Flow, now: Moment) -> Action {
 
 fn Call.finish_prompt(edit self, flow: Flow, play_id: Int) -> Action {
   proved require @is_waiting(flow)
-  claim never panics except [Call.play]
+  claim never panics except [Call.next_id]
   claim if succeeds {
     @is_on_course((old self).stop_after(:done(play_id), flow), result)
   }
 
   claim if result is not :carry_on { @asks_for_what_it_awaits(result, old @play_id, flow) }
-  claim if (old self).awaits(:done(play_id)) {
+  claim if (old self).awaits(:done(play_id), flow) {
     @is_over() or @distance(flow) < (old self).distance(flow)
   } else {
     identical(self, old self)
@@ -252,23 +273,61 @@ fn Call.department(self, flow: Flow) -> read Department {
   department
 }
 
+fn Call.put_through(edit self, flow: Flow) -> Action {
+  proved require @is_waiting(flow) and @phase is :ringing(_)
+  claim identical(self, Call { ..old self, phase: :over })
+  claim @is_on_course((old self).stop_after(:answered(@play_id), flow), result)
+  claim result is :transfer(name, _, _) and name == @at
+  claim transfers_only_if_open(result, flow, @now)
+    and passes_on_only_typed_numbers(result, @used, flow)
+
+  @transfer(@department(flow))
+}
+
 // A closing comes first, even if the try's time is up too.
 fn Call.watch_ring(edit self, flow: Flow, deadline: Moment) -> Action {
+  proved require @has_rung(flow)
+  claim never panics except [Call.next_id]
+  claim if @now < deadline and is_open_at(old @at, flow, @now) {
+    result is :carry_on and identical(self, old self)
+  } else {
+    @has_moved_on(old self, result, flow)
+  }
+
+  claim @now == old @now
+  claim if flow.script.steps.get(old @at) is some(:department(department))
+      and department.ring is some(ring) {
+    if not takes_calls(department, flow, @now) {
+      @has_come_to((old self).place().after_closing(department, flow, @now), result)
+    } else if @now >= deadline {
+      @has_come_to((old self).place().after_failed_try(ring, flow, @now), result)
+    }
+  }
+
   if not @department(flow).is_open(flow.local_time(@now)) { return @reach_again(flow) }
   if @now < deadline { :carry_on } else { @fail_try(flow) }
 }
 
 fn Call.fail_try(edit self, flow: Flow) -> Action {
+  proved require @has_rung(flow)
+  claim never panics except [Call.next_id]
+  claim @has_moved_on(old self, result, flow)
+  claim if ring_of(old @at, flow) is some(ring) {
+    @has_come_to((old self).place().after_failed_try(ring, flow, @now), result)
+  }
+
   ring = @department(flow).ring else panic("only a department with a `ring` is rung")
-  if @has_tries_left(ring) { return @play(ring.hold) }
+  if @tries_spent() < ring.tries { return @play(ring.hold) }
   if @is_stranded { return @say_goodbye(flow) }
   @go_to(ring.overflow)
   @run(flow)
 }
 
-fn Call.has_tries_left(self, ring: Ring) -> Bool { (@rings.get(@at) else 0) < ring.tries }
+fn Call.tries_spent(self) -> TriesSpent { @rings.get(@at) else 0 }
 
 fn Call.reach_again(edit self, flow: Flow) -> Action {
+  proved require Call { ..self, phase: :ready(none) }.is_moving(flow)
+
   @phase = :ready(none)
   @run(flow)
 }
@@ -297,7 +356,7 @@ fn Call.go_to(edit self, destination: Name?) {
 fn Call.run(edit self, flow: Flow) -> Action {
   proved require @is_moving(flow)
   claim terminates
-  claim never panics except [Call.play]
+  claim never panics except [Call.next_id]
   claim @is_over() or @is_waiting(flow)
   claim @accounts_for(old @used + old @ahead, flow)
   claim @now == old @now and transfers_only_if_open(result, flow, @now)
@@ -308,9 +367,19 @@ fn Call.run(edit self, flow: Flow) -> Action {
   claim @asks_for_what_it_awaits(result, old @play_id, flow)
   claim @has_come_to((old self).place().next_stop(flow, @now), result)
   claim passes_on_only_typed_numbers(result, @used, flow)
+  claim not needs_an_answer(result, flow) and @keeps_to_tries(result, flow)
+  claim if @used.size == old @used.size { counts_ring(@rings, old @rings, result) }
 
   loop {
-    decreases (@distance(flow).0, @distance(flow).1, @distance(flow).2, @distance(flow).3)
+    decreases (
+      @distance(flow).0,
+      @distance(flow).1,
+      @distance(flow).2,
+      @distance(flow).3,
+      @distance(flow).4,
+    )
+    invariant @used.size > old @used.size
+      or (@used.size == old @used.size and identical(@rings, old @rings))
     invariant @distance(flow) <= (old self).distance(flow)
     invariant @call_failures >= old @call_failures and @play_id == old @play_id
     invariant if (old self).is_about_to_fail(flow) {
@@ -329,7 +398,7 @@ fn Call.run(edit self, flow: Flow) -> Action {
 // Takes one step, and returns none if the call can go straight on to another.
 fn Call.advance(edit self, flow: Flow) -> Action? {
   proved require @is_moving(flow)
-  claim never panics except [Call.play]
+  claim never panics except [Call.next_id]
   claim if result is none { @is_moving(flow) } else { @is_over() or @is_waiting(flow) }
   claim if result is none {
     @used + @ahead == old @used + old @ahead
@@ -354,6 +423,15 @@ fn Call.advance(edit self, flow: Flow) -> Action? {
     @has_come_to((old self).place().next_stop(flow, @now), action)
   } else {
     identical(@place().next_stop(flow, @now), (old self).place().next_stop(flow, @now))
+  }
+
+  claim if result is some(action) {
+    not needs_an_answer(action, flow)
+      and @keeps_to_tries(action, flow)
+      and @used == old @used
+      and counts_ring(@rings, old @rings, action)
+  } else {
+    @used.size > old @used.size or (@used.size == old @used.size and identical(@rings, old @rings))
   }
 
   // A call that reaches a mandatory notice plays it, whatever keys are waiting.
@@ -385,7 +463,7 @@ fn Call.advance(edit self, flow: Flow) -> Action? {
     }
     :department(department) => {
       if department.is_open(flow.local_time(@now)) {
-        if @connect(department) is some(action) { return action }
+        if @connect(flow, department) is some(action) { return action }
         @go_to(none)
       } else {
         @go_to(department.closed)
@@ -512,11 +590,15 @@ fn Call.count_failure(edit self, flow: Flow, retry: Retry, apology: Name) {
 
 // This doesn't follow a closed operator's `closed` exit, which may lead back into the menus.
 fn Call.last_resort(edit self, flow: Flow) -> Action {
+  proved require @is_stranded and @is_moving(flow)
+  claim @has_stopped_since(old self, result, flow)
+  claim @has_come_to((old self).place().last_stop(flow, @now), result)
+
   if flow.script.operator is some(name) {
     :department(operator) = flow.step(name) else panic("the operator was checked with the flow")
     @at = name
     if operator.is_open(flow.local_time(@now)) {
-      if @connect(operator) is some(action) { return action }
+      if @connect(flow, operator) is some(action) { return action }
     }
   }
 
@@ -526,13 +608,34 @@ fn Call.last_resort(edit self, flow: Flow) -> Action {
 fn Call.say_goodbye(edit self, flow: Flow) -> Action { @finish(:end(flow.script.prompts.goodbye)) }
 
 // Rings or transfers to an open department. Returns none if it has no tries left.
-fn Call.connect(edit self, department: Department) -> Action? {
+fn Call.connect(edit self, flow: Flow, department: Department) -> Action? {
+  proved require flow.script.steps.get(@at) is some(:department(here))
+    and identical(here, department)
+  proved require @is_moving(flow) and is_open_at(@at, flow, @now)
+  proved require not @is_stranded or flow.script.operator == @at
+  claim if (old self).place().offered_to(old @at, department) is some(stop) {
+    result is some(action) and @has_come_to(stop, action)
+  } else {
+    result is none
+  }
+
+  claim if result is some(action) {
+    @has_stopped_since(old self, action, flow)
+  } else {
+    identical(self, old self)
+  }
+
   ring = department.ring else return @transfer(department)
-  if not @has_tries_left(ring) { return none }
-  @rings.increment(@at)
+  if @tries_spent() >= ring.tries { return none }
+  @rings[@at] = @tries_spent() + 1
+  prove identical(
+    SpecMap.of(@rings),
+    SpecMap.of(old @rings).with_entry(@at, tries_in(old @rings, @at) + 1),
+  )
+  proof one_try_fewer(@rings, old @rings, @at, flow)
   @phase = :ringing(@now + Duration.from_seconds(ring.seconds))
-  @play_id += 1
-  :ring(@play_id, @at, department.line, @numbers)
+  ring_id = @next_id()
+  :ring(ring_id, @at, department.line, @numbers)
 }
 
 fn Call.transfer(edit self, department: Department) -> Action {
@@ -542,8 +645,12 @@ fn Call.transfer(edit self, department: Department) -> Action {
 fn Call.play(edit self, prompt: Name) -> Action {
   prompts: List<Name> = if @phase is :ready(some(apology)) { [apology, prompt] } else { [prompt] }
   @phase = :playing
+  :play(@next_id(), prompts)
+}
+
+fn Call.next_id(edit self) -> Int {
   @play_id += 1
-  :play(@play_id, prompts)
+  @play_id
 }
 
 fn Call.listen(edit self, retry: Retry, since: Moment) -> Action {

@@ -13,13 +13,14 @@ spec data Place {
   numbers: SpecMap<Name, List<Digit>> = SpecMap<Name, List<Digit>>(),
   failures_here: Int = 0,
   failures: Int = 0,
-  rings: SpecMap<Name, Int> = SpecMap<Name, Int>(),  // The tries that each department has spent.
+  rings: SpecMap<Name, TriesSpent> = SpecMap<Name, TriesSpent>(),
 }
 
 // The next thing that the caller notices.
 spec type Stop =
   | hears(place: Place, prompts: List<Name>)
   | is_listened_to(place: Place)
+  | waits_for_answer(place: Place, department: Name, line: Name)
   | is_put_through(department: Name, line: Name, numbers: SpecMap<Name, List<Digit>>)
   | is_told_goodbye(prompt: Name)
 
@@ -34,6 +35,11 @@ spec fn Call.has_come_to(self, stop: Stop, action: Action) -> Bool {
     :hears(place, expected) =>
       action is :play(_, prompts) and prompts == expected and identical(@place(), place)
     :is_listened_to(place) => action is :listen and identical(@place(), place)
+    :waits_for_answer(place, name, line) => action is :ring(_, to, on, numbers)
+      and to == name
+      and on == line
+      and identical(SpecMap.of(numbers), place.numbers)
+      and identical(@place(), place)
     :is_put_through(name, line, expected) => action is :transfer(to, on, numbers)
       and to == name
       and on == line
@@ -68,25 +74,33 @@ spec fn Call.stop_after(self, event: Event, flow: Flow) -> Stop? {
   match event {
     :key(key) => {
       if step is :notice(notice) and notice.kind is not :skippable { return none }
+      if step is :department(_) { return none }
       Place { ..place, keys: place.keys + [Press { key, time: @now }] }.next_stop(flow, @now)
     }
     :done(_) => {
-      if not @awaits(event) { return none }
+      if not @awaits(event, flow) { return none }
+      if step is :department(_) { return place.next_stop(flow, @now) }
       :notice(notice) = step else return :is_listened_to(place)
       place.sent_to(notice.next).next_stop(flow, @now)
     }
     :tick(now) => {
-      if not @awaits(event) { return none }
-      place.after_pause(step, flow).next_stop(flow, now)
+      if not @awaits(event, flow) { return none }
+      :department(department) = step else return place.after_pause(step, flow).next_stop(flow, now)
+      if takes_calls(department, flow, now) {
+        place.after_failed_try(try department.ring, flow, now)
+      } else {
+        place.after_closing(department, flow, now)
+      }
     }
     :answered(_) => {
-      if not @awaits(event) { return none }
+      if not @awaits(event, flow) { return none }
       :department(department) = step else return none
       :is_put_through(@at, department.line, place.numbers)
     }
     :busy(_) => {
-      if not @awaits(event) { return none }
-      place.after_failed_try(step, flow, @now)
+      if not @awaits(event, flow) { return none }
+      :department(department) = step else return none
+      place.after_failed_try(try department.ring, flow, @now)
     }
   }
 }
@@ -125,7 +139,7 @@ spec fn Place.next_stop(self, flow: Flow, now: Moment) -> Stop {
     }
     :department(department) => {
       if takes_calls(department, flow, now) {
-        :is_put_through(name, department.line, @numbers)
+        @offered_to(name, department) else @sent_to(none).last_stop(flow, now)
       } else {
         @sent_to(department.closed).next_stop(flow, now)
       }
@@ -145,19 +159,32 @@ spec fn Place.has_pause_next(self, number: Number, now: Moment) -> Bool {
 spec fn Place.last_stop(self, flow: Flow, now: Moment) -> Stop {
   if flow.script.operator is some(name)
       and flow.script.steps.get(name) is some(:department(operator))
-      and takes_calls(operator, flow, now) {
-    :is_put_through(name, operator.line, @numbers)
+      and takes_calls(operator, flow, now)
+      and @offered_to(name, operator) is some(stop) {
+    stop
   } else {
     :is_told_goodbye(flow.script.prompts.goodbye)
   }
 }
 
-spec fn Place.after_failed_try(self, step: Step, flow: Flow, now: Moment) -> Stop? {
-  name = try @at
-  :department(department) = step else return none
-  ring = try department.ring
-  if @tries_spent(name) < ring.tries { return @prompted(ring.hold) }
+// What happens at an open department. Returns none if it has no tries left.
+spec fn Place.offered_to(self, name: Name, department: Department) -> Stop? {
+  ring = department.ring else return :is_put_through(name, department.line, @numbers)
+  if @tries_spent(name) >= ring.tries { return none }
+  rings = @rings.with_entry(name, @tries_spent(name) + 1)
+  :waits_for_answer(Place { ..self, apology: none, rings }, name, department.line)
+}
+
+spec fn Place.after_failed_try(self, ring: Ring, flow: Flow, now: Moment) -> Stop {
+  rung = @at else flow.script.operator
+  if rung is some(name) and @tries_spent(name) < ring.tries { return @prompted(ring.hold) }
+  if @at is none { return :is_told_goodbye(flow.script.prompts.goodbye) }
   @sent_to(ring.overflow).next_stop(flow, now)
+}
+
+spec fn Place.after_closing(self, department: Department, flow: Flow, now: Moment) -> Stop {
+  if @at is none { return :is_told_goodbye(flow.script.prompts.goodbye) }
+  @sent_to(department.closed).next_stop(flow, now)
 }
 
 spec fn Place.tries_spent(self, department: Name) -> Int { @rings.get(department) else 0 }
@@ -187,7 +214,7 @@ spec fn Place.without_digits(self) -> Place { Place { ..self, digits: [], last_d
 
 spec fn Place.after_choice(self, key: Key, menu: Menu, flow: Flow) -> Place {
   if menu.keys.get(key) is some(destination) {
-    Place { ..self, rings: SpecMap<Name, Int>() }.sent_to(destination)
+    Place { ..self, rings: SpecMap<Name, TriesSpent>() }.sent_to(destination)
   } else {
     @after_failure(flow.script.prompts.mistake, menu.retry, flow)
   }

@@ -8,23 +8,67 @@ spec fn transfers_only_if_open(action: Action, flow: Flow, now: Moment) -> Bool 
     and hours.is_open(department.hours, department.holidays, flow.local_time(now))
 }
 
+// Whether the action is a transfer to a department that has a `ring`.
+spec fn needs_an_answer(action: Action, flow: Flow) -> Bool {
+  action is :transfer(name, _, _) and ring_of(name, flow) is not none
+}
+
+spec fn ring_of(name: Name, flow: Flow) -> Ring? {
+  if flow.script.steps.get(name) is some(:department(department)) { department.ring } else { none }
+}
+
+spec fn is_open_at(name: Name, flow: Flow, now: Moment) -> Bool {
+  flow.script.steps.get(name) is some(:department(department))
+    and hours.is_open(department.hours, department.holidays, flow.local_time(now))
+}
+
+// Whether the action, if it's a ring, is within its department's tries.
+spec fn Call.keeps_to_tries(self, action: Action, flow: Flow) -> Bool {
+  :ring(_, name, _, _) = action else return true
+  ring_of(name, flow) is some(ring) and 1 <= tries_in(@rings, name) <= ring.tries
+}
+
+// Whether these counts are the earlier ones, with one more for any ring that the action asks for.
+spec fn counts_ring(
+  rings: Map<Name, TriesSpent>,
+  before: Map<Name, TriesSpent>,
+  action: Action,
+) -> Bool {
+  :ring(_, rung, _, _) = action else return identical(rings, before)
+  every name: Name {
+    tries_in(rings, name) == tries_in(before, name) + (if name == rung { 1 } else { 0 })
+  }
+}
+
+spec fn tries_in(rings: Map<Name, TriesSpent>, name: Name) -> Int { rings.get(name) else 0 }
+
 // Whether the call is as it has to be between two events.
 pub spec fn Call.is_waiting(self, flow: Flow) -> Bool {
-  // Keys are only left waiting for a notice that can't be skipped.
-  keys_may_wait = @ahead.is_empty() or @is_hearing(:full, flow)
+  // Keys are only left waiting for a notice that can't be skipped, a ring or a hold.
+  keys_may_wait = @ahead.is_empty() or @is_hearing(:full, flow) or ring_of(@at, flow) is not none
+
+  // A call with nowhere to go only waits for the operator.
+  may_wait_here = if @is_stranded {
+    flow.script.operator == @at and ring_of(@at, flow) is not none and @digits.is_empty()
+  } else {
+    @is_within_limit(flow)
+  }
 
   // A number is only left unfinished until its pause has passed.
   digits_may_wait = @digits.is_empty()
     or (@is_timing_silence(flow) and @phase is :listening(deadline) and @now < deadline)
   keys_may_wait
     and digits_may_wait
-    and @is_within_limit(flow)
+    and may_wait_here
+    and @call_failures <= flow.script.max_failures
     and @has_no_stray_digits(flow)
     and @has_no_future_keys()
     and @has_only_typed_numbers(flow)
     and match flow.script.steps.get(@at) {
       some(:notice(_)) => @phase is :playing
       some(:menu(_)) | some(:number(_)) => @phase is :playing | :listening(_)
+      some(:department(department)) => department.ring is not none
+        and (@phase is :playing or (@phase is :ringing(_) and is_open_at(@at, flow, @now)))
       else => false
     }
 }
@@ -35,7 +79,36 @@ spec fn Call.is_moving(self, flow: Flow) -> Bool {
   @phase is :ready(_)
     and @has_only_typed_numbers(flow)
     and @has_no_future_keys()
-    and (is_at_step or @is_stranded)
+    and @call_failures <= flow.script.max_failures
+    and if @is_stranded { @digits.is_empty() } else { is_at_step }
+}
+
+// Whether the call could move on from a ring, whatever the time is now.
+spec fn Call.has_rung(self, flow: Flow) -> Bool {
+  @phase is :ringing(_)
+    and ring_of(@at, flow) is not none
+    and (not @is_stranded or flow.script.operator == @at)
+    and Call { ..self, phase: :ready(none) }.is_moving(flow)
+}
+
+// All that `handle` needs to know of a call that has moved on to this action, but for its course.
+spec fn Call.has_moved_on(self, before: Call, action: Action, flow: Flow) -> Bool {
+  (@is_over() or (@is_waiting(flow) and @distance(flow) < before.distance(flow)))
+    and @is_over() == (action is :transfer(_, _, _) | :end(_))
+    and @accounts_for(before.used + before.ahead, flow)
+    and @now == before.now
+    and @call_failures >= before.call_failures
+    and @asks_for_what_it_awaits(action, before.play_id, flow)
+    and transfers_only_if_open(action, flow, @now)
+    and passes_on_only_typed_numbers(action, @used, flow)
+    and not needs_an_answer(action, flow)
+    and @keeps_to_tries(action, flow)
+    and (@used.size != before.used.size or counts_ring(@rings, before.rings, action))
+}
+
+// The same, if it used no keys on the way.
+spec fn Call.has_stopped_since(self, before: Call, action: Action, flow: Flow) -> Bool {
+  @has_moved_on(before, action, flow) and @used == before.used
 }
 
 spec fn Call.is_within_limit(self, flow: Flow) -> Bool {
@@ -72,23 +145,32 @@ spec fn Call.accounts_for(self, keys: [Press], flow: Flow) -> Bool {
   if @is_hearing(:mandatory, flow) { @used.is_prefix_of(keys) } else { @used + @ahead == keys }
 }
 
-// Whether the event is the end of the prompt that's playing, or of the time allowed for a key.
-spec fn Call.awaits(self, event: Event) -> Bool {
+// Whether the event is the end of the prompt that's playing, of the time allowed for a key, or of
+// the ring that's sounding.
+spec fn Call.awaits(self, event: Event, flow: Flow) -> Bool {
   match @phase {
     :playing => event == :done(@play_id)
     :listening(deadline) => event is :tick(now) and now >= deadline and now >= @now
+    :ringing(deadline) => match event {
+      :answered(ring_id) | :busy(ring_id) => ring_id == @play_id
+      :tick(now) => now >= @now and (now >= deadline or not is_open_at(@at, flow, now))
+      :key(_) | :done(_) => false
+    }
     else => false
   }
 }
 
-// Whether the action has the phone system send the event that the call awaits. Each prompt gets a
-// new ID, so the late end of an earlier one can't be taken for its own.
+// Whether the action has the phone system send the event that the call awaits. Each prompt and ring
+// gets a new ID, so the late end of an earlier one can't be taken for its own.
 spec fn Call.asks_for_what_it_awaits(self, action: Action, last_play_id: Int, flow: Flow) -> Bool {
   match action {
     :play(play_id, _) => @phase is :playing and play_id == @play_id and play_id == last_play_id + 1
     :listen => @play_id == last_play_id and @is_timing_silence(flow)
-    :ring(ring_id, name, _, _) =>
-      @phase is :ringing(_) and name == @at and ring_id == @play_id and ring_id == last_play_id + 1
+    :ring(ring_id, name, _, _) => ring_of(name, flow) is some(ring)
+      and @phase == :ringing(@now + Duration.from_seconds(ring.seconds))
+      and name == @at
+      and ring_id == @play_id
+      and ring_id == last_play_id + 1
     :transfer(_, _, _) | :end(_) => @is_over()
     :carry_on => false
   }
@@ -109,7 +191,7 @@ spec fn Call.is_timing_silence(self, flow: Flow) -> Bool {
 spec fn Call.is_failure(self, event: Event, flow: Flow) -> Bool {
   match event {
     :key(key) => @is_wrong_key(key, flow)
-    :tick(_) => @awaits(event) and not @has_whole_number(flow)
+    :tick(_) => @phase is :listening(_) and @awaits(event, flow) and not @has_whole_number(flow)
     :done(_) | :answered(_) | :busy(_) => false
   }
 }
@@ -138,21 +220,57 @@ spec fn Call.has_whole_number(self, flow: Flow) -> Bool {
 
 // How far the call is from its end, if no more keys come. No part is ever negative, so this can't
 // go on falling forever.
-spec fn Call.distance(self, flow: Flow) -> (Int, Int, Int, Int) {
-  if @is_stranded { return (0, 0, 0, 0) }
+spec fn Call.distance(self, flow: Flow) -> (Int, Int, Int, Int, Int) {
   failures_left = flow.script.max_failures - @call_failures
   input_left = 2 * @ahead.size + min(@digits.size, 1)
+  ringing_left = 2 * tries_left(@rings, flow) + if @phase is :ringing(_) { 1 } else { 0 }
   stages_left = match @phase {
+    :playing if ring_of(@at, flow) is not none => 3
     :ready(_) => 2
     :playing => 1
     else => 0
   }
 
-  (failures_left, input_left, flow.ranks.of(@at), stages_left)
+  if @is_stranded { return (0, 0, ringing_left, 0, stages_left) }
+  (failures_left, input_left, ringing_left, flow.ranks.of(@at), stages_left)
+}
+
+// At least as many tries as all of the flow's departments have left.
+spec fn tries_left(rings: Map<Name, TriesSpent>, flow: Flow) -> Int {
+  opaque
+
+  claim result >= 0
+
+  flow.script.steps.keys().sum(name => script.max_ring_tries - tries_in(rings, name))
+}
+
+proof fn one_try_fewer(
+  rings: Map<Name, TriesSpent>,
+  before: Map<Name, TriesSpent>,
+  rung: Name,
+  flow: Flow,
+) {
+  require flow.script.steps.has(rung) and tries_in(rings, rung) > tries_in(before, rung)
+  require every name: Name { tries_in(rings, name) >= tries_in(before, name) }
+  claim tries_left(rings, flow) < tries_left(before, flow)
+
+  names = flow.script.steps.keys()
+  at = names.find(rung) else return
+  sum_without(names, at, name => script.max_ring_tries - tries_in(rings, name))
+  sum_without(names, at, name => script.max_ring_tries - tries_in(before, name))
+  sum_le(
+    names.without(at),
+    name => script.max_ring_tries - tries_in(rings, name),
+    name => script.max_ring_tries - tries_in(before, name),
+  )
 }
 
 spec fn passes_on_only_typed_numbers(action: Action, keys: [Press], flow: Flow) -> Bool {
-  if action is :transfer(_, _, numbers) { were_typed(numbers, keys, flow) } else { true }
+  if action is :transfer(_, _, numbers) | :ring(_, _, _, numbers) {
+    were_typed(numbers, keys, flow)
+  } else {
+    true
+  }
 }
 
 // The number that's being typed is the last of the keys that were used.

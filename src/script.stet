@@ -83,8 +83,10 @@ pub data Department {
   ring: Ring? = none,  // Without this, a call is transferred at once.
 }
 
+pub const max_ring_tries = 10
+
 pub type RingSeconds = Int where 1 <= it <= 120
-pub type RingTries = Int where 1 <= it <= 10
+pub type RingTries = Int where 1 <= it <= max_ring_tries
 
 // How a department is rung while the call is kept.
 pub data Ring {
