@@ -141,6 +141,23 @@ test "callers at the same time each keep their own keys and clock" with scenario
   })
 }
 
+test "callers who ring one department at the same time each have their own tries" with scenarios {
+  with_server(ringing_flow, () => {
+    replies = simulate(only: [], () => tasks.map_index(3, i => {
+      caller = "caller-{i}"
+      _ = send(caller, noon_call + "key 1\n" + "key {i}\n".repeat(4) + "key #\nkey 2\ndone 1\n")
+      _ = send(caller, "busy 2\n")
+      send(caller, "done 3\n" + ["answered 4\n", "busy 4\n", "answered 2\n"][i])
+    }))
+
+    expect replies == [
+      "ring 4 billing 2001 account=0000\ntransfer billing 2001 account=0000\n",
+      "ring 4 billing 2001 account=1111\nring 5 customer_care 2000 account=1111\n",
+      "ring 4 billing 2001 account=2222\nok\n",
+    ]
+  })
+}
+
 test "the example flow passes the check" with scenarios {
   with_file(each(carrier_flow, ringing_flow), () => {
     result = run_command("check flow.json")

@@ -16,6 +16,7 @@ fn main() {
   with_server(program, port, carrier_flow, () => many_calls(port))
   with_server(program, port, large_flow(), () => longest_call(port))
   with_server(program, port, many_numbers_flow(), () => most_pauses(port))
+  with_server(program, port, overflowing_flow(), () => most_rings(port))
   few_files = exec.ResourceLimit { resource: :files, soft: max_files, hard: max_files }
   with_server(program, port, carrier_flow, limits: [few_files], () => too_many_calls(port))
 }
@@ -126,6 +127,38 @@ fn most_pauses(port: net.Port) {
 
   numbers = List.filled_by(256, i => " n{i.zero_pad(3)}={i % 10}").join("")
   converse(client, "done 1\n", "transfer n256 1{numbers}\n")
+}
+
+// A circle of 100,000 departments that overflow to each other, each with the most tries allowed.
+fn overflowing_flow() -> Text {
+  steps = List.filled_by(100_000, i => {
+    ring = `{"seconds": 120, "tries": 10, "overflow": "d` + "{(i + 1) % 100_000}" + `"}`
+    "\"d{i}\": \{\"type\": \"department\", \"line\": \"{i}\", \"ring\": {ring}}"
+  })
+
+  `{"time_zone": "UTC", "start": "d0", "operator": "d1", "steps": {` + steps.join(",") + `}}`
+}
+
+// Finds every line busy on every try, with as many keys waiting as a call may have.
+fn most_rings(port: net.Port) {
+  client = net.connect("127.0.0.1", port)
+  converse(client, "call 2027-01-07T12:00:00Z\n", "ring 1 d0 0\n")
+  converse(client, "key 1\n".repeat(257), "ok\n".repeat(256) + "error too_many_keys\n")
+  var id = 1, requests = "", replies = ""
+  for i in 0..100_000 {
+    for _ in 0..9 {
+      requests.add("busy {id}\ndone {id + 1}\n")
+      replies.add("play {id + 1} please_hold\nring {id + 2} d{i} {i}\n")
+      id += 2
+    }
+
+    requests.add("busy {id}\n")
+    id += 1
+    replies.add(if i < 99_999 { "ring {id} d{i + 1} {i + 1}\n" } else { "end goodbye\n" })
+    if i % 20 == 19 {
+      converse(client, replace(edit requests, ""), replace(edit replies, ""))
+    }
+  }
 }
 
 fn converse(client: net.Conn, requests: Str, expected: Str) {
