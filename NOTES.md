@@ -22,6 +22,7 @@
 ## Other rules
 - A silence is timed from the tick before a key or a `done`, so it can be up to one tick short.
 - The keys after a wrong key are the caller's next try, so 12*3456# gives the number 3456.
+- Nothing limits a call's whole time on hold. Each department that it overflows to may take all of its tries.
 - A mandatory notice also clears the keys pressed while it plays.
 - "Closed" goes by the phone system's latest tick, and never by the server's own clock.
 - Running out of tries is no route to a person. The checking mode wants one that a caller can choose.
