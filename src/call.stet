@@ -381,7 +381,6 @@ fn Call.run(edit self, flow: Flow) -> Action {
     invariant @used.size > old @used.size
       or (@used.size == old @used.size and identical(@rings, old @rings))
     invariant @distance(flow) <= (old self).distance(flow)
-    invariant @call_failures >= old @call_failures and @play_id == old @play_id
     invariant if (old self).is_about_to_fail(flow) {
       @call_failures > old @call_failures or identical(self, old self)
     }

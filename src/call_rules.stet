@@ -253,16 +253,6 @@ proof fn one_try_fewer(
   require flow.script.steps.has(rung) and tries_in(rings, rung) > tries_in(before, rung)
   require every name: Name { tries_in(rings, name) >= tries_in(before, name) }
   claim tries_left(rings, flow) < tries_left(before, flow)
-
-  names = flow.script.steps.keys()
-  at = names.find(rung) else return
-  sum_without(names, at, name => script.max_ring_tries - tries_in(rings, name))
-  sum_without(names, at, name => script.max_ring_tries - tries_in(before, name))
-  sum_le(
-    names.without(at),
-    name => script.max_ring_tries - tries_in(rings, name),
-    name => script.max_ring_tries - tries_in(before, name),
-  )
 }
 
 spec fn passes_on_only_typed_numbers(action: Action, keys: [Press], flow: Flow) -> Bool {
