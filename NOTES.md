@@ -1,9 +1,9 @@
 # Notes
 
 ## Open questions
-- Should a number be kept when an `overflow` leads back to the step that asked for it? Numbers stay with a call
-  through every overflow, but coming back to a number step has always withdrawn its number. For now it still does,
-  so a caller who then fails to type it again is passed on without it. Their other numbers stay.
+- Should the operator key stop a mandatory notice? It's meant to stop "a notice", but rule 2 says that a mandatory
+  one is heard to its end, and nothing has lifted that rule. For now the key is cleared there like any other, so the
+  caller has to press it again after the notice.
 
 ## Rules that must always hold
 1. The keys that I press ahead are used once each, in the order that I pressed them, however long I wait
@@ -17,7 +17,9 @@
 7. I'm only transferred to a department with a `ring` when it has answered the ring that's now sounding for me,
    and is still open.
 8. Until I make another menu choice, no department is rung for me more than its `tries`. If I press nothing, my
-   call ends, however busy the lines are.
+   call ends, however busy the lines are. The operator key counts as a menu choice when it leads to the operator.
+9. The operator key never counts as my mistake at a menu.
+10. The numbers that I've finished go with me to the operator.
 
 ## Other rules
 - A silence is timed from the tick before a key or a `done`, so it can be up to one tick short.
@@ -34,11 +36,15 @@
 - One tick counts as at most one silence, however far it moves the clock.
 - A key that's refused with `too_many_keys` doesn't put off a number's pause.
 - A number that was finished before a mandatory notice still goes with the transfer. The notice clears only unused keys.
-- A caller who comes back to a number step withdraws the number that they gave there before.
+- A caller who comes back to a number step withdraws the number that they gave there before, even if an `overflow` led them back.
 - A number that's too long is heard out to its `#` or pause, so that its tail isn't taken for the next try. The 65th digit is a mistake at once.
 - After a number that ended at `max_digits`, a `#` is a key for the next step.
 - A closed operator's own `closed` step isn't followed for a call that had nowhere else to go. That call is told goodbye.
 - Keys are still accepted while the operator is rung for a call that had nowhere else to go, but they're never used.
+- The operator key goes past every step that the call hasn't reached yet, even a mandatory notice.
+- An operator key that had to wait stops no notice or ring later, even once it's first in line. Pressed again, it waits behind itself.
+- The operator key gives up a ring or a hold even if the operator turns out to be closed.
+- "The operator itself" is the operator's step, so the key does stop a ring for another department on the same line.
 - A ring's tries are counted by step, so two departments that share a line each have their own.
 - A ring that's stopped by a closing has still spent its try, and typing a number gives no tries back.
 - A department that closes and opens again between two ticks counts as having stayed open.
