@@ -9,6 +9,7 @@ import ./script { Department, Name, Script, Step }
 pub type Problem =
   | unknown_zone(name: Text)
   | operator_is_not_a_department(step: Name)
+  | operator_key_without_operator
   | missing(place: Text, destination: Name)
   | endless_loop(steps: List<Name>)
   | no_route(menu: Name)
@@ -18,6 +19,7 @@ pub Problem is Shown {
     match self {
       :unknown_zone(name) => "time_zone: there is no zone named {json.quote(name)}"
       :operator_is_not_a_department(step) => "operator: {step} isn't a department"
+      :operator_key_without_operator => "operator_key: there is no operator"
       :missing(place, destination) => "{place}: there is no step named {destination}"
       :endless_loop(steps) => "{steps.join(", ")}: a loop that never listens to the caller"
       :no_route(menu) => "{menu}: no choice of keys leads to a person"
@@ -35,6 +37,7 @@ pub fn problems(script: Script) -> List<Problem> {
 // Returns the problems that make a script impossible to follow.
 pub fn faults(script: Script) -> List<Problem> {
   claim if result.is_empty() { script.is_complete() and script.operator_is_department() }
+  claim if result.is_empty() { script.operator_key_has_operator() }
   claim every problem in result { problem is not :no_route(_) }
 
   bad_settings(script) + missing_destinations(script) + endless_loops(script)
@@ -45,6 +48,10 @@ fn bad_settings(script: Script) -> List<Problem> {
   if tzdata.load(script.time_zone) is none { found.push(:unknown_zone(script.time_zone)) }
   if script.operator is some(name) and script.steps.get(name) is some(step) {
     if step is not :department(_) { found.push(:operator_is_not_a_department(name)) }
+  }
+
+  if script.operator_key is not none and script.operator is none {
+    found.push(:operator_key_without_operator)
   }
 
   found

@@ -132,3 +132,8 @@ test "a department that's rung is a person, but its overflow is no route" {
   expect stuck_menus([first, overflowing("a", "desk", `"hours": [],`), desk])
     == [:no_route("first")]
 }
+
+test "the operator key isn't a route" {
+  steps = [menu("first", `"1": "first"`), desk]
+  expect stuck_menus(steps, `"operator": "desk", "operator_key": "0",`) == [:no_route("first")]
+}

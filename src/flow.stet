@@ -7,6 +7,7 @@ import ./script { Name, Script, Step }
 pub type Flow { pub readonly script: Script, zone: Zone, pub readonly ranks: Ranks }
   where ranks.fall_along(script)
   claim @script.is_complete() and @script.operator_is_department()
+  claim @script.operator_key_has_operator()
   claim tzdata.load(@script.time_zone) is some(named) and identical(@zone, named)
 
 // A number for each step that falls along every automatic exit, which shows that those never loop.

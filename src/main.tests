@@ -283,3 +283,35 @@ test "a ring's seconds or tries that are out of range are refused by name" with 
     expect process.stderr().contains(field) and process.stderr().contains(range)
   })
 }
+
+// The second example flow, with this JSON as its `operator_key`.
+fn ringing_with_key(value: Str) -> Text {
+  ringing_flow.replace(`"max_failures"`, `"operator_key": ` + value + `, "max_failures"`)
+}
+
+test "a flow with an operator key passes the check" with scenarios {
+  with_file(ringing_with_key(`"0"`), () => {
+    result = run_command("check flow.json")
+    expect result.exit_code == 0 and result.stdout == "no problems in 13 steps\n"
+  })
+}
+
+test "neither the check nor the server accepts an operator key with no operator" with scenarios {
+  problem = "operator_key: there is no operator"
+  with_file(ringing_with_key(`"0"`).replace(`"operator": "customer_care",`, ""), () => {
+    checked = run_command("check flow.json")
+    expect checked.exit_code == 1 and checked.stdout == "{problem}\n"
+    served = run_command("serve flow.json --listen 127.0.0.1:8090")
+    expect served.exit_code == 1 and served.stderr.contains(problem)
+  })
+}
+
+test "an operator key that isn't a key is refused by name" with scenarios {
+  value = each(`"00"`, `""`, `"A"`, `" 0"`, `"star"`, `0`, `true`, `["0"]`, `{"digit": 48}`)
+  command = each("check flow.json", "serve flow.json --listen 127.0.0.1:8090")
+  with_file(ringing_with_key(value), () => {
+    process = scenarios.start_command(command)
+    expect process.wait_for_exit(5s) == 2
+    expect process.stderr().contains("operator_key")
+  })
+}

@@ -28,6 +28,7 @@ pub data Script is Json {
   time_zone: Text,
   start: Name,
   operator: Name? = none,           // The department for a call that has nowhere else to go.
+  operator_key: Key? = none,        // A caller can press this to go straight to the operator.
   max_failures: FailureLimit = 10,  // For the whole call, however the caller moves between steps.
   prompts: Prompts = Prompts {},
   steps: Map<Name, Step>,
@@ -159,4 +160,8 @@ pub spec fn Script.has_step(self, name: Name?) -> Bool {
 
 pub spec fn Script.operator_is_department(self) -> Bool {
   if @operator is some(name) { @steps.get(name) is some(:department(_)) } else { true }
+}
+
+pub spec fn Script.operator_key_has_operator(self) -> Bool {
+  @operator_key is none or @operator is not none
 }

@@ -8,7 +8,7 @@ test "fields that are left out have the values that README.md gives" {
       `"desk": {"type": "department", "line": "1"}`,
     ].join(",")
   )
-  expect script.max_failures == 10 and script.operator is none
+  expect script.max_failures == 10 and script.operator is none and script.operator_key is none
   expect script.prompts == Prompts { silence: "no_input", mistake: "not_valid", goodbye: "goodbye" }
   expect script.steps.get("first") is some(:notice(Notice { kind: :skippable, .. }))
   expect script.steps.get("pin") is some(:number(number))
@@ -58,4 +58,8 @@ test "a menu's silence has a limit too, and its tries have none" {
   menu = `"first": {"type": "menu", "prompt": "p", "keys": {}, "retry": `
   expect script_of(menu + `{"silence_seconds": 60, "tries": 1000000000}}`) succeeds
   expect script_of(menu + `{"silence_seconds": 61}}`) fails json.Error { .. }
+}
+
+test "any key can be the operator key" (key: Key) {
+  expect script_of("", "\"operator_key\": \"{key}\",").operator_key == key
 }
