@@ -503,7 +503,8 @@ fn Call.choose(edit self, flow: Flow, menu: Menu, press: Press) {
 
   proof numbers_stay(@numbers, @used, press, flow)
   @used = proof_only(@used + [press])
-  if menu.keys.get(press.key) is some(destination) {
+  choice = menu.keys.get(press.key) else flow.script.operator_for(press.key)
+  if choice is some(destination) {
     @rings = Map()
     @go_to(destination)
   } else {

@@ -747,3 +747,88 @@ test "an operator that the caller chose has its overflow followed, and keeps its
     "key 9 -> end goodbye",
   ])
 }
+
+// The second example flow, with an operator key. Its bills menu lists *, but not 0.
+fn expect_operator_key_call(dialogue: [Text], key: Str = "0", max_failures: Int = 6) {
+  written = script.Script { ..ringing_flow(max_failures).script, operator_key: Key.read(key) }
+  expect_dialogue(Flow(written), dialogue.map(line => line[..]))
+}
+
+fn at_bills_menu(account: Str) -> List<Text> {
+  call_with("1")
+    + ["done 1 -> play 2 enter_account_then_hash"]
+    + typing(account)
+    + ["key # -> play 3 bills_menu"]
+}
+
+test "the operator key is a digit at a number step, and leads to the operator from a menu" {
+  silence: List<Text> = each([], ["done 3 -> listen"])
+  expect_operator_key_call(
+    at_bills_menu("0482") + silence + ["key 0 -> ring 4 customer_care 2000 account=0482"]
+  )
+}
+
+test "an operator key behind other keys may be part of a number, and waits for a menu" {
+  expect_operator_key_call(
+    call_with("14021#0") + ["done 1 -> ring 2 customer_care 2000 account=4021"]
+  )
+}
+
+test "a number that a pause finished goes with a waiting operator key" {
+  rest: List<Text> = [
+    "tick 10:00:08 -> ok",
+    "key 0 -> ok",
+    "done 1 -> ring 2 customer_care 2000 account=4821",
+  ]
+  expect_operator_key_call(call_with("14821") + rest)
+}
+
+test "the operator key is an ordinary key at a number step, and at a menu that lists it" {
+  expect_operator_key_call(
+    call_with("1")
+      + [
+        "done 1 -> play 2 enter_account_then_hash",
+        "key * -> play 3 not_valid enter_account_then_hash",
+      ]
+      + typing("4821")
+      + ["key # -> play 4 bills_menu", "key * -> play 5 main_menu"],
+    key: "*",
+  )
+}
+
+test "the operator key is no mistake at a menu, even with only one failure allowed" {
+  // A call that had used up its failures would be told goodbye, and not overflow to billing.
+  rest: List<Text> = [
+    "key 0 -> ring 4 customer_care 2000 account=4821",
+    "busy 4 -> ring 5 billing 2001 account=4821",
+  ]
+  expect_operator_key_call(at_bills_menu("4821") + rest, max_failures: 1)
+}
+
+test "other keys that a menu doesn't list are still mistakes" {
+  expect_operator_key_call(at_bills_menu("4821") + ["key 9 -> play 4 not_valid bills_menu"])
+}
+
+// A menu that lists no keys, and an operator who is rung once and overflows to it.
+fn empty_menu_flow() -> Flow {
+  steps = [
+    `"first": {"type": "menu", "prompt": "main", "keys": {}}`,
+    office("desk", `"ring": {"overflow": "first"},`),
+  ]
+  flow_of(steps.join(","), `"operator": "desk", "operator_key": "0",`)
+}
+
+test "an operator key that a menu takes gives the tries back, even if it had to wait" {
+  expect_dialogue(empty_menu_flow(), [
+    "call -> play 1 main",
+    "key 0 -> ring 2 desk 200",
+    "key 0 -> ok",
+    "busy 2 -> ring 3 desk 200",
+    "busy 3 -> play 4 main",
+    "key 0 -> ring 5 desk 200",
+  ])
+}
+
+test "the operator key leaves a call nowhere to go if the operator is closed and has no closed step" {
+  expect_dialogue(empty_menu_flow(), ["call 20:00:00 -> play 1 main", "key 0 -> end goodbye"])
+}

@@ -34,6 +34,11 @@ pub data Script is Json {
   steps: Map<Name, Step>,
 }
 
+// Returns the operator's step if this is the operator key.
+pub fn Script.operator_for(self, key: Key) -> Name? {
+  if @operator_key == key { @operator } else { none }
+}
+
 // The prompts that belong to no step.
 pub data Prompts {
   silence: Name = "no_input",
