@@ -182,14 +182,25 @@ fn Call.press(edit self, flow: Flow, key: Key) -> Action {
   claim if (old self).is_failure(:key(key), flow) { @call_failures > old @call_failures }
 
   if @ahead.size >= max_keys_ahead { fail Refusal.too_many_keys }
+  press = Press { key, time: @now }
   match flow.step(@at) {
-    :notice(Notice { kind: :mandatory, .. }) => :carry_on
+    :notice(Notice { kind: :mandatory, .. }) => :carry_on  // even for the operator key
+
+    // Behind other keys, the operator key may be part of a number, so it waits its turn.
+    :notice(_) | :department(_)
+        if @ahead.is_empty()
+          and flow.script.operator_for(key) is some(operator)
+          and operator != @at => {
+      @used = proof_only(@used + [press])
+      @follow_choice(operator)
+      @run(flow)
+    }
     :notice(Notice { kind: :full, .. }) | :department(_) => {
-      @ahead.push(Press { key, time: @now })
+      @ahead.push(press)
       :carry_on
     }
     else => {
-      @ahead.push(Press { key, time: @now })
+      @ahead.push(press)
       @reach_again(flow)
     }
   }
@@ -505,11 +516,17 @@ fn Call.choose(edit self, flow: Flow, menu: Menu, press: Press) {
   @used = proof_only(@used + [press])
   choice = menu.keys.get(press.key) else flow.script.operator_for(press.key)
   if choice is some(destination) {
-    @rings = Map()
-    @go_to(destination)
+    @follow_choice(destination)
   } else {
     @count_failure(flow, menu.retry, flow.script.prompts.mistake)
   }
+}
+
+fn Call.follow_choice(edit self, destination: Name) {
+  proved require @digits.is_empty() and not @is_stranded
+
+  @rings = Map()
+  @go_to(destination)
 }
 
 // Whether a pause followed the last digit, before the next waiting key or else by now.

@@ -832,3 +832,107 @@ test "an operator key that a menu takes gives the tries back, even if it had to 
 test "the operator key leaves a call nowhere to go if the operator is closed and has no closed step" {
   expect_dialogue(empty_menu_flow(), ["call 20:00:00 -> play 1 main", "key 0 -> end goodbye"])
 }
+
+test "the operator key stops a full notice, and waits while the operator is rung" {
+  expect_operator_key_call(
+    call_with("") + [
+      "key 0 -> ring 2 customer_care 2000",
+      "done 1 -> ok",
+      "key 0 -> ok",
+      "answered 2 -> transfer customer_care 2000",
+    ]
+  )
+}
+
+test "the operator key stops another department's ring, whose late answer is ignored" {
+  expect_operator_key_call(
+    ring_billing() + [
+      "key 0 -> ring 3 customer_care 2000 account=4821",
+      "answered 2 -> ok",
+      "answered 3 -> transfer customer_care 2000 account=4821",
+    ]
+  )
+}
+
+test "the operator key doesn't stop a ring from behind another key" {
+  expect_operator_key_call(
+    ring_billing() + ahead("50") + ["answered 2 -> transfer billing 2001 account=4821"]
+  )
+}
+
+test "the operator key stops a hold, and gives every department its tries back" {
+  expect_operator_key_call(
+    call_with("") + [
+      "key 0 -> ring 2 customer_care 2000",
+      "busy 2 -> ring 3 billing 2001",
+      "busy 3 -> play 4 please_hold",
+      "key 0 -> ring 5 customer_care 2000",
+      "busy 5 -> ring 6 billing 2001",
+      "busy 6 -> play 7 please_hold",
+    ]
+  )
+}
+
+test "the operator key follows a closed operator's closed step" {
+  expect_operator_key_call(
+    call_with("21", "22:00:00") + [
+      "done 1 -> ring 2 lost_phone 2999",
+      "key 0 -> play 3 that_team_is_closed",
+      "done 3 -> play 4 main_menu",
+    ]
+  )
+}
+
+test "the operator key stops a skippable notice, even if the menu after it lists that key" {
+  expect_operator_key_call(
+    call_with("") + ["done 1 -> play 2 latest_offers", "key 1 -> ring 3 customer_care 2000"],
+    key: "1",
+  )
+}
+
+test "a mandatory notice clears the operator key like any other" {
+  expect_operator_key_call(
+    call_with("14821#10") + [
+      "done 1 -> play 2 payment_terms",
+      "key 0 -> ok",
+      "done 2 -> play 3 press_1_to_agree",
+      "key 0 -> ring 4 customer_care 2000 account=4821",
+    ]
+  )
+}
+
+test "an operator key that had to wait stops no later ring, even when it's first in line" {
+  expect_operator_key_call(
+    call_with("14821#20") + [
+      "done 1 -> ring 2 billing 2001 account=4821",
+      "key 0 -> ok",
+      "busy 2 -> play 3 please_hold",
+    ]
+  )
+}
+
+test "the operator key is refused behind as many keys as may wait" {
+  expect_operator_key_call(call_with("*".repeat(256)) + ["key 0 -> error too_many_keys"])
+}
+
+test "the operator key doesn't disturb a hold for the operator, whether it was chosen or not" {
+  flow = Flow(script.Script { ..last_resort_flow().script, operator_key: :digit('0') })
+  (key, last) = each(("0", "ring 5 desk 200"), ("9", "end goodbye"))
+  dialogue: List<Text> = [
+    "call -> play 1 main",
+    "key {key} -> ring 2 desk 200",
+    "busy 2 -> play 3 music",
+    "key 0 -> ok",
+    "done 3 -> ring 4 desk 200",
+    "busy 4 -> {last}",
+  ]
+  expect_dialogue(flow, dialogue.map(line => line[..]))
+}
+
+test "the operator key stops a ring for another department on the operator's line" {
+  steps = [office("first", `"ring": {},`), office("desk")]
+  expect_dialogue(flow_of(steps.join(","), `"operator": "desk", "operator_key": "#",`), [
+    "call -> ring 1 first 200",
+    "key # -> transfer desk 200",
+  ])
+}
