@@ -5,7 +5,7 @@ import ./checks
 import ./flow { Flow }
 import ./helpers { answer_line }
 import ./protocol { Session }
-import ./random_flows { random_ringing_script, random_script }
+import ./random_flows { random_operator_key_script, random_ringing_script, random_script }
 import ./script { Department, Name, Notice, Number, Retry, Script }
 
 // Its methods return the reply that the server should send.
@@ -30,7 +30,28 @@ fn Model.department(self) -> Department? {
   if @script.steps.get(@at) is some(:department(department)) { department } else { none }
 }
 
+fn Model.is_operator_key(self, key: Str) -> Bool {
+  @script.operator_key is some(operator_key) and "{operator_key}" == key
+}
+
+fn Model.choose_operator(edit self) -> Text {
+  @rung = []
+  @ringing_since = none
+  @arrive(copy @script.operator)
+}
+
 fn Model.key(edit self, key: Str) -> Text {
+  if @is_operator_key(key) and @keys == [] {
+    is_ordinary = match @script.steps.get(@at) else panic("no such step") {
+      :menu(menu) => menu.keys.any((listed, _) => "{listed}" == key)
+      :notice(notice) => notice.kind == :mandatory
+      :department(_) => @script.operator == @at
+      :number(_) | :ending(_) => true
+    }
+
+    if not is_ordinary { return @choose_operator() }
+  }
+
   @keys.push((key, @seconds))
   if @department() is not none { return "ok" }
   if @script.steps.get(@at) is some(:notice(notice)) and notice.kind != :skippable {
@@ -121,7 +142,7 @@ fn Model.act(edit self, apology: Str) -> Text {
         }
       }
 
-      @slip(menu.retry, "not_valid ")
+      if @is_operator_key(pressed) { @choose_operator() } else { @slip(menu.retry, "not_valid ") }
     }
     :number(number) => {
       while @keys != [] {
@@ -269,6 +290,24 @@ test "random calls through random flows with rings agree with the model, and end
   expect calls.count(call => call.contains("hold_")) > 500
   expect calls.count(call => call.count("ring ") > 3) > 100
   expect calls.count(call => call.contains("ring ") and call.contains("=")) > 50
+}
+
+test "random calls through random flows with an operator key agree with the model, and end" {
+  var rng = random.new(6), changed = List<Text>()
+  for _ in 0..4000 {
+    flow = Flow(random_operator_key_script(edit rng)) catch _ { continue }
+    plain_flow = Flow(Script { ..flow.script, operator_key: none })
+    for _ in 0..8 {
+      var same_rng = copy rng
+      replies = compare_call(flow, edit rng)
+      if replies != compare_call(plain_flow, edit same_rng) { changed.push(replies.join("\n")) }
+    }
+  }
+
+  // The key makes a difference to enough calls, including those that are held or have a number.
+  expect changed.size > 1000
+  expect changed.count(call => call.contains("hold_")) > 200
+  expect changed.count(call => call.contains("=")) > 30
 }
 
 // Sends the lines until the call is over, and returns the last reply that wasn't "ok", with no play

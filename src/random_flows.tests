@@ -49,6 +49,14 @@ pub fn random_ringing_script(edit rng: Rng) -> Script {
   script
 }
 
+// The same, with an operator key. Any department may be the operator, if there is one.
+pub fn random_operator_key_script(edit rng: Rng) -> Script {
+  script = random_ringing_script(edit rng)
+  departments = names.filter(name => script.steps.get(name) is some(:department(_)))
+  operator = rng.choice(departments) else return script
+  Script { ..script, operator, operator_key: keys[rng.below(keys.size)] }
+}
+
 fn random_step(edit rng: Rng, name: Name) -> Step {
   next = random_name(edit rng)
   otherwise: Name? = if rng.below(3) > 0 { random_name(edit rng) } else { none }
