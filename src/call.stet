@@ -191,6 +191,7 @@ fn Call.press(edit self, flow: Flow, key: Key) -> Action {
         if @ahead.is_empty()
           and flow.script.operator_for(key) is some(operator)
           and operator != @at => {
+      proof numbers_stay(@numbers, @used, press, flow)
       @used = proof_only(@used + [press])
       @follow_choice(operator)
       @run(flow)

@@ -73,6 +73,10 @@ spec fn Call.stop_after(self, event: Event, flow: Flow) -> Stop? {
   step = try flow.script.steps.get(@at)
   match event {
     :key(key) => {
+      if @is_interrupted_by(key, flow) {
+        return place.after_choosing(flow.script.operator).next_stop(flow, @now)
+      }
+
       if step is :notice(notice) and notice.kind is not :skippable { return none }
       if step is :department(_) { return none }
       Place { ..place, keys: place.keys + [Press { key, time: @now }] }.next_stop(flow, @now)
@@ -102,6 +106,15 @@ spec fn Call.stop_after(self, event: Event, flow: Flow) -> Stop? {
       :department(department) = step else return none
       place.after_failed_try(try department.ring, flow, @now)
     }
+  }
+}
+
+// Whether this is the operator key, pressed where it stops a notice, a ring or a hold.
+spec fn Call.is_interrupted_by(self, key: Key, flow: Flow) -> Bool {
+  flow.script.operator_key == key and @ahead.is_empty() and match flow.script.steps.get(@at) {
+    some(:notice(notice)) => notice.kind is not :mandatory
+    some(:department(_)) => flow.script.operator != @at
+    else => false
   }
 }
 
@@ -214,10 +227,16 @@ spec fn Place.without_digits(self) -> Place { Place { ..self, digits: [], last_d
 
 spec fn Place.after_choice(self, key: Key, menu: Menu, flow: Flow) -> Place {
   if menu.keys.get(key) is some(destination) {
-    Place { ..self, rings: SpecMap<Name, TriesSpent>() }.sent_to(destination)
+    @after_choosing(destination)
+  } else if flow.script.operator_key == key {
+    @after_choosing(flow.script.operator)
   } else {
     @after_failure(flow.script.prompts.mistake, menu.retry, flow)
   }
+}
+
+spec fn Place.after_choosing(self, destination: Name?) -> Place {
+  Place { ..self, rings: SpecMap<Name, TriesSpent>() }.sent_to(destination)
 }
 
 spec fn Place.after_typing(self, press: Press, number: Number, flow: Flow) -> Place {

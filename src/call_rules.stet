@@ -207,7 +207,7 @@ spec fn Call.is_about_to_fail(self, flow: Flow) -> Bool {
 
 spec fn Call.is_wrong_key(self, key: Key, flow: Flow) -> Bool {
   match flow.script.steps.get(@at) {
-    some(:menu(menu)) => not menu.keys.has(key)
+    some(:menu(menu)) => not menu.keys.has(key) and flow.script.operator_key != key
     some(:number(_)) => key is :star or (key is :hash and not @has_whole_number(flow))
     else => false
   }
