@@ -159,6 +159,21 @@ pub fn Call.handle(edit self, flow: Flow, event: Event) -> Action {
   claim if succeeds { @keeps_to_tries(result, flow) }
   claim if succeeds and @used.size == old @used.size { counts_ring(@rings, old @rings, result) }
 
+  // Only a number step takes the operator key for a mistake. `advance` covers a key that waited.
+  claim if event is :key(key) and (old self).is_operator_key_outside_number(key, flow) {
+    @call_failures == old @call_failures
+  }
+
+  // It gets an open operator at once, whatever tries were spent, with every number that was
+  // finished.
+  claim if event is :key(key) and (old self).asks_for_open_operator(key, flow) {
+    succeeds and goes_to_operator(result, old @numbers, flow)
+  } by {
+    if event is :key(key) and (old self).asks_for_open_operator(key, flow) {
+      course_leads_to_operator(old self, key, flow)
+    }
+  }
+
   match event {
     :key(key) => @press(flow, key)
     :done(play_id) => @finish_prompt(flow, play_id)
@@ -180,6 +195,9 @@ fn Call.press(edit self, flow: Flow, key: Key) -> Action {
   }
 
   claim if (old self).is_failure(:key(key), flow) { @call_failures > old @call_failures }
+  claim if (old self).is_operator_key_outside_number(key, flow) {
+    @call_failures == old @call_failures
+  }
 
   if @ahead.size >= max_keys_ahead { fail Refusal.too_many_keys }
   press = Press { key, time: @now }
@@ -381,6 +399,7 @@ fn Call.run(edit self, flow: Flow) -> Action {
   claim passes_on_only_typed_numbers(result, @used, flow)
   claim not needs_an_answer(result, flow) and @keeps_to_tries(result, flow)
   claim if @used.size == old @used.size { counts_ring(@rings, old @rings, result) }
+  claim if (old self).has_no_mistake_ahead(flow) { @call_failures == old @call_failures }
 
   loop {
     decreases (
@@ -395,6 +414,10 @@ fn Call.run(edit self, flow: Flow) -> Action {
     invariant @distance(flow) <= (old self).distance(flow)
     invariant if (old self).is_about_to_fail(flow) {
       @call_failures > old @call_failures or identical(self, old self)
+    }
+
+    invariant if (old self).has_no_mistake_ahead(flow) {
+      @has_no_mistake_ahead(flow) and @call_failures == old @call_failures
     }
 
     invariant identical(@place().next_stop(flow, @now), (old self).place().next_stop(flow, @now))
@@ -452,6 +475,21 @@ fn Call.advance(edit self, flow: Flow) -> Action? {
     result is some(:play(_, prompts))
       and prompts.has(notice.prompt)
       and @is_hearing(:mandatory, flow)
+  }
+
+  claim if (old self).has_no_mistake_ahead(flow) {
+    @call_failures == old @call_failures and (result is not none or @has_no_mistake_ahead(flow))
+  }
+
+  // However long the operator key has waited, it's no mistake at the menu that takes it. Unless
+  // that lists it, the call goes to the operator with all of its numbers.
+  claim if not old @is_stranded
+      and flow.script.steps.get(old @at) is some(:menu(menu))
+      and (old @ahead).first() is some(press)
+      and flow.script.operator_key == press.key {
+    @call_failures == old @call_failures
+      and not @is_stranded
+      and (menu.keys.has(press.key) or (flow.script.operator == @at and @numbers == old @numbers))
   }
 
   if @is_stranded { return @last_resort(flow) }

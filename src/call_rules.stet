@@ -213,6 +213,48 @@ spec fn Call.is_wrong_key(self, key: Key, flow: Flow) -> Bool {
   }
 }
 
+spec fn Call.is_operator_key_outside_number(self, key: Key, flow: Flow) -> Bool {
+  flow.script.operator_key == key and flow.script.steps.get(@at) is not some(:number(_))
+}
+
+// Whether the call has no input left to judge, but for one operator key at a menu.
+spec fn Call.has_no_mistake_ahead(self, flow: Flow) -> Bool {
+  if @ahead.is_empty() { return @digits.is_empty() }
+  @ahead.size == 1
+    and flow.script.operator_key == @ahead[0].key
+    and flow.script.steps.get(@at) is some(:menu(_))
+}
+
+// Whether this is the operator key, pressed where it's no ordinary key, while the operator is open.
+spec fn Call.asks_for_open_operator(self, key: Key, flow: Flow) -> Bool {
+  operator = flow.script.operator else return false
+  some(:menu(menu)) = flow.script.steps.get(@at)
+    else return @is_interrupted_by(key, flow) and is_open_at(operator, flow, @now)
+  flow.script.operator_key == key and not menu.keys.has(key) and is_open_at(operator, flow, @now)
+}
+
+spec fn goes_to_operator(action: Action, numbers: Map<Name, List<Digit>>, flow: Flow) -> Bool {
+  action is :transfer(name, _, passed_on) | :ring(_, name, _, passed_on)
+    and flow.script.operator == name
+    and identical(SpecMap.of(passed_on), SpecMap.of(numbers))
+}
+
+proof fn course_leads_to_operator(call: Call, key: Key, flow: Flow) {
+  require call.is_waiting(flow) and call.asks_for_open_operator(key, flow)
+  claim call.stop_after(:key(key), flow) is some(stop) and every after: Call {
+    every action: Action {
+      if after.has_come_to(stop, action) { goes_to_operator(action, call.numbers, flow) }
+    }
+  }
+
+  operator = flow.script.operator else return
+  prove not call.numbers.has(operator)
+  chosen = call.place().after_choosing(operator)
+  prove identical(chosen.numbers, SpecMap.of(call.numbers))
+  prove call.stop_after(:key(key), flow) is some(stop)
+    and identical(stop, chosen.next_stop(flow, call.now))
+}
+
 spec fn Call.has_whole_number(self, flow: Flow) -> Bool {
   flow.script.steps.get(@at) is some(:number(number))
     and number.min_digits <= @digits.size <= number.max_digits
