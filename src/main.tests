@@ -315,3 +315,19 @@ test "an operator key that isn't a key is refused by name" with scenarios {
     expect process.stderr().contains("operator_key")
   })
 }
+
+test "one caller's operator key leaves the other callers' rings alone" with scenarios {
+  with_server(ringing_with_key(`"0"`), () => {
+    replies = simulate(only: [], () => tasks.map_index(3, i => {
+      caller = "caller-{i}"
+      _ = send(caller, noon_call + "key 1\n" + "key {i}\n".repeat(4) + "key #\nkey 2\ndone 1\n")
+      send(caller, ["key 0\n", "key 5\nkey 0\n", ""][i]) + send(caller, "answered 2\n")
+    }))
+
+    expect replies == [
+      "ring 3 customer_care 2000 account=0000\nok\n",
+      "ok\nok\ntransfer billing 2001 account=1111\n",
+      "transfer billing 2001 account=2222\n",
+    ]
+  })
+}

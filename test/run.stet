@@ -17,6 +17,7 @@ fn main() {
   with_server(program, port, large_flow(), () => longest_call(port))
   with_server(program, port, many_numbers_flow(), () => most_pauses(port))
   with_server(program, port, overflowing_flow(), () => most_rings(port))
+  with_server(program, port, operator_key_flow(), () => most_numbers_for_operator(port))
   few_files = exec.ResourceLimit { resource: :files, soft: max_files, hard: max_files }
   with_server(program, port, carrier_flow, limits: [few_files], () => too_many_calls(port))
 }
@@ -159,6 +160,38 @@ fn most_rings(port: net.Port) {
       converse(client, replace(edit requests, ""), replace(edit replies, ""))
     }
   }
+}
+
+// 1,000 of the longest numbers in a row and then a menu, which the operator overflows to.
+fn operator_key_flow() -> Text {
+  fields = `"prompt": "p", "min_digits": 64, "max_digits": 64, "wait_for_hash": false`
+  var steps = List.filled_by(1000, i => {
+    next = if i < 999 { "n{(i + 1).zero_pad(3)}" } else { "menu" }
+    "\"n{i.zero_pad(3)}\": \{\"type\": \"number\", {fields}, \"next\": \"{next}\"}"
+  })
+
+  steps.push(`"menu": {"type": "menu", "prompt": "p", "keys": {"1": "desk"}}`)
+  steps.push(`"desk": {"type": "department", "line": "1", "ring": {"overflow": "menu"}}`)
+  settings = `"time_zone": "UTC", "start": "n000", "operator": "desk", "operator_key": "0"`
+  `{` + settings + `, "steps": {` + steps.join(",") + `}}`
+}
+
+// Presses nothing but the operator key: as every digit, and then as often as keys may wait.
+fn most_numbers_for_operator(port: net.Port) {
+  client = net.connect("127.0.0.1", port)
+  converse(client, "call 2027-01-07T12:00:00Z\n", "play 1 p\n")
+  for i in 0..1000 {
+    converse(client, "key 0\n".repeat(64), "listen\n".repeat(63) + "play {i + 2} p\n")
+  }
+
+  numbers = List.filled_by(1000, i => " n{i.zero_pad(3)}={"0".repeat(64)}").join("")
+  converse(client, "key 0\n", "ring 1002 desk 1{numbers}\n")
+  converse(client, "key 0\n".repeat(257), "ok\n".repeat(256) + "error too_many_keys\n")
+  for id in 1002..1258 {
+    converse(client, "busy {id}\n", "ring {id + 1} desk 1{numbers}\n")
+  }
+
+  converse(client, "busy 1258\n", "play 1259 p\n")
 }
 
 fn converse(client: net.Conn, requests: Str, expected: Str) {
