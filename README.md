@@ -59,13 +59,14 @@ A flow is a JSON file, such as [examples/carrier.json](examples/carrier.json), o
 | `time_zone` | The zone of all opening hours, such as `Europe/London`. Zone rules are built into the program, so if a country changes them, build it again with a Stet that has the new ones. |
 | `start`, `steps` | The name of the first step, and each step by its name. |
 | `operator` | Optional. A call with nowhere else to go is transferred to this department if it's open, and is otherwise told goodbye. If it has a `ring`, it's rung first, as described below. |
+| `operator_key` | Optional. One of `"0"` to `"9"`, `"*"` or `"#"`, which takes a caller straight to the `operator`, as described below. |
 | `max_failures` | A call has nowhere else to go after this many silences and mistakes in all. It's from 1 to 50, and the default is 10. |
 | `prompts` | Names for the `silence`, `mistake` and `goodbye` prompts. The defaults are `no_input`, `not_valid` and `goodbye`. |
 
 Each step has a `type`:
 
 - **`notice`** plays `prompt` and goes to `next`. Its `kind` says what keys do. They cut a `skippable` notice short (the default) and are then used. They wait for a `full` one to end. A `mandatory` one plays in full, and clears every key pressed before its end.
-- **`menu`** plays `prompt`, and `keys` gives the step for each key. Any other key is a mistake.
+- **`menu`** plays `prompt`, and `keys` gives the step for each key. Any other key is a mistake, except the `operator_key`.
 - **`number`** plays `prompt`, collects from `min_digits` to `max_digits` digits (64 at most) and goes to `next`. A number ends at `#` or a pause of `silence_seconds`, and with `"wait_for_hash": false` at `max_digits` too. A wrong length or a `*` is a mistake.
 - **`department`** transfers to `line` if it's open, at once unless it has a `ring`. If it's closed, the call goes to `closed`, or has nowhere to go if that's left out. Without `hours` it's open all week. A shift runs from `from` until just before `to`, within one day, so split a night shift at `24:00`. It's closed all day on its `holidays`.
 - **`ending`** plays `prompt` and hangs up.
@@ -74,7 +75,7 @@ A pause is `silence_seconds` or more after one of a number's digits with no othe
 
 A key cuts the prompt of a menu or a number short. Both may have a `retry`, with `silence_seconds` (from 1 to 60, and 5 by default), `tries` (at least 1, and 3 by default) and `give_up`, the step to go to when the tries run out. Without `give_up`, the call then has nowhere to go.
 
-`check` lists missing destinations, menus with no choice of keys that leads to a person, loops of notices and closed departments, an unknown time zone and an operator that isn't a department. An `overflow` is a destination, but it's no route to a person, and a loop that passes through one is no problem. It exits with 0 if there are none, 1 if there are some, and 2 if the file isn't a flow, as when a number is out of its range. `serve` only warns of a menu with no route, and won't start with any of the others.
+`check` lists missing destinations, menus with no choice of keys that leads to a person, loops of notices and closed departments, an unknown time zone, an operator that isn't a department and an `operator_key` with no operator. An `overflow` is a destination, but it's no route to a person, and a loop that passes through one is no problem. The `operator_key` is no route either. It exits with 0 if there are none, 1 if there are some, and 2 if the file isn't a flow, as when a number is out of its range. `serve` only warns of a menu with no route, and won't start with any of the others.
 
 ## Ringing a department first
 A department with a `ring` keeps the caller until someone picks up. Each of its fields is optional:
@@ -100,35 +101,54 @@ With the second sample, the call above would end like this if billing were busy 
     < transfer customer_care 2000 account=4821
 
 - **A try** is spent by each `ring`. It fails at a `busy`, or at a tick that's `seconds` or more after the latest time reported when it began. If tries are left, `hold` plays as a full notice, and the call then reaches the department again. If none are, it goes straight to `overflow`. A failed try doesn't count towards `max_failures`.
-- **Each department counts its own tries** within a call. They all come back whenever a menu takes a key that it lists, even one pressed ahead, and at no other time. A call that reaches an open department with no tries left has nowhere to go, so two teams can overflow to each other.
+- **Each department counts its own tries** within a call. They all come back whenever a menu takes a key that it lists, even one pressed ahead, or the operator key leads to the operator, and at no other time. A call that reaches an open department with no tries left has nowhere to go, so two teams can overflow to each other.
 - **A closing** stops the ring at the first tick at which the department is closed, even if the try's time is up too, and the call goes on as from any closed department. A closing during `hold` is only noticed when that ends.
 - **Keys** wait during a ring just as during a full notice. **Numbers** stay with the call through every overflow, though a call that comes back to a number step is asked for that number afresh.
 - **A call with nowhere to go,** even after `max_failures`, rings an open operator that has a `ring` and tries left, with `hold` between tries. If that operator has no tries left, runs out of them or closes, the caller is told goodbye. Its `overflow` and `closed` aren't followed for such a call.
 
+## One key to reach the operator
+A flow's `operator_key` stops a menu's prompt, a skippable or full notice, a ring or a hold, and sends the call straight to the operator's step with the numbers that have been finished. It works in the silence after a menu's prompt too. It counts as a menu choice, so all ring tries come back, and the operator's `ring`, `overflow` and `closed` apply as usual. With `"operator_key": "0"` in the second sample, a caller needn't wait for billing:
+
+    > done 1
+    < ring 2 billing 2001 account=4821
+    > key 0
+    < ring 3 customer_care 2000 account=4821
+
+It's an ordinary key in these places:
+- At a menu that lists it.
+- At a number step.
+- While the operator itself is being rung, or the caller is on hold for it.
+- During a mandatory notice, which plays to its end and clears the key.
+
+Behind other waiting keys it waits its turn, since it may be part of a number. It then leads to the operator only when a menu that doesn't list it takes it.
+
+**A number that's typed ahead can't begin with the operator key if no other key is waiting.** If the key is 0 and a notice comes just before a number step, a caller who types 0482 during that notice is sent to the operator. If your numbers can begin with 0, consider `*`.
+
 ## What's proved, and what's tested
 **Proved of calls,** for every flow that loads and every sequence of events:
-- A call takes the course that's described above, from its start to its end. A key that a menu lists leads to the step that it names, each step gets its own tries, and a call that reaches an open department is transferred to it, or is rung, held and overflowed as its `ring` says. src/call_course.stet states that course apart from the code.
-- Keys are handed to the menus once each and in the order they were accepted, and only a mandatory notice drops any before the call is over. They're only left waiting during a full notice, a ring or a hold.
+- A call takes the course that's described above, from its start to its end. A key that a menu lists leads to the step that it names, the operator key leads to the operator just where it should, each step gets its own tries, and a call that reaches an open department is transferred to it, or is rung, held and overflowed as its `ring` says. src/call_course.stet states that course apart from the code.
+- Keys are used once each and in the order they were accepted, and only a mandatory notice drops any before the call is over. They're only left waiting during a full notice, a ring or a hold.
 - A call that reaches a mandatory notice plays it. Only its own `done` moves the call on, and no waiting key outlasts it.
 - Every silence and mistake is counted, and after `max_failures` a call only goes on to ring the operator. The engine ends a call only by a transfer or a closing prompt.
 - A call that gets no more keys ends, as long as the phone system sends `done` for each `play`, and its clock reaches the end of each silence and ring, however busy the lines are. Whatever its flow says, no `listen` waits for more than 60 seconds by that clock, and no `ring` for more than 120. After 50 silences and mistakes, a call waits for nothing but the operator. Nothing limits how long prompts take.
 - A call only ever waits for the ID of its latest `play` or `ring`, which is new on that connection, for that ring's `seconds` or its department's closing, or for the step's `silence_seconds`. Those last run from the last digit of an unfinished number, and otherwise from the last time that was reported before its latest `listen`.
 - A transfer is only to the line of a department whose hours cover the latest time that was reported, in the flow's time zone, and not on its holidays.
 - A department with a `ring` is only transferred to in reply to an `answered` for the ring that's now sounding, which was for that department, and while it's still open.
-- No department is rung more than its `tries` until a menu takes a key that it lists.
+- No department is rung more than its `tries` until a menu takes a key that it lists, or the operator key leads to the operator.
+- The operator key is never counted as a mistake at a menu, whether or not it had to wait. When it leads to the operator, every finished number stays with the call, and an open operator is rung or transferred to at once with those numbers.
 - The numbers that go with a ring or a transfer are the digits that were typed at each step on the latest visit there, in order. Each is an unbroken run of the keys that were accepted, of a length that its step allows, and has no pause between two of its digits, whether or not they were typed ahead. A key's time is that of the latest tick.
 
 **Proved of the protocol:** each line is read as the request that it spells, and is answered once before the next is read. The reply spells out exactly what the engine decided, and `no_call`, `call_in_progress`, `clock_went_back` and `too_many_keys` change nothing.
 
-**Proved of the check:** it exits with 0 only if every destination exists and every menu has a route to a person. The menus that it finds are exactly those with no route. A route ends at a department that has a shift on some day of the week, or at one that leaves its calls to such an operator. It needn't be open at the time of a given call.
+**Proved of the check:** a flow with an `operator_key` and no `operator` never loads. The check exits with 0 only if every destination exists and every menu has a route to a person. The menus that it finds are exactly those with no route. A route ends at a department that has a shift on some day of the week, or at one that leaves its calls to such an operator. It needn't be open at the time of a given call.
 
 **Checked at run time:** the proof that calls end relies on notices and closed departments never looping. That's checked each time a flow is loaded.
 
 **Where the proofs stop.** They start from a flow that has been read and from whole lines, and end where a reply is handed to the connection. They take Stet's time zone rules and its reading of times as they are. These are only tested:
 - Reading the flow's file, with its defaults, and the command line.
 - Local time, including the days when clocks change.
-- That the check finds loops, that a good flow passes it and loads, even with a loop through an `overflow`, and the wording of its report.
+- That the check finds loops and lists an `operator_key` with no operator, that a good flow passes it and loads, even with a loop through an `overflow`, and the wording of its report.
 - That a real call can follow each route that the check finds.
 - Keeping a connection open, splitting its input into lines, the limits on a line's length and on idle time, shutdown, callers at the same time, and a full server.
 
-Thousands of random calls and flows are also compared with a plain model, typing ahead is compared with typing after the notice, and the built server is run with 300 callers at once, with a flow of 100,000 steps, with a pause after each of 256 waiting keys, and with a million busy tries in one call.
+Thousands of random calls and flows are also compared with a plain model, typing ahead is compared with typing after the notice, and the built server is run with 300 callers at once, with a flow of 100,000 steps, with a pause after each of 256 waiting keys, with a million busy tries in one call, and with 1,000 numbers that the operator key takes along.
