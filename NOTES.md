@@ -52,5 +52,6 @@
 - A department that opens is a person to the checking mode, even if it has a `ring` that may go unanswered.
 - A tick with the same time as the last is accepted. A time in the year 0000 or 9999 is a bad request.
 - A file with a field that README.md doesn't list isn't a flow, and no setting changes that.
+- An `operator_key` of `null` counts as left out, as an `operator` of `null` does.
 - A value that can't be read as a 64-bit whole number, such as 2.5, is refused by its field's name, without the field's range.
 - The flow is read once, at the start. Calls are kept in memory, and end with their connection or the server.
