@@ -125,22 +125,23 @@ Behind other waiting keys it waits its turn, since it may be part of a number. I
 **A number that's typed ahead can't begin with the operator key if no other key is waiting.** If the key is 0 and a notice comes just before a number step, a caller who types 0482 during that notice is sent to the operator. If your numbers can begin with 0, consider `*`.
 
 ## What's proved, and what's tested
-**Proved of calls,** for every flow that loads and every sequence of events:
+**Proved of calls,** for every flow that loads and every sequence of events. All times are the phone system's: a call knows only the latest time that was reported, so "open" means open at that time.
 - A call takes the course that's described above, from its start to its end. A key that a menu lists leads to the step that it names, the operator key leads to the operator just where it should, each step gets its own tries, and a call that reaches an open department is transferred to it, or is rung, held and overflowed as its `ring` says. src/call_course.stet states that course apart from the code.
 - Keys are used once each and in the order they were accepted, and only a mandatory notice drops any before the call is over. They're only left waiting during a full notice, a ring or a hold.
-- A call that reaches a mandatory notice plays it. Only its own `done` moves the call on, and no waiting key outlasts it.
-- Every silence and mistake is counted, and after `max_failures` a call only goes on to ring the operator. The engine ends a call only by a transfer or a closing prompt.
-- A call that gets no more keys ends, as long as the phone system sends `done` for each `play`, and its clock reaches the end of each silence and ring, however busy the lines are. Whatever its flow says, no `listen` waits for more than 60 seconds by that clock, and no `ring` for more than 120. After 50 silences and mistakes, a call waits for nothing but the operator. Nothing limits how long prompts take.
-- A call only ever waits for the ID of its latest `play` or `ring`, which is new on that connection, for that ring's `seconds` or its department's closing, or for the step's `silence_seconds`. Those last run from the last digit of an unfinished number, and otherwise from the last time that was reported before its latest `listen`.
-- A transfer is only to the line of a department whose hours cover the latest time that was reported, in the flow's time zone, and not on its holidays.
-- A department with a `ring` is only transferred to in reply to an `answered` for the ring that's now sounding, which was for that department, and while it's still open.
+- A call that reaches a mandatory notice plays it. Only its own `done` moves the call on, and no waiting key outlasts it. A caller who presses the operator key at an earlier step may never reach it, so a notice that everyone must hear has to be the flow's `start`.
+- Every silence and mistake is counted. After `max_failures` of them, which is never over 50, a call only goes to the operator or is told goodbye. The engine ends a call only by a transfer or a closing prompt.
+- A call that gets no more keys ends, however busy the lines are, as long as the phone system keeps its clock going and sends `done` for each `play`. No `listen` waits for more than 60 seconds, and no `ring` for more than 120. No time limit is set on a prompt, or on the whole call.
+- Each `play` and `ring` has an ID that's new on its connection, and a report about any other ID changes nothing.
+- A ring is given its `seconds`, unless its department closes first. A silence is given its step's `silence_seconds`, counted from the `listen`, or from the last digit of an unfinished number.
+- A transfer is only to the line of a department that's open, by its hours and holidays in the flow's time zone.
+- A department with a `ring` is only transferred to when it answers the ring that's now sounding, and is still open.
 - No department is rung more than its `tries` until a menu takes a key that it lists, or the operator key leads to the operator.
-- The operator key is never counted as a mistake at a menu, whether or not it had to wait. When it leads to the operator, every finished number stays with the call, and an open operator is rung or transferred to at once with those numbers.
-- The numbers that go with a ring or a transfer are the digits that were typed at each step on the latest visit there, in order. Each is an unbroken run of the keys that were accepted, of a length that its step allows, and has no pause between two of its digits, whether or not they were typed ahead. A key's time is that of the latest tick.
+- The operator key is never counted as a mistake at a menu, whether or not it had to wait. When it leads to an open operator, that operator is rung or transferred to at once, with every finished number. If the operator is closed, the numbers stay with the call.
+- Each number that goes with a ring or a transfer is the one that was typed on the latest visit to its step, so coming back to a step withdraws its old number. It has a length that its step allows, and no pause or other key between two of its digits, whether or not they were typed ahead. A key that was refused with `too_many_keys` counts as never pressed.
 
 **Proved of the protocol:** each line is read as the request that it spells, and is answered once before the next is read. The reply spells out exactly what the engine decided, and `no_call`, `call_in_progress`, `clock_went_back` and `too_many_keys` change nothing.
 
-**Proved of the check:** a flow with an `operator_key` and no `operator` never loads. The check exits with 0 only if every destination exists and every menu has a route to a person. The menus that it finds are exactly those with no route. A route ends at a department that has a shift on some day of the week, or at one that leaves its calls to such an operator. It needn't be open at the time of a given call.
+**Proved of the check:** a flow with an `operator_key` and no `operator` never loads. The check exits with 0 only if every destination exists and every menu has a route to a person. The menus that it finds are exactly those with no route. A route ends at a department that has a shift on some day of the week, or at one that leaves its calls to such an operator. That department needn't be open at the time of a given call, or pick up when it's rung.
 
 **Checked at run time:** the proof that calls end relies on notices and closed departments never looping. That's checked each time a flow is loaded.
 
