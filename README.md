@@ -131,8 +131,8 @@ Behind other waiting keys it waits its turn, since it may be part of a number. I
 - A call that reaches a mandatory notice plays it. Only its own `done` moves the call on, and no waiting key outlasts it. A caller who presses the operator key at an earlier step may never reach it, so a notice that everyone must hear has to be the flow's `start`.
 - Every silence and mistake is counted. After `max_failures` of them, which is never over 50, a call only goes to the operator or is told goodbye. The engine ends a call only by a transfer or a closing prompt.
 - A call that gets no more keys ends, however busy the lines are, as long as the phone system keeps its clock going and sends `done` for each `play`. No `listen` waits for more than 60 seconds, and no `ring` for more than 120. No time limit is set on a prompt, or on the whole call.
-- Each `play` and `ring` has an ID that's new on its connection, and a report about any other ID changes nothing.
-- A ring is given its `seconds`, unless its department closes first. A silence is given its step's `silence_seconds`, counted from the `listen`, or from the last digit of an unfinished number.
+- Each `play` and `ring` has an ID that's new on its connection, and a report about any ID but the latest changes nothing.
+- A tick only stops a ring when its `seconds` are up or its department has closed. A silence lasts for its step's `silence_seconds`, counted from the `listen`, or from the last digit of an unfinished number.
 - A transfer is only to the line of a department that's open, by its hours and holidays in the flow's time zone.
 - A department with a `ring` is only transferred to when it answers the ring that's now sounding, and is still open.
 - No department is rung more than its `tries` until a menu takes a key that it lists, or the operator key leads to the operator.
