@@ -936,3 +936,103 @@ test "the operator key stops a ring for another department on the operator's lin
     "key # -> transfer desk 200",
   ])
 }
+
+// The second example flow, with 0 as its operator key and these steps added or replaced.
+fn sample_with(steps: [Str]) -> Flow {
+  var written = script.Script { ..ringing_flow().script, operator_key: :digit('0') }
+  for name, step in helpers.script_of(steps.join(",")).steps { written.steps[name] = step }
+  Flow(written)
+}
+
+fn expect_sample_call(steps: [Str], dialogue: [Text]) {
+  expect_dialogue(sample_with(steps), dialogue.map(line => line[..]))
+}
+
+fn notice(name: Str, kind: Str, next: Str, prompt: Str = "p") -> Text {
+  fields = "\"kind\": \"{kind}\", \"prompt\": \"{prompt}\", \"next\": \"{next}\""
+  "\"{name}\": \{\"type\": \"notice\", {fields}}"
+}
+
+fn mandatory_offers(next: Str) -> Text { notice("offers", "mandatory", next, "latest_offers") }
+
+// A call whose keys are cleared by a mandatory notice just before the account step.
+fn clearing(keys: Str) -> List<Text> {
+  call_with("")
+    + ["done 1 -> play 2 latest_offers"]
+    + ahead(keys)
+    + ["done 2 -> play 3 enter_account_then_hash"]
+}
+
+test "a number that runs on from a cleared digit is heard out, and is one mistake" {
+  expect_sample_call(
+    [mandatory_offers("account")],
+    clearing("48")
+      + typing("2193")
+      + ["key # -> play 4 not_valid enter_account_then_hash"]
+      + typing("482193")
+      + ["key # -> play 5 bills_menu", "key 2 -> ring 6 billing 2001 account=482193"],
+  )
+}
+
+test "a pause or another key after the cleared digits keeps a number apart from them" {
+  (keys, time, prompts) = each(
+    ("48", "10:00:08", "bills_menu"),
+    ("48", "10:00:07", "not_valid enter_account_then_hash"),
+    ("48", "10:00:07.999", "not_valid enter_account_then_hash"),
+    ("48#", "10:00:00", "bills_menu"),
+    ("48*", "10:00:00", "bills_menu"),
+    ("#0", "10:00:00", "not_valid enter_account_then_hash"),
+  )
+  expect_sample_call(
+    [mandatory_offers("account")],
+    clearing(keys) + ["tick {time} -> ok"] + typing("2193") + ["key # -> play 4 {prompts}"],
+  )
+}
+
+test "a number can run on from a digit that was waiting when the mandatory notice began" {
+  expect_sample_call(
+    [mandatory_offers("account")],
+    call_with("48")
+      + ["done 1 -> play 2 latest_offers", "done 2 -> play 3 enter_account_then_hash"]
+      + typing("2193")
+      + ["tick 10:00:08 -> play 4 not_valid enter_account_then_hash"],
+  )
+}
+
+test "a second mandatory notice that clears nothing doesn't hide the first one's digits" {
+  expect_sample_call(
+    [mandatory_offers("more"), notice("more", "mandatory", "account")],
+    call_with("48")
+      + [
+        "done 1 -> play 2 latest_offers",
+        "done 2 -> play 3 p",
+        "done 3 -> play 4 enter_account_then_hash",
+      ]
+      + typing("2193")
+      + ["key # -> play 5 not_valid enter_account_then_hash"],
+  )
+}
+
+test "a number that's typed ahead runs on from a cleared digit, however long it then waits" {
+  expect_sample_call(
+    [mandatory_offers("more"), notice("more", "full", "account")],
+    call_with("48")
+      + ["done 1 -> play 2 latest_offers", "done 2 -> play 3 p"]
+      + ahead("2193#")
+      + ["tick 10:01:00 -> ok", "done 3 -> play 4 not_valid enter_account_then_hash"],
+  )
+}
+
+test "a menu's key keeps a number apart from the cleared digits" {
+  expect_sample_call(
+    [mandatory_offers("main")],
+    call_with("48")
+      + [
+        "done 1 -> play 2 latest_offers",
+        "done 2 -> play 3 main_menu",
+        "key 1 -> play 4 enter_account_then_hash",
+      ]
+      + typing("2193")
+      + ["key # -> play 5 bills_menu"],
+  )
+}
