@@ -30,8 +30,12 @@ pub type Action =
   | transfer(department: Name, line: Name, numbers: Map<Name, List<Digit>>)
   | end(prompt: Name)  // play it, and hang up
 
-// A key counts as pressed at the latest tick.
-data Press { key: Key, time: Moment }
+data Press {
+  key: Key,
+  time: Moment,  // A key counts as pressed at the latest tick.
+  // The time of the key just before this one, if that was a digit that a mandatory notice cleared.
+  cleared_digit_time: Moment?,
+}
 
 type TriesSpent = Int where 0 <= it <= script.max_ring_tries
 
@@ -50,6 +54,7 @@ pub type Call {
   is_stranded: Bool = false,  // The call has nowhere to go but the operator, from now on.
   pub readonly play_id: Int,  // That of the latest `play` or `ring`, which share one series.
   ahead: List<Press> = [],  // The keys that haven't been used yet, oldest first.
+  cleared_digit_time: Moment? = none,  // What the next `Press` will have.
   digits: List<Digit> = [],  // The number that's being typed.
   last_digit_time: Moment = Moment.epoch(),  // This only counts while there are digits.
   // The finished numbers, by the step that asked for them.
@@ -66,7 +71,7 @@ pub fn start(flow: Flow, now: Moment, last_play_id: Int) -> (Call, Action) {
   claim never panics except [Call.next_id]  // if a play ID passed 2^63
   claim result.0.is_over() or result.0.is_waiting(flow)
   claim result.0.is_over() == (result.1 is :transfer(_, _, _) | :end(_))
-  claim result.0.now == now and result.0.ahead.is_empty()
+  claim result.0.now == now and result.0.accounts_for([], none, flow)
   claim transfers_only_if_open(result.1, flow, now)
   claim result.0.asks_for_what_it_awaits(result.1, last_play_id, flow)
   claim result.0.has_come_to(first_stop(flow, now), result.1)
@@ -96,14 +101,20 @@ pub fn Call.handle(edit self, flow: Flow, event: Event) -> Action {
   claim @is_over() or @is_waiting(flow)
   claim @is_over() == (succeeds and result is :transfer(_, _, _) | :end(_))
 
-  // Keys are used once each and in order, and only a mandatory notice drops any.
+  // Keys are used once each and in order, and only a mandatory notice drops any. If the last that
+  // it drops is a digit, the very next key says so.
   claim if succeeds {
-    @accounts_for(old @used + old @ahead + presses_in(event, old @now), flow)
+    if event is :key(key) {
+      @accounts_for(old @used + old @ahead + [(old self).press_of(key)], none, flow)
+    } else {
+      @accounts_for(old @used + old @ahead, old @cleared_digit_time, flow)
+    }
   }
 
   // Nothing but its own end interrupts a mandatory notice, and no key outlasts it.
   claim if succeeds and (old self).is_hearing(:mandatory, flow) and event != :done(old @play_id) {
-    result is :carry_on and identical(self, Call { ..old self, now: @now })
+    result is :carry_on
+      and identical(self, Call { ..old self, now: @now, cleared_digit_time: @cleared_digit_time })
   }
 
   claim if @is_hearing(:mandatory, flow) { @ahead.is_empty() }
@@ -137,13 +148,19 @@ pub fn Call.handle(edit self, flow: Flow, event: Event) -> Action {
   // The phone system has been told what the call is waiting for.
   claim if succeeds {
     if result is :carry_on {
-      identical(self, Call { ..old self, now: @now, ahead: @ahead })
+      identical(self, Call {
+        ..old self,
+        now: @now,
+        ahead: @ahead,
+        cleared_digit_time: @cleared_digit_time,
+      })
     } else {
       @asks_for_what_it_awaits(result, old @play_id, flow)
     }
   }
 
   // No number is made up, or put together from digits that had another key or a pause between them.
+  // None runs straight on from a digit that a mandatory notice cleared.
   claim if succeeds { passes_on_only_typed_numbers(result, @used, flow) }
 
   // Nobody is transferred to a department that's closed at the latest time that was reported.
@@ -200,9 +217,14 @@ fn Call.press(edit self, flow: Flow, key: Key) -> Action {
   }
 
   if @ahead.size >= max_keys_ahead { fail Refusal.too_many_keys }
-  press = Press { key, time: @now }
+  press = Press { key, time: @now, cleared_digit_time: @cleared_digit_time.take() }
   match flow.step(@at) {
-    :notice(Notice { kind: :mandatory, .. }) => :carry_on  // even for the operator key
+    // This clears even the operator key.
+    :notice(Notice { kind: :mandatory, .. }) => {
+      @ahead.push(press)
+      @clear_keys()
+      :carry_on
+    }
 
     // Behind other keys, the operator key may be part of a number, so it waits its turn.
     :notice(_) | :department(_)
@@ -388,7 +410,7 @@ fn Call.run(edit self, flow: Flow) -> Action {
   claim terminates
   claim never panics except [Call.next_id]
   claim @is_over() or @is_waiting(flow)
-  claim @accounts_for(old @used + old @ahead, flow)
+  claim @accounts_for(old @used + old @ahead, old @cleared_digit_time, flow)
   claim @now == old @now and transfers_only_if_open(result, flow, @now)
   claim @call_failures >= old @call_failures
   claim if (old self).is_about_to_fail(flow) { @call_failures > old @call_failures }
@@ -424,6 +446,7 @@ fn Call.run(edit self, flow: Flow) -> Action {
 
     // Keys only ever move from the front of `ahead` to the end of `used`.
     invariant @used + @ahead == old @used + old @ahead
+    invariant @cleared_digit_time == old @cleared_digit_time
 
     if @advance(flow) is some(action) { return action }
   }
@@ -435,9 +458,9 @@ fn Call.advance(edit self, flow: Flow) -> Action? {
   claim never panics except [Call.next_id]
   claim if result is none { @is_moving(flow) } else { @is_over() or @is_waiting(flow) }
   claim if result is none {
-    @used + @ahead == old @used + old @ahead
+    @used + @ahead == old @used + old @ahead and @cleared_digit_time == old @cleared_digit_time
   } else {
-    @accounts_for(old @used + old @ahead, flow)
+    @accounts_for(old @used + old @ahead, old @cleared_digit_time, flow)
   }
 
   claim @now == old @now
@@ -532,8 +555,14 @@ fn Call.give_notice(edit self, notice: Notice) -> Action? {
     return none
   }
 
-  if notice.kind is :mandatory { @ahead.clear() }
+  if notice.kind is :mandatory { @clear_keys() }
   @play(notice.prompt)
+}
+
+fn Call.clear_keys(edit self) {
+  last = @ahead.last() else return
+  @cleared_digit_time = if last.key is :digit(_) { last.time } else { none }
+  @ahead.clear()
 }
 
 fn Call.next_press(edit self) -> Press? {

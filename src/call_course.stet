@@ -79,7 +79,7 @@ spec fn Call.stop_after(self, event: Event, flow: Flow) -> Stop? {
 
       if step is :notice(notice) and notice.kind is not :skippable { return none }
       if step is :department(_) { return none }
-      Place { ..place, keys: place.keys + [Press { key, time: @now }] }.next_stop(flow, @now)
+      Place { ..place, keys: place.keys + [@press_of(key)] }.next_stop(flow, @now)
     }
     :done(_) => {
       if not @awaits(event, flow) { return none }

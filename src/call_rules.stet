@@ -95,7 +95,7 @@ spec fn Call.has_rung(self, flow: Flow) -> Bool {
 spec fn Call.has_moved_on(self, before: Call, action: Action, flow: Flow) -> Bool {
   (@is_over() or (@is_waiting(flow) and @distance(flow) < before.distance(flow)))
     and @is_over() == (action is :transfer(_, _, _) | :end(_))
-    and @accounts_for(before.used + before.ahead, flow)
+    and @accounts_for(before.used + before.ahead, before.cleared_digit_time, flow)
     and @now == before.now
     and @call_failures >= before.call_failures
     and @asks_for_what_it_awaits(action, before.play_id, flow)
@@ -135,14 +135,20 @@ pub spec fn Call.refuses(self, event: Event) -> Bool {
   }
 }
 
-spec fn presses_in(event: Event, now: Moment) -> [Press] {
-  if event is :key(key) { [Press { key, time: now }] } else { [] }
+spec fn Call.press_of(self, key: Key) -> Press {
+  Press { key, time: @now, cleared_digit_time: @cleared_digit_time }
 }
 
 // Whether these are exactly the keys that were used, followed by those that are waiting. A
-// mandatory notice may have dropped some from the end.
-spec fn Call.accounts_for(self, keys: [Press], flow: Flow) -> Bool {
-  if @is_hearing(:mandatory, flow) { @used.is_prefix_of(keys) } else { @used + @ahead == keys }
+// mandatory notice may have dropped some from the end, and only that changes `cleared_digit_time`.
+spec fn Call.accounts_for(self, keys: [Press], cleared_digit_time: Moment?, flow: Flow) -> Bool {
+  if @is_hearing(:mandatory, flow) and @used.size < keys.size {
+    last = keys[keys.size - 1]
+    @used.is_prefix_of(keys)
+      and @cleared_digit_time == if last.key is :digit(_) { last.time } else { none }
+  } else {
+    @used + @ahead == keys and @cleared_digit_time == cleared_digit_time
+  }
 }
 
 // Whether the event is the end of the prompt that's playing, of the time allowed for a key, or of
@@ -313,7 +319,8 @@ spec fn Call.has_only_typed_numbers(self, flow: Flow) -> Bool {
     and (@digits.is_empty() or @used[@used.size - 1].time == @last_digit_time)
 }
 
-// Whether each number is an unbroken run of these keys, of a length that its step asks for.
+// Whether each number is an unbroken run of these keys, of a length that its step asks for, and
+// isn't the tail of one that was cleared.
 spec fn were_typed(numbers: Map<Name, List<Digit>>, keys: [Press], flow: Flow) -> Bool {
   opaque
   every name, digits in numbers {
@@ -324,7 +331,15 @@ spec fn were_typed(numbers: Map<Name, List<Digit>>, keys: [Press], flow: Flow) -
 }
 
 spec fn is_run_in(digits: [Digit], keys: [Press], number: Number) -> Bool {
-  any from in 0..=keys.size { is_run_at(digits, keys, from, number) }
+  any from in 0..=keys.size {
+    is_run_at(digits, keys, from, number)
+      and (digits.is_empty() or not follows_cleared_digit(keys[from], number))
+  }
+}
+
+spec fn follows_cleared_digit(press: Press, number: Number) -> Bool {
+  press.cleared_digit_time is some(cleared)
+    and press.time.micros() - cleared.micros() < number.retry.silence_seconds * 1_000_000
 }
 
 // A run is broken by any other key, and by a wait of the step's `silence_seconds` or more.
@@ -341,20 +356,13 @@ spec fn follows_promptly(first: Press, second: Press, number: Number) -> Bool {
 proof fn one_more_key(digits: [Digit], keys: [Press], press: Press, number: Number) {
   require is_run_at(digits, keys, keys.size - digits.size, number)
   require digits.is_empty() or follows_promptly(keys[keys.size - 1], press, number)
-  claim is_run_in(digits, keys + [press], number)
+  claim is_run_at(digits, keys + [press], keys.size - digits.size, number)
   claim if press.key is :digit(digit) {
     is_run_at(digits + [digit], keys + [press], keys.size - digits.size, number)
   }
-
-  run_stays(digits, keys, press, number)
 }
 
 proof fn numbers_stay(numbers: Map<Name, List<Digit>>, keys: [Press], press: Press, flow: Flow) {
   require were_typed(numbers, keys, flow)
   claim were_typed(numbers, keys + [press], flow)
-}
-
-proof fn run_stays(digits: [Digit], keys: [Press], press: Press, number: Number) {
-  require is_run_in(digits, keys, number)
-  claim is_run_in(digits, keys + [press], number)
 }
