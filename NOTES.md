@@ -8,7 +8,7 @@
 ## Rules that must always hold
 1. The keys that I press ahead are used once each, in the order that I pressed them, however long I wait
    between them, unless a mandatory notice clears them.
-2. I hear a mandatory notice to its end, and nothing that I pressed before its end counts afterwards.
+2. I hear a mandatory notice to its end, and nothing that I pressed before its end is used afterwards.
 3. If I keep silent or keep making mistakes, I'm transferred or told goodbye. I never go round forever.
 4. I'm never transferred to a department that is closed.
 5. The number that's passed on with my call is the one that I typed. It never has digits from both sides
@@ -20,6 +20,7 @@
    call ends, however busy the lines are. The operator key counts as a menu choice when it leads to the operator.
 9. The operator key never counts as my mistake at a menu.
 10. The numbers that I've finished go with me to the operator.
+11. The number that's passed on with my call never runs straight on from a digit that a mandatory notice cleared.
 
 ## Other rules
 - A silence is timed from the tick before a key or a `done`, so it can be up to one tick short.
@@ -35,6 +36,7 @@
 - The last failure at a step gets no apology, and an apology is skipped if another key is already waiting.
 - One tick counts as at most one silence, however far it moves the clock.
 - A key that's refused with `too_many_keys` doesn't put off a number's pause.
+- Only a number's first digit is compared with a cleared one, so the next try isn't, even if it follows with no pause.
 - A number that was finished before a mandatory notice still goes with the transfer. The notice clears only unused keys.
 - A caller who comes back to a number step withdraws the number that they gave there before, even if an `overflow` led them back.
 - A number that's too long is heard out to its `#` or pause, so that its tail isn't taken for the next try. The 65th digit is a mistake at once.

@@ -73,6 +73,8 @@ Each step has a `type`:
 
 A pause is `silence_seconds` or more after one of a number's digits with no other key, even if a full notice, a ring or a hold was under way at the time. So a caller who types half of a number ahead and stops to listen has it cut there. A key after the pause, even `#`, goes to the next step, or begins the next try if the length was wrong. If the waiting keys run out in the middle of a number, only the rest of its pause is waited for, and if none is left, the number ends with the notice. Among waiting keys, time before a number's first digit or a menu's key never counts as a silence.
 
+A mandatory notice may clear the front of a number, so the rest isn't taken for the whole. A number is a mistake if the key pressed just before its first digit was a digit that a mandatory notice cleared, and less than the number step's `silence_seconds` lay between the two. It's heard out to its usual end, and is then one mistake, like a wrong length. **So a stray digit during the notice may cost the caller a try.**
+
 A key cuts the prompt of a menu or a number short. Both may have a `retry`, with `silence_seconds` (from 1 to 60, and 5 by default), `tries` (at least 1, and 3 by default) and `give_up`, the step to go to when the tries run out. Without `give_up`, the call then has nowhere to go.
 
 `check` lists missing destinations, menus with no choice of keys that leads to a person, loops of notices and closed departments, an unknown time zone, an operator that isn't a department and an `operator_key` with no operator. An `overflow` is a destination, but it's no route to a person, and a loop that passes through one is no problem. The `operator_key` is no route either. It exits with 0 if there are none, 1 if there are some, and 2 if the file isn't a flow, as when a number is out of its range. `serve` only warns of a menu with no route, and won't start with any of the others.
@@ -137,7 +139,7 @@ Behind other waiting keys it waits its turn, since it may be part of a number. I
 - A department with a `ring` is only transferred to when it answers the ring that's now sounding, and is still open.
 - No department is rung more than its `tries` until a menu takes a key that it lists, or the operator key leads to the operator.
 - The operator key is never counted as a mistake at a menu, whether or not it had to wait. When it leads to an open operator, that operator is rung or transferred to at once, with every finished number. If the operator is closed, the numbers stay with the call.
-- Each number that goes with a ring or a transfer is the one that was typed on the latest visit to its step, so coming back to a step withdraws its old number. It has a length that its step allows, and no pause or other key between two of its digits, whether or not they were typed ahead. A key that was refused with `too_many_keys` counts as never pressed.
+- Each number that goes with a ring or a transfer is the one that was typed on the latest visit to its step, so coming back to a step withdraws its old number. It has a length that its step allows, and no pause or other key between two of its digits, whether or not they were typed ahead. Its first digit never comes straight after a digit that a mandatory notice cleared, unless its step's `silence_seconds` lay between them. A key that was refused with `too_many_keys` counts as never pressed.
 
 **Proved of the protocol:** each line is read as the request that it spells, and is answered once before the next is read. The reply spells out exactly what the engine decided, and `no_call`, `call_in_progress`, `clock_went_back` and `too_many_keys` change nothing.
 

@@ -57,6 +57,7 @@ pub type Call {
   cleared_digit_time: Moment? = none,  // What the next `Press` will have.
   digits: List<Digit> = [],  // The number that's being typed.
   last_digit_time: Moment = Moment.epoch(),  // This only counts while there are digits.
+  is_clipped: Bool = false,  // So does this, which says that they run on from a cleared digit.
   // The finished numbers, by the step that asked for them.
   numbers: Map<Name, List<Digit>> = Map(),
   used: ProofOnly<List<Press>> = proof_only([]),  // Every key that a step has acted on, in order.
@@ -623,6 +624,7 @@ fn Call.type_key(edit self, flow: Flow, number: Number, press: Press) {
   @used = proof_only(@used + [press])
   match press.key {
     :digit(digit) => {
+      if @digits.is_empty() { @is_clipped = press.runs_on(number) }
       @digits.push(digit)
       @last_digit_time = press.time
 
@@ -638,15 +640,24 @@ fn Call.type_key(edit self, flow: Flow, number: Number, press: Press) {
   }
 }
 
+// Whether no pause lay between a cleared digit and this key.
+fn Press.runs_on(self, number: Number) -> Bool {
+  claim result == follows_cleared_digit(self, number)
+
+  cleared = @cleared_digit_time else return false
+  @time - cleared < Duration.from_seconds(number.retry.silence_seconds)
+}
+
 fn Call.finish_number(edit self, flow: Flow, number: Number) {
   proved require not @is_stranded and flow.script.steps.get(@at) == :number(number)
-  proved require were_typed(@numbers, @used, flow) and is_run_in(@digits, @used, number)
+  proved require were_typed(@numbers, @used, flow)
+    and (@is_clipped or is_run_in(@digits, @used, number))
   proved require @is_within_limit(flow) and @has_no_future_keys()
   claim identical(@place(), (old self).place().after_number(number, flow))
   claim @is_moving(flow) and @used == old @used and @ahead == old @ahead
 
   digits = replace(edit @digits, [])
-  if number.min_digits <= digits.size <= number.max_digits {
+  if number.min_digits <= digits.size <= number.max_digits and not @is_clipped {
     @numbers[@at] = digits
 
     // Without this step, the proof needs a long search.

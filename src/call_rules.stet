@@ -264,6 +264,7 @@ proof fn course_leads_to_operator(call: Call, key: Key, flow: Flow) {
 spec fn Call.has_whole_number(self, flow: Flow) -> Bool {
   flow.script.steps.get(@at) is some(:number(number))
     and number.min_digits <= @digits.size <= number.max_digits
+    and not @is_clipped
 }
 
 // How far the call is from its end, if no more keys come. No part is ever negative, so this can't
@@ -315,8 +316,10 @@ spec fn passes_on_only_typed_numbers(action: Action, keys: [Press], flow: Flow) 
 spec fn Call.has_only_typed_numbers(self, flow: Flow) -> Bool {
   if not were_typed(@numbers, @used, flow) { return false }
   some(:number(number)) = flow.script.steps.get(@at) else return true
-  is_run_at(@digits, @used, @used.size - @digits.size, number)
+  from = @used.size - @digits.size
+  is_run_at(@digits, @used, from, number)
     and (@digits.is_empty() or @used[@used.size - 1].time == @last_digit_time)
+    and (@digits.is_empty() or @is_clipped == follows_cleared_digit(@used[from], number))
 }
 
 // Whether each number is an unbroken run of these keys, of a length that its step asks for, and

@@ -14,9 +14,12 @@ type Model {
   seconds: Int = 0,  // since noon on a Thursday
   at: Name,
   plays: Int = 0,
-  quiet_since: Int? = none,      // This is none while a prompt is playing.
-  keys: List<(Text, Int)> = [],  // each with its time
+  quiet_since: Int? = none,         // This is none while a prompt is playing.
+  keys: List<(Text, Int)> = [],     // each with its time
+  pressed: List<(Text, Int)> = [],  // every key of the call, which ends with those that are waiting
+  cleared: List<Int> = [],          // positions in `pressed`
   typed: Text = "",
+  typed_from: Int = 0,  // a position in `pressed`
   typed_at: Int = 0,
   numbers: List<(Text, Text)> = [],
   failures_here: Int = 0,
@@ -40,7 +43,13 @@ fn Model.choose_operator(edit self) -> Text {
   @arrive(copy @script.operator)
 }
 
+fn Model.clear_keys(edit self) {
+  for position in @pressed.size - @keys.size..@pressed.size { @cleared.push(position) }
+  @keys = []
+}
+
 fn Model.key(edit self, key: Str) -> Text {
+  @pressed.push((key, @seconds))
   if @is_operator_key(key) and @keys == [] {
     is_ordinary = match @script.steps.get(@at) else panic("no such step") {
       :menu(menu) => menu.keys.any((listed, _) => "{listed}" == key)
@@ -55,7 +64,7 @@ fn Model.key(edit self, key: Str) -> Text {
   @keys.push((key, @seconds))
   if @department() is not none { return "ok" }
   if @script.steps.get(@at) is some(:notice(notice)) and notice.kind != :skippable {
-    if notice.kind == :mandatory { @keys = [] }
+    if notice.kind == :mandatory { @clear_keys() }
     return "ok"
   }
 
@@ -125,12 +134,10 @@ fn Model.act(edit self, apology: Str) -> Text {
       @put_through(department) else @give_up()
     }
     :notice(notice) => {
-      if notice.kind == :mandatory { @keys = [] }
-      if notice.kind == :skippable and @keys != [] {
-        @arrive(notice.next)
-      } else {
-        @play(notice.prompt)
-      }
+      if notice.kind == :skippable and @keys != [] { return @arrive(notice.next) }
+      prompt = notice.prompt
+      if notice.kind == :mandatory { @clear_keys() }
+      @play(prompt)
     }
     :menu(menu) => {
       if @keys == [] { return @play(apology + menu.prompt) }
@@ -150,6 +157,7 @@ fn Model.act(edit self, apology: Str) -> Text {
           return @judge(number)
         }
 
+        if @typed == "" { @typed_from = @pressed.size - @keys.size }
         (key, seconds) = @keys.remove(0)
         if key == "*" { return @slip(number.retry, "not_valid ") }
         if key == "#" { return @judge(number) }
@@ -168,8 +176,15 @@ fn Model.act(edit self, apology: Str) -> Text {
   }
 }
 
+fn Model.runs_on_from_cleared_digit(self, number: Number) -> Bool {
+  if not @cleared.has(@typed_from - 1) { return false }
+  (key, seconds) = @pressed[@typed_from - 1]
+  key != "*" and key != "#" and @pressed[@typed_from].1 - seconds < number.retry.silence_seconds
+}
+
 fn Model.judge(edit self, number: Number) -> Text {
-  if not number.min_digits <= @typed.size <= number.max_digits {
+  if not number.min_digits <= @typed.size <= number.max_digits
+      or @runs_on_from_cleared_digit(number) {
     return @slip(number.retry, "not_valid ")
   }
 
