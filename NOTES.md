@@ -1,9 +1,7 @@
 # Notes
 
 ## Open questions
-- Should the operator key stop a mandatory notice? It's meant to stop "a notice", but rule 2 says that a mandatory
-  one is heard to its end, and nothing has lifted that rule. For now the key is cleared there like any other, so the
-  caller has to press it again after the notice.
+None.
 
 ## Rules that must always hold
 1. The keys that I press ahead are used once each, in the order that I pressed them, however long I wait
