@@ -1036,3 +1036,52 @@ test "a menu's key keeps a number apart from the cleared digits" {
       + ["key # -> play 5 bills_menu"],
   )
 }
+
+test "the operator key waits for a mandatory notice that follows, which clears it" {
+  expect_sample_call(
+    [mandatory_offers("main")],
+    call_with("0") + [
+      "done 1 -> play 2 latest_offers",
+      "key 0 -> ok",
+      "done 2 -> play 3 main_menu",
+      "key 0 -> ring 4 customer_care 2000",
+    ],
+  )
+}
+
+test "the operator key skips a skippable notice only as far as a mandatory one" {
+  expect_sample_call(
+    [notice("welcome", "skippable", "offers", "welcome"), mandatory_offers("main")],
+    call_with("") + ["key 0 -> play 2 latest_offers", "done 2 -> play 3 main_menu"],
+  )
+}
+
+test "the operator key waits through a run of notices, but only until its last mandatory one" {
+  steps = [
+    mandatory_offers("a"),
+    notice("a", "full", "b", "a"),
+    notice("b", "skippable", "c", "b"),
+    notice("c", "mandatory", "d", "c"),
+    notice("d", "full", "main", "d"),
+  ]
+  expect_sample_call(
+    steps,
+    call_with("") + [
+      "done 1 -> play 2 latest_offers",
+      "done 2 -> play 3 a",
+      "key 0 -> ok",
+      "done 3 -> play 4 c",
+      "done 4 -> play 5 d",
+      "key 0 -> ring 6 customer_care 2000",
+    ],
+  )
+}
+
+test "the operator key passes a mandatory notice that's behind another kind of step" {
+  step = each(
+    `{"type": "menu", "prompt": "p", "keys": {"1": "payment_terms"}}`,
+    `{"type": "number", "prompt": "p", "min_digits": 1, "max_digits": 1, "next": "payment_terms"}`,
+    `{"type": "department", "line": "1", "hours": [], "closed": "payment_terms"}`,
+  )
+  expect_sample_call([`"offers": ` + step], call_with("") + ["key 0 -> ring 2 customer_care 2000"])
+}
