@@ -76,6 +76,7 @@ pub fn start(flow: Flow, now: Moment, last_play_id: Int) -> (Call, Action) {
   claim transfers_only_if_open(result.1, flow, now)
   claim result.0.asks_for_what_it_awaits(result.1, last_play_id, flow)
   claim result.0.has_come_to(first_stop(flow, now), result.1)
+  claim result.0.is_bound_for(next_mandatory(flow.script.start, flow), flow)
   claim passes_on_only_typed_numbers(result.1, [], flow)
   claim not needs_an_answer(result.1, flow)
   claim result.0.keeps_to_tries(result.1, flow)
@@ -119,6 +120,9 @@ pub fn Call.handle(edit self, flow: Flow, event: Event) -> Action {
   }
 
   claim if @is_hearing(:mandatory, flow) { @ahead.is_empty() }
+
+  // In a run of notices, nothing gets a caller past a mandatory one but hearing it to its end.
+  claim @is_bound_for((old self).notice_owed_after(event, flow), flow)
 
   // Each failure is counted, and at the flow's limit `is_waiting` leaves a call only the operator.
   claim @call_failures >= old @call_failures
@@ -212,6 +216,7 @@ fn Call.press(edit self, flow: Flow, key: Key) -> Action {
     @asks_for_what_it_awaits(result, old @play_id, flow)
   }
 
+  claim @is_bound_for(next_mandatory(old @at, flow), flow)
   claim if (old self).is_failure(:key(key), flow) { @call_failures > old @call_failures }
   claim if (old self).is_operator_key_outside_number(key, flow) {
     @call_failures == old @call_failures
@@ -423,6 +428,7 @@ fn Call.run(edit self, flow: Flow) -> Action {
   claim not needs_an_answer(result, flow) and @keeps_to_tries(result, flow)
   claim if @used.size == old @used.size { counts_ring(@rings, old @rings, result) }
   claim if (old self).has_no_mistake_ahead(flow) { @call_failures == old @call_failures }
+  claim if not old @is_stranded { @is_bound_for(next_mandatory(old @at, flow), flow) }
 
   loop {
     decreases (
@@ -443,6 +449,7 @@ fn Call.run(edit self, flow: Flow) -> Action {
       @has_no_mistake_ahead(flow) and @call_failures == old @call_failures
     }
 
+    invariant if not old @is_stranded { @is_bound_for(next_mandatory(old @at, flow), flow) }
     invariant identical(@place().next_stop(flow, @now), (old self).place().next_stop(flow, @now))
 
     // Keys only ever move from the front of `ahead` to the end of `used`.
@@ -491,6 +498,8 @@ fn Call.advance(edit self, flow: Flow) -> Action? {
   } else {
     @used.size > old @used.size or (@used.size == old @used.size and identical(@rings, old @rings))
   }
+
+  claim if not old @is_stranded { @is_bound_for(next_mandatory(old @at, flow), flow) }
 
   // A call that reaches a mandatory notice plays it, whatever keys are waiting.
   claim if not old @is_stranded

@@ -127,6 +127,25 @@ spec fn Call.is_hearing(self, kind: NoticeKind, flow: Flow) -> Bool {
   @phase is :playing and flow.script.steps.get(@at) is some(:notice(notice)) and notice.kind == kind
 }
 
+// The first mandatory notice at this step or after it, through notices alone.
+spec fn next_mandatory(name: Name, flow: Flow) -> Name? {
+  decreases flow.ranks.of(name)
+
+  some(:notice(notice)) = flow.script.steps.get(name) else return none
+  if notice.kind is :mandatory { name } else { next_mandatory(notice.next, flow) }
+}
+
+// The mandatory notice that the caller still has to hear to its end after this event.
+spec fn Call.notice_owed_after(self, event: Event, flow: Flow) -> Name? {
+  some(:notice(notice)) = flow.script.steps.get(@at) else return none
+  next_mandatory(if event == :done(@play_id) { notice.next } else { @at }, flow)
+}
+
+// Whether the call is at this mandatory notice, or has only other notices between it and there.
+spec fn Call.is_bound_for(self, notice: Name?, flow: Flow) -> Bool {
+  notice is none or (not @is_over() and not @is_stranded and next_mandatory(@at, flow) == notice)
+}
+
 pub spec fn Call.refuses(self, event: Event) -> Bool {
   match event {
     :key(_) => @ahead.size >= 256
