@@ -19,6 +19,7 @@ None.
 9. The operator key never counts as my mistake at a menu.
 10. The numbers that I've finished go with me to the operator.
 11. The number that's passed on with my call never runs straight on from a digit that a mandatory notice cleared.
+12. If my call begins with a run of notices, no key lets me past a mandatory one among them unheard.
 
 ## Other rules
 - A silence is timed from the tick before a key or a `done`, so it can be up to one tick short.
@@ -41,7 +42,6 @@ None.
 - After a number that ended at `max_digits`, a `#` is a key for the next step.
 - A closed operator's own `closed` step isn't followed for a call that had nowhere else to go. That call is told goodbye.
 - Keys are still accepted while the operator is rung for a call that had nowhere else to go, but they're never used.
-- The operator key goes past every step that the call hasn't reached yet, even a mandatory notice.
 - An operator key that had to wait stops no notice or ring later, even once it's first in line. Pressed again, it waits behind itself.
 - The operator key gives up a ring or a hold even if the operator turns out to be closed.
 - "The operator itself" is the operator's step, so the key does stop a ring for another department on the same line.

@@ -121,16 +121,19 @@ It's an ordinary key in these places:
 - At a number step.
 - While the operator itself is being rung, or the caller is on hold for it.
 - During a mandatory notice, which plays to its end and clears the key.
+- During a notice that a mandatory one follows through notices alone. That one then plays and clears the key, and the caller can press it again afterwards.
 
 Behind other waiting keys it waits its turn, since it may be part of a number. It then leads to the operator only when a menu that doesn't list it takes it.
 
-**A number that's typed ahead can't begin with the operator key if no other key is waiting.** If the key is 0 and a notice comes just before a number step, a caller who types 0482 during that notice is sent to the operator. If your numbers can begin with 0, consider `*`.
+**Put a mandatory notice that everyone must hear at the `start`, or with only other notices before it.** Behind a menu, a number or a department, it can be passed by.
+
+**A number that's typed ahead can't begin with the operator key if no other key is waiting.** If the key is 0 and a skippable or full notice comes just before a number step, a caller who types 0482 during that notice is sent to the operator. If your numbers can begin with 0, consider `*`.
 
 ## What's proved, and what's tested
 **Proved of calls,** for every flow that loads and every sequence of events. All times are the phone system's: a call knows only the latest time that was reported, so "open" means open at that time.
 - A call takes the course that's described above, from its start to its end. A key that a menu lists leads to the step that it names, the operator key leads to the operator just where it should, each step gets its own tries, and a call that reaches an open department is transferred to it, or is rung, held and overflowed as its `ring` says. src/call_course.stet states that course apart from the code.
 - Keys are used once each and in the order they were accepted, and only a mandatory notice drops any before the call is over. They're only left waiting during a full notice, a ring or a hold.
-- A call that reaches a mandatory notice plays it. Only its own `done` moves the call on, and no waiting key outlasts it. A caller who presses the operator key at an earlier step may never reach it, so a notice that everyone must hear has to be the flow's `start`.
+- A call that reaches a mandatory notice plays it. Only its own `done` moves the call on, and no waiting key outlasts it. A caller who's at a notice that leads to it through notices alone can't get past it without hearing it to its end, whatever they press. That covers any run of notices that begins at the flow's `start`.
 - Every silence and mistake is counted. After `max_failures` of them, which is never over 50, a call only goes to the operator or is told goodbye. The engine ends a call only by a transfer or a closing prompt.
 - A call that gets no more keys ends, however busy the lines are, as long as the phone system keeps its clock going and sends `done` for each `play`. No `listen` waits for more than 60 seconds, and no `ring` for more than 120. No time limit is set on a prompt, or on the whole call.
 - Each `play` and `ring` has an ID that's new on its connection, and a report about any ID but the latest changes nothing.

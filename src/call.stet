@@ -236,7 +236,7 @@ fn Call.press(edit self, flow: Flow, key: Key) -> Action {
     :notice(_) | :department(_)
         if @ahead.is_empty()
           and flow.script.operator_for(key) is some(operator)
-          and operator != @at => {
+          and @may_leave_for(flow, operator) => {
       proof numbers_stay(@numbers, @used, press, flow)
       @used = proof_only(@used + [press])
       @follow_choice(operator)
@@ -250,6 +250,32 @@ fn Call.press(edit self, flow: Flow, key: Key) -> Action {
       @ahead.push(press)
       @reach_again(flow)
     }
+  }
+}
+
+// Whether the operator key may stop the notice, ring or hold that's under way.
+fn Call.may_leave_for(self, flow: Flow, operator: Name) -> Bool {
+  proved require flow.script.steps.has(@at)
+
+  if flow.step(@at) is :notice(_) { return not leads_to_mandatory(flow, @at) }
+  operator != @at
+}
+
+// Whether a mandatory notice follows from this step through notices alone.
+fn leads_to_mandatory(flow: Flow, name: Name) -> Bool {
+  claim terminates
+  claim result == (next_mandatory(name, flow) is not none)
+
+  var at = name
+  loop {
+    decreases flow.ranks.of(at)
+    invariant next_mandatory(at, flow) == next_mandatory(name, flow)
+
+    spec before = at
+    some(:notice(notice)) = flow.script.steps.get(at) else return false
+    if notice.kind is :mandatory { return true }
+    prove flow.ranks.of(notice.next) < flow.ranks.of(before)
+    at = notice.next
   }
 }
 

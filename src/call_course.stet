@@ -114,7 +114,7 @@ spec fn Call.stop_after(self, event: Event, flow: Flow) -> Stop? {
 // Whether this is the operator key, pressed where it stops a notice, a ring or a hold.
 spec fn Call.is_interrupted_by(self, key: Key, flow: Flow) -> Bool {
   flow.script.operator_key == key and @ahead.is_empty() and match flow.script.steps.get(@at) {
-    some(:notice(notice)) => notice.kind is not :mandatory
+    some(:notice(_)) => next_mandatory(@at, flow) is none
     some(:department(_)) => flow.script.operator != @at
     else => false
   }

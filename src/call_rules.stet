@@ -242,9 +242,10 @@ spec fn Call.is_operator_key_outside_number(self, key: Key, flow: Flow) -> Bool 
   flow.script.operator_key == key and flow.script.steps.get(@at) is not some(:number(_))
 }
 
-// Whether the call has no input left to judge, but for one operator key at a menu.
+// Whether the call has no input left to judge, but for one operator key at a menu. Keys that a
+// mandatory notice will clear are never judged.
 spec fn Call.has_no_mistake_ahead(self, flow: Flow) -> Bool {
-  if @ahead.is_empty() { return @digits.is_empty() }
+  if @ahead.is_empty() or next_mandatory(@at, flow) is not none { return @digits.is_empty() }
   @ahead.size == 1
     and flow.script.operator_key == @ahead[0].key
     and flow.script.steps.get(@at) is some(:menu(_))

@@ -37,6 +37,11 @@ fn Model.is_operator_key(self, key: Str) -> Bool {
   @script.operator_key is some(operator_key) and "{operator_key}" == key
 }
 
+fn Model.has_mandatory_notice_from(self, name: Name) -> Bool {
+  some(:notice(notice)) = @script.steps.get(name) else return false
+  notice.kind == :mandatory or @has_mandatory_notice_from(notice.next)
+}
+
 fn Model.choose_operator(edit self) -> Text {
   @rung = []
   @ringing_since = none
@@ -53,7 +58,7 @@ fn Model.key(edit self, key: Str) -> Text {
   if @is_operator_key(key) and @keys == [] {
     is_ordinary = match @script.steps.get(@at) else panic("no such step") {
       :menu(menu) => menu.keys.any((listed, _) => "{listed}" == key)
-      :notice(notice) => notice.kind == :mandatory
+      :notice(_) => @has_mandatory_notice_from(@at)
       :department(_) => @script.operator == @at
       :number(_) | :ending(_) => true
     }
