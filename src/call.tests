@@ -873,13 +873,14 @@ test "the operator key stops a hold, and gives every department its tries back" 
   )
 }
 
-test "the operator key follows a closed operator's closed step" {
+test "from a notice or a menu, the operator key follows a closed operator's closed step" {
   expect_operator_key_call(
-    call_with("21", "22:00:00") + [
-      "done 1 -> ring 2 lost_phone 2999",
-      "key 0 -> play 3 that_team_is_closed",
-      "done 3 -> play 4 main_menu",
-    ]
+    call_with("", "22:00:00")
+      + ["key 0 -> play 2 that_team_is_closed", "done 2 -> play 3 main_menu"]
+  )
+  expect_operator_key_call(
+    call_with("14821#", "22:00:00")
+      + ["done 1 -> play 2 bills_menu", "key 0 -> play 3 that_team_is_closed"]
   )
 }
 
@@ -1084,4 +1085,36 @@ test "the operator key passes a mandatory notice that's behind another kind of s
     `{"type": "department", "line": "1", "hours": [], "closed": "payment_terms"}`,
   )
   expect_sample_call([`"offers": ` + step], call_with("") + ["key 0 -> ring 2 customer_care 2000"])
+}
+
+fn ring_lost_phone(time: Str) -> List<Text> {
+  call_with("21", time) + ["done 1 -> ring 2 lost_phone 2999"]
+}
+
+test "a ring goes on if the caller asks for an operator who's closed" {
+  expect_sample_call(
+    [office("customer_care")],
+    ring_lost_phone("22:00:00") + ["key 0 -> ok", "answered 2 -> transfer lost_phone 2999"],
+  )
+}
+
+test "a hold goes on if the caller asks for an operator who's closed" {
+  expect_sample_call(
+    [`"lost_phone": {"type": "department", "line": "2999", "ring": {"tries": 2}}`],
+    ring_lost_phone("22:00:00")
+      + ["busy 2 -> play 3 please_hold", "key 0 -> ok", "done 3 -> ring 4 lost_phone 2999"],
+  )
+}
+
+test "a key for a closed operator waits out the ring, and the next menu takes it" {
+  expect_operator_key_call(
+    ring_lost_phone("22:00:00") + ["key 0 -> ok", "busy 2 -> play 3 that_team_is_closed"]
+  )
+}
+
+test "the latest tick says whether the operator key stops a ring" {
+  reaches_operator = "key 0 -> ring 3 customer_care 2000"
+  expect_operator_key_call(ring_lost_phone("20:59:59") + [reaches_operator])
+  expect_operator_key_call(ring_lost_phone("20:59:59") + ["tick 21:00:00 -> ok", "key 0 -> ok"])
+  expect_operator_key_call(ring_lost_phone("07:59:59") + ["tick 08:00:00 -> ok", reaches_operator])
 }
