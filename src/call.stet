@@ -196,6 +196,12 @@ pub fn Call.handle(edit self, flow: Flow, event: Event) -> Action {
     }
   }
 
+  // No key costs a caller a ring or a hold, unless it gets them an operator who's open.
+  claim if succeeds and event is :key(_) and ring_of(old @at, flow) is not none {
+    result is :carry_on
+      or (has_open_operator(flow, @now) and goes_to_operator(result, old @numbers, flow))
+  }
+
   match event {
     :key(key) => @press(flow, key)
     :done(play_id) => @finish_prompt(flow, play_id)
@@ -220,6 +226,10 @@ fn Call.press(edit self, flow: Flow, key: Key) -> Action {
   claim if (old self).is_failure(:key(key), flow) { @call_failures > old @call_failures }
   claim if (old self).is_operator_key_outside_number(key, flow) {
     @call_failures == old @call_failures
+  }
+
+  claim if succeeds and ring_of(old @at, flow) is not none and result is not :carry_on {
+    (old self).asks_for_open_operator(key, flow)
   }
 
   if @ahead.size >= max_keys_ahead { fail Refusal.too_many_keys }

@@ -22,6 +22,10 @@ spec fn is_open_at(name: Name, flow: Flow, now: Moment) -> Bool {
     and hours.is_open(department.hours, department.holidays, flow.local_time(now))
 }
 
+spec fn has_open_operator(flow: Flow, now: Moment) -> Bool {
+  flow.script.operator is some(name) and is_open_at(name, flow, now)
+}
+
 // Whether the action, if it's a ring, is within its department's tries.
 spec fn Call.keeps_to_tries(self, action: Action, flow: Flow) -> Bool {
   :ring(_, name, _, _) = action else return true
@@ -253,10 +257,9 @@ spec fn Call.has_no_mistake_ahead(self, flow: Flow) -> Bool {
 
 // Whether this is the operator key, pressed where it's no ordinary key, while the operator is open.
 spec fn Call.asks_for_open_operator(self, key: Key, flow: Flow) -> Bool {
-  operator = flow.script.operator else return false
-  some(:menu(menu)) = flow.script.steps.get(@at)
-    else return @is_interrupted_by(key, flow) and is_open_at(operator, flow, @now)
-  flow.script.operator_key == key and not menu.keys.has(key) and is_open_at(operator, flow, @now)
+  if not has_open_operator(flow, @now) { return false }
+  some(:menu(menu)) = flow.script.steps.get(@at) else return @is_interrupted_by(key, flow)
+  flow.script.operator_key == key and not menu.keys.has(key)
 }
 
 spec fn goes_to_operator(action: Action, numbers: Map<Name, List<Digit>>, flow: Flow) -> Bool {
