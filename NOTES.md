@@ -20,6 +20,7 @@ None.
 10. The numbers that I've finished go with me to the operator.
 11. The number that's passed on with my call never runs straight on from a digit that a mandatory notice cleared.
 12. If my call begins with a run of notices, no key lets me past a mandatory one among them unheard.
+13. I never lose a ring or a hold by asking for an operator who's closed.
 
 ## Other rules
 - A silence is timed from the tick before a key or a `done`, so it can be up to one tick short.
@@ -42,8 +43,7 @@ None.
 - After a number that ended at `max_digits`, a `#` is a key for the next step.
 - A closed operator's own `closed` step isn't followed for a call that had nowhere else to go. That call is told goodbye.
 - Keys are still accepted while the operator is rung for a call that had nowhere else to go, but they're never used.
-- An operator key that had to wait stops no notice or ring later, even once it's first in line. Pressed again, it waits behind itself.
-- The operator key gives up a ring or a hold even if the operator turns out to be closed.
+- An operator key that had to wait stops no notice or ring later, even once it's first in line or the operator has opened. Pressed again, it waits behind itself.
 - "The operator itself" is the operator's step, so the key does stop a ring for another department on the same line.
 - A ring's tries are counted by step, so two departments that share a line each have their own.
 - A ring that's stopped by a closing has still spent its try, and typing a number gives no tries back.

@@ -120,6 +120,7 @@ It's an ordinary key in these places:
 - At a menu that lists it.
 - At a number step.
 - While the operator itself is being rung, or the caller is on hold for it.
+- During any ring or hold while the operator is closed, by the latest tick. The key waits, and the ring or hold goes on. At a menu or a notice, it does lead to a closed operator.
 - During a mandatory notice, which plays to its end and clears the key.
 - During a notice that a mandatory one follows through notices alone. That one then plays and clears the key, and the caller can press it again afterwards.
 
@@ -142,6 +143,7 @@ Behind other waiting keys it waits its turn, since it may be part of a number. I
 - A department with a `ring` is only transferred to when it answers the ring that's now sounding, and is still open.
 - No department is rung more than its `tries` until a menu takes a key that it lists, or the operator key leads to the operator.
 - The operator key is never counted as a mistake at a menu, whether or not it had to wait. When it leads to an open operator, that operator is rung or transferred to at once, with every finished number. If the operator is closed, the numbers stay with the call.
+- No key stops a ring or a hold, unless an operator who's open is then rung or transferred to at once.
 - Each number that goes with a ring or a transfer is the one that was typed on the latest visit to its step, so coming back to a step withdraws its old number. It has a length that its step allows, and no pause or other key between two of its digits, whether or not they were typed ahead. Its first digit never comes straight after a digit that a mandatory notice cleared, unless its step's `silence_seconds` lay between them. A key that was refused with `too_many_keys` counts as never pressed.
 
 **Proved of the protocol:** each line is read as the request that it spells, and is answered once before the next is read. The reply spells out exactly what the engine decided, and `no_call`, `call_in_progress`, `clock_went_back` and `too_many_keys` change nothing.

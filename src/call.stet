@@ -211,15 +211,24 @@ pub fn Call.handle(edit self, flow: Flow, event: Event) -> Action {
   }
 }
 
+// Its claims are all that `handle` needs, whose proof would be too long if it had to look in here.
 fn Call.press(edit self, flow: Flow, key: Key) -> Action {
   proved require @is_waiting(flow)
   claim never panics except [Call.next_id]
+  claim fails == (old self).refuses(:key(key))
+  claim if fails { identical(self, old self) }
+  claim @is_over() or @is_waiting(flow)
   claim if succeeds {
     @is_on_course((old self).stop_after(:key(key), flow), result)
+      and @accounts_for(old @used + old @ahead + [(old self).press_of(key)], none, flow)
   }
 
-  claim if succeeds and result is not :carry_on {
-    @asks_for_what_it_awaits(result, old @play_id, flow)
+  claim if succeeds {
+    if result is :carry_on {
+      identical(self, Call { ..old self, ahead: @ahead, cleared_digit_time: @cleared_digit_time })
+    } else {
+      not (old self).is_hearing(:mandatory, flow) and @may_act(old self, result, flow)
+    }
   }
 
   claim @is_bound_for(next_mandatory(old @at, flow), flow)
@@ -269,6 +278,8 @@ fn Call.may_leave_for(self, flow: Flow, operator: Name) -> Bool {
 
   if flow.step(@at) is :notice(_) { return not leads_to_mandatory(flow, @at) }
   operator != @at
+    and flow.script.steps.get(operator) is some(:department(desk))
+    and desk.is_open(flow.local_time(@now))
 }
 
 // Whether a mandatory notice follows from this step through notices alone.

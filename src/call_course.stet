@@ -115,7 +115,7 @@ spec fn Call.stop_after(self, event: Event, flow: Flow) -> Stop? {
 spec fn Call.is_interrupted_by(self, key: Key, flow: Flow) -> Bool {
   flow.script.operator_key == key and @ahead.is_empty() and match flow.script.steps.get(@at) {
     some(:notice(_)) => next_mandatory(@at, flow) is none
-    some(:department(_)) => flow.script.operator != @at
+    some(:department(_)) => flow.script.operator != @at and has_open_operator(flow, @now)
     else => false
   }
 }

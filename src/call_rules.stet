@@ -98,8 +98,13 @@ spec fn Call.has_rung(self, flow: Flow) -> Bool {
 // All that `handle` needs to know of a call that has moved on to this action, but for its course.
 spec fn Call.has_moved_on(self, before: Call, action: Action, flow: Flow) -> Bool {
   (@is_over() or (@is_waiting(flow) and @distance(flow) < before.distance(flow)))
-    and @is_over() == (action is :transfer(_, _, _) | :end(_))
     and @accounts_for(before.used + before.ahead, before.cleared_digit_time, flow)
+    and @may_act(before, action, flow)
+}
+
+// The rules that every action but `:carry_on` keeps, whichever event led to it.
+spec fn Call.may_act(self, before: Call, action: Action, flow: Flow) -> Bool {
+  @is_over() == (action is :transfer(_, _, _) | :end(_))
     and @now == before.now
     and @call_failures >= before.call_failures
     and @asks_for_what_it_awaits(action, before.play_id, flow)

@@ -37,6 +37,12 @@ fn Model.is_operator_key(self, key: Str) -> Bool {
   @script.operator_key is some(operator_key) and "{operator_key}" == key
 }
 
+fn Model.is_operator_closed(self) -> Bool {
+  @script.operator is some(name)
+    and @script.steps.get(name) is some(:department(operator))
+    and not @is_open(operator)
+}
+
 fn Model.has_mandatory_notice_from(self, name: Name) -> Bool {
   some(:notice(notice)) = @script.steps.get(name) else return false
   notice.kind == :mandatory or @has_mandatory_notice_from(notice.next)
@@ -59,7 +65,7 @@ fn Model.key(edit self, key: Str) -> Text {
     is_ordinary = match @script.steps.get(@at) else panic("no such step") {
       :menu(menu) => menu.keys.any((listed, _) => "{listed}" == key)
       :notice(_) => @has_mandatory_notice_from(@at)
-      :department(_) => @script.operator == @at
+      :department(_) => @script.operator == @at or @is_operator_closed()
       :number(_) | :ending(_) => true
     }
 
