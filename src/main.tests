@@ -331,3 +331,32 @@ test "one caller's operator key leaves the other callers' rings alone" with scen
     ]
   })
 }
+
+fn ringing_in(time_zone: Str) -> Text {
+  ringing_with_key(`"0"`).replace("Europe/London", time_zone)
+}
+
+test "a zone that's only a winter time fails the check, but is served with a warning"
+    with scenarios {
+  // Billing has a quarter of an hour left by each zone's own time.
+  (name, now) = each(
+    ("GMT", "2027-07-07T18:15:00+01:00"),
+    ("EST", "2027-07-07T18:15:00-04:00"),
+    ("MST", "2027-07-07T18:15:00-06:00"),
+  )
+  problem = "time_zone: {name} has no summer time, so name a place or UTC"
+  with_server(ringing_in(name), () => {
+    expect scenarios.Checkpoint {}.was_logged(problem)
+    _ = send("a", "call {now}\n" + "key 1\n".repeat(5) + "key #\nkey 2\n")
+    expect send("a", "done 1\n") == "ring 2 billing 2001 account=1111\n"
+    checked = run_command("check flow.json")
+    expect checked.exit_code == 1 and checked.stdout == "{problem}\n"
+  })
+}
+
+test "other zones pass the check, with or without summer time" with scenarios {
+  with_file(ringing_in(each("UTC", "CET", "America/Phoenix")), () => {
+    result = run_command("check flow.json")
+    expect result.exit_code == 0 and result.stdout == "no problems in 13 steps\n"
+  })
+}
