@@ -1,3 +1,5 @@
+import time
+import zone { Offset }
 import ./helpers { script_of }
 
 fn report(steps: [Str], fields: Str = "") -> List<Text> {
@@ -136,4 +138,26 @@ test "a department that's rung is a person, but its overflow is no route" {
 test "the operator key isn't a route" {
   steps = [menu("first", `"1": "first"`), desk]
   expect stuck_menus(steps, `"operator": "desk", "operator_key": "0",`) == [:no_route("first")]
+}
+
+fn offset_in(name: Str, month: Str) -> Offset {
+  now = time.parse("2027-{month}-15T12:00:00Z") else panic("not a time")
+  (tzdata.load(name) else panic("not a zone")).offset_at(now)
+}
+
+fn has_summer_time(name: Str) -> Bool {
+  offset_in(name, "01").seconds != offset_in(name, "07").seconds
+}
+
+test "a zone is listed just if it stays all year on a time that some place keeps for part of it" {
+  seasonal_names = tzdata.names()
+    .filter(name => has_summer_time(name))
+    .flat_map(name => [offset_in(name, "01").name, offset_in(name, "07").name])
+
+  // The Aleutians leave HST in summer, but it's right for Hawaii, and isn't on the owner's list.
+  misleading = tzdata.names()
+    .filter(name => seasonal_names.has(name) and not has_summer_time(name) and name != "HST")
+  script = script_of(`"first": {"type": "department", "line": "1"}`)
+  listed = tzdata.names().filter(time_zone => problems(Script { ..script, time_zone }) != [])
+  expect listed == misleading
 }
