@@ -56,7 +56,7 @@ A flow is a JSON file, such as [examples/carrier.json](examples/carrier.json), o
 
 | Field | Meaning |
 |-|-|
-| `time_zone` | The zone of all opening hours, such as `Europe/London`. Zone rules are built into the program, so if a country changes them, build it again with a Stet that has the new ones. |
+| `time_zone` | The zone of all opening hours, such as `Europe/London`. Name a place or `UTC`. `check` lists `GMT`, `EST` and `MST`, which have no summer time, and `serve` warns of them but keeps to their winter time all year. **Other zones without summer time, such as `Etc/GMT`, aren't noticed.** Zone rules are built into the program, so if a country changes them, build it again with a Stet that has the new ones. |
 | `start`, `steps` | The name of the first step, and each step by its name. |
 | `operator` | Optional. A call with nowhere else to go is transferred to this department if it's open, and is otherwise told goodbye. If it has a `ring`, it's rung first, as described below. |
 | `operator_key` | Optional. One of `"0"` to `"9"`, `"*"` or `"#"`, which takes a caller straight to the `operator`, as described below. |
@@ -77,7 +77,7 @@ A mandatory notice may clear the front of a number, so the rest isn't taken for 
 
 A key cuts the prompt of a menu or a number short. Both may have a `retry`, with `silence_seconds` (from 1 to 60, and 5 by default), `tries` (at least 1, and 3 by default) and `give_up`, the step to go to when the tries run out. Without `give_up`, the call then has nowhere to go.
 
-`check` lists missing destinations, menus with no choice of keys that leads to a person, loops of notices and closed departments, an unknown time zone, an operator that isn't a department and an `operator_key` with no operator. An `overflow` is a destination, but it's no route to a person, and a loop that passes through one is no problem. The `operator_key` is no route either. It exits with 0 if there are none, 1 if there are some, and 2 if the file isn't a flow, as when a number is out of its range. `serve` only warns of a menu with no route, and won't start with any of the others.
+`check` lists missing destinations, menus with no choice of keys that leads to a person, loops of notices and closed departments, a time zone that's unknown or is `GMT`, `EST` or `MST`, an operator that isn't a department and an `operator_key` with no operator. An `overflow` is a destination, but it's no route to a person, and a loop that passes through one is no problem. The `operator_key` is no route either. It exits with 0 if there are none, 1 if there are some, and 2 if the file isn't a flow, as when a number is out of its range. `serve` only warns of a menu with no route and of those three zones, and won't start with any of the others.
 
 ## Ringing a department first
 A department with a `ring` keeps the caller until someone picks up. Each of its fields is optional:
@@ -155,7 +155,7 @@ Behind other waiting keys it waits its turn, since it may be part of a number. I
 **Where the proofs stop.** They start from a flow that has been read and from whole lines, and end where a reply is handed to the connection. They take Stet's time zone rules and its reading of times as they are. These are only tested:
 - Reading the flow's file, with its defaults, and the command line.
 - Local time, including the days when clocks change.
-- That the check finds loops and lists an `operator_key` with no operator, that a good flow passes it and loads, even with a loop through an `overflow`, and the wording of its report.
+- That the check finds loops, that it lists an `operator_key` with no operator and the zones `GMT`, `EST` and `MST`, that a good flow passes it and loads, even with a loop through an `overflow`, and the wording of its report.
 - That a real call can follow each route that the check finds.
 - Keeping a connection open, splitting its input into lines, the limits on a line's length and on idle time, shutdown, callers at the same time, and a full server.
 

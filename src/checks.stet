@@ -8,6 +8,7 @@ import ./script { Department, Name, Script, Step }
 
 pub type Problem =
   | unknown_zone(name: Text)
+  | no_summer_time(zone: Text)
   | operator_is_not_a_department(step: Name)
   | operator_key_without_operator
   | missing(place: Text, destination: Name)
@@ -18,6 +19,7 @@ pub Problem is Shown {
   fn text(self) -> Text {
     match self {
       :unknown_zone(name) => "time_zone: there is no zone named {json.quote(name)}"
+      :no_summer_time(zone) => "time_zone: {zone} has no summer time, so name a place or UTC"
       :operator_is_not_a_department(step) => "operator: {step} isn't a department"
       :operator_key_without_operator => "operator_key: there is no operator"
       :missing(place, destination) => "{place}: there is no step named {destination}"
@@ -31,7 +33,7 @@ pub fn problems(script: Script) -> List<Problem> {
   claim if result.is_empty() { script.is_complete() and every_menu_has_route(script) }
   claim every name: Name { result.has(:no_route(name)) == is_dead_end(script, name) }
 
-  faults(script) + menus_without_route(script)
+  faults(script) + warnings(script)
 }
 
 // Returns the problems that make a script impossible to follow.
@@ -110,8 +112,18 @@ pub fn automatic_groups(script: Script) -> List<List<Name>> {
   graph.strongly_connected_components(script.steps.keys(), edges)
 }
 
+// Returns the problems that don't stop a call from following the script.
+pub fn warnings(script: Script) -> List<Problem> {
+  misleading_zone(script.time_zone) + menus_without_route(script)
+}
+
+// People write these for London, New York and Denver, whose clocks are an hour ahead in summer.
+fn misleading_zone(name: Str) -> List<Problem> {
+  if name is "GMT" | "EST" | "MST" { [:no_summer_time(name)] } else { [] }
+}
+
 // A call can still follow a script with such menus, since it ends politely.
-pub fn menus_without_route(script: Script) -> List<Problem> {
+fn menus_without_route(script: Script) -> List<Problem> {
   claim result.is_empty() == every_menu_has_route(script)
   claim every name: Name { result.has(:no_route(name)) == is_dead_end(script, name) }
 

@@ -51,7 +51,7 @@ fn serve(take script: Script, address: net.Address) -> u8 {
     return 1
   }
 
-  for problem in checks.menus_without_route(flow.script) { Log.line("warning: {problem}") }
+  for problem in checks.warnings(flow.script) { Log.line("warning: {problem}") }
   has_listened = listener.serve(
     address.host,
     address.port,
