@@ -360,3 +360,42 @@ test "other zones pass the check, with or without summer time" with scenarios {
     expect result.exit_code == 0 and result.stdout == "no problems in 13 steps\n"
   })
 }
+
+test "a flow that hangs up on everyone fails the check, but is served with a warning"
+    with scenarios {
+  problem = "start: no route from welcome leads to a person"
+  flow = ringing_with_key(`"0"`)
+    .replace(`"latest_offers", "next": "main"`, `"latest_offers", "next": "coverage"`)
+  with_server(flow, () => {
+    checked = run_command("check flow.json")
+    expect checked.exit_code == 1 and checked.stdout == "{problem}\n"
+    expect scenarios.Checkpoint {}.was_logged(problem)
+    expect send("a", noon_call + "done 1\ndone 2\n")
+      == "play 1 welcome\nplay 2 latest_offers\nend see_coverage_map_goodbye\n"
+  })
+}
+
+fn ringing_from(start: Str) -> Text {
+  ringing_with_key(`"0"`).replace(`"start": "welcome"`, "\"start\": \"{start}\"")
+}
+
+test "a flow may start at a department" with scenarios {
+  with_file(ringing_from("billing"), () => {
+    result = run_command("check flow.json")
+    expect result.exit_code == 0 and result.stdout == "no problems in 13 steps\n"
+  })
+}
+
+test "a first step that's a menu with no route, or is missing, is listed once" with scenarios {
+  (flow, problem) = each(
+    (
+      ringing_from("agree").replace(`{ "1": "billing", "*": "main" }`, `{"1": "coverage"}`),
+      "agree: no choice of keys leads to a person",
+    ),
+    (ringing_from("sales"), "start: there is no step named sales"),
+  )
+  with_file(flow, () => {
+    result = run_command("check flow.json")
+    expect result.exit_code == 1 and result.stdout == "{problem}\n"
+  })
+}
