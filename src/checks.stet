@@ -31,6 +31,7 @@ pub Problem is Shown {
 
 pub fn problems(script: Script) -> List<Problem> {
   claim if result.is_empty() { script.is_complete() and every_menu_has_route(script) }
+  claim if result.is_empty() { has_route(script, script.start) }
   claim every name: Name { result.has(:no_route(name)) == is_dead_end(script, name) }
 
   faults(script) + warnings(script)

@@ -38,6 +38,9 @@ fn read_script(path: Path) -> Script {
 fn check(script: Script) -> u8 {
   claim if result == 0 { script.is_complete() and checks.every_menu_has_route(script) }
 
+  // A flow that passes doesn't shut every caller out, whatever kind of step it starts with.
+  claim if result == 0 { checks.has_route(script, script.start) }
+
   problems = checks.problems(script)
   for problem in problems { Console.print("{problem}") }
   if not problems.is_empty() { return 1 }

@@ -1,4 +1,4 @@
-// What it means for a menu to have a route to a person, and why the check's search finds those.
+// What it means for a step to have a route to a person, and why the check's search finds those.
 part of checks
 
 pub spec fn every_menu_has_route(script: Script) -> Bool {
@@ -9,7 +9,7 @@ pub spec fn is_dead_end(script: Script, name: Name) -> Bool {
   script.steps.get(name) is some(:menu(_)) and not has_route(script, name)
 }
 
-spec fn has_route(script: Script, name: Name) -> Bool {
+pub spec fn has_route(script: Script, name: Name) -> Bool {
   opaque
   any moves: Int { has_route_within(script, name, moves) }
 }
