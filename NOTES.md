@@ -11,7 +11,7 @@ None.
 4. I'm never transferred to a department that is closed.
 5. The number that's passed on with my call is the one that I typed. It never has digits from both sides
    of a pause, whether or not I typed ahead.
-6. If the checking mode passes my flow, every destination exists and every menu has a route to a person.
+6. If the checking mode passes my flow, every destination exists, and the first step and every menu have a route to a person.
 7. I'm only transferred to a department with a `ring` when it has answered the ring that's now sounding for me,
    and is still open.
 8. Until I make another menu choice, no department is rung for me more than its `tries`. If I press nothing, my

@@ -77,7 +77,7 @@ A mandatory notice may clear the front of a number, so the rest isn't taken for 
 
 A key cuts the prompt of a menu or a number short. Both may have a `retry`, with `silence_seconds` (from 1 to 60, and 5 by default), `tries` (at least 1, and 3 by default) and `give_up`, the step to go to when the tries run out. Without `give_up`, the call then has nowhere to go.
 
-`check` lists missing destinations, menus with no choice of keys that leads to a person, loops of notices and closed departments, a time zone that's unknown or is `GMT`, `EST` or `MST`, an operator that isn't a department and an `operator_key` with no operator. An `overflow` is a destination, but it's no route to a person, and a loop that passes through one is no problem. The `operator_key` is no route either. It exits with 0 if there are none, 1 if there are some, and 2 if the file isn't a flow, as when a number is out of its range. `serve` only warns of a menu with no route and of those three zones, and won't start with any of the others.
+`check` lists missing destinations, menus with no choice of keys that leads to a person, a first step of any other kind with no such route, loops of notices and closed departments, a time zone that's unknown or is `GMT`, `EST` or `MST`, an operator that isn't a department and an `operator_key` with no operator. An `overflow` is a destination, but it's no route to a person, and a loop that passes through one is no problem. The `operator_key` is no route either. `check` doesn't look for steps that can't be reached. It exits with 0 if there are none, 1 if there are some, and 2 if the file isn't a flow, as when a number is out of its range. `serve` only warns of a menu or a first step with no route and of those three zones, and won't start with any of the others.
 
 ## Ringing a department first
 A department with a `ring` keeps the caller until someone picks up. Each of its fields is optional:
@@ -148,7 +148,7 @@ Behind other waiting keys it waits its turn, since it may be part of a number. I
 
 **Proved of the protocol:** each line is read as the request that it spells, and is answered once before the next is read. The reply spells out exactly what the engine decided, and `no_call`, `call_in_progress`, `clock_went_back` and `too_many_keys` change nothing.
 
-**Proved of the check:** a flow with an `operator_key` and no `operator` never loads. The check exits with 0 only if every destination exists and every menu has a route to a person. The menus that it finds are exactly those with no route. A route ends at a department that has a shift on some day of the week, or at one that leaves its calls to such an operator. That department needn't be open at the time of a given call, or pick up when it's rung.
+**Proved of the check:** a flow with an `operator_key` and no `operator` never loads. The check exits with 0 only if every destination exists and the first step and every menu have a route to a person. The menus that it finds are exactly those with no route, and it finds a first step of another kind exactly when that has none. A route ends at a department that has a shift on some day of the week, or at one that leaves its calls to such an operator. That department needn't be open at the time of a given call, or pick up when it's rung.
 
 **Checked at run time:** the proof that calls end relies on notices and closed departments never looping. That's checked each time a flow is loaded.
 

@@ -13,6 +13,7 @@ pub type Problem =
   | operator_key_without_operator
   | missing(place: Text, destination: Name)
   | endless_loop(steps: List<Name>)
+  | no_route_from_start(step: Name)
   | no_route(menu: Name)
 
 pub Problem is Shown {
@@ -24,6 +25,7 @@ pub Problem is Shown {
       :operator_key_without_operator => "operator_key: there is no operator"
       :missing(place, destination) => "{place}: there is no step named {destination}"
       :endless_loop(steps) => "{steps.join(", ")}: a loop that never listens to the caller"
+      :no_route_from_start(step) => "start: no route from {step} leads to a person"
       :no_route(menu) => "{menu}: no choice of keys leads to a person"
     }
   }
@@ -33,6 +35,9 @@ pub fn problems(script: Script) -> List<Problem> {
   claim if result.is_empty() { script.is_complete() and every_menu_has_route(script) }
   claim if result.is_empty() { has_route(script, script.start) }
   claim every name: Name { result.has(:no_route(name)) == is_dead_end(script, name) }
+  claim every name: Name {
+    result.has(:no_route_from_start(name)) == is_dead_start(script, name)
+  }
 
   faults(script) + warnings(script)
 }
@@ -41,7 +46,7 @@ pub fn problems(script: Script) -> List<Problem> {
 pub fn faults(script: Script) -> List<Problem> {
   claim if result.is_empty() { script.is_complete() and script.operator_is_department() }
   claim if result.is_empty() { script.operator_key_has_operator() }
-  claim every problem in result { problem is not :no_route(_) }
+  claim every problem in result { problem is not :no_route(_) | :no_route_from_start(_) }
 
   bad_settings(script) + missing_destinations(script) + endless_loops(script)
 }
@@ -115,7 +120,7 @@ pub fn automatic_groups(script: Script) -> List<List<Name>> {
 
 // Returns the problems that don't stop a call from following the script.
 pub fn warnings(script: Script) -> List<Problem> {
-  misleading_zone(script.time_zone) + menus_without_route(script)
+  misleading_zone(script.time_zone) + missing_routes(script)
 }
 
 // People write these for London, New York and Denver, whose clocks are an hour ahead in summer.
@@ -123,13 +128,21 @@ fn misleading_zone(name: Str) -> List<Problem> {
   if name is "GMT" | "EST" | "MST" { [:no_summer_time(name)] } else { [] }
 }
 
-// A call can still follow a script with such menus, since it ends politely.
-fn menus_without_route(script: Script) -> List<Problem> {
-  claim result.is_empty() == every_menu_has_route(script)
+// A call can still follow a script that lacks these, since it ends politely.
+fn missing_routes(script: Script) -> List<Problem> {
+  claim result.is_empty()
+    == (every_menu_has_route(script) and not is_dead_start(script, script.start))
   claim every name: Name { result.has(:no_route(name)) == is_dead_end(script, name) }
+  claim every name: Name {
+    result.has(:no_route_from_start(name)) == is_dead_start(script, name)
+  }
 
   with_route = steps_with_route(script)
   var found = List<Problem>()
+  if script.steps.get(script.start) is some(first) and first is not :menu(_) {
+    if not with_route.has(script.start) { found.push(:no_route_from_start(script.start)) }
+  }
+
   for name, step in script.steps {
     if step is :menu(_) and not with_route.has(name) { found.push(:no_route(name)) }
   }

@@ -68,7 +68,7 @@ fn menu(name: Str, keys: Str, retry: Str = "") -> Text {
 }
 
 fn stuck_menus(steps: [Str], fields: Str = "") -> List<Problem> {
-  menus_without_route(script_of(steps.join(","), fields))
+  missing_routes(script_of(steps.join(","), fields))
 }
 
 const desk = `"desk": {"type": "department", "line": "1"}`

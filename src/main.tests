@@ -112,7 +112,7 @@ test "neither the check nor the server accepts a flow that a call couldn't follo
     (desk.replace(`"1"`, `"1", "closed": "main"`), "main: a loop that never listens to the caller"),
     (
       goodbye_flow.replace(`"start"`, `"operator": "bye", "start"`),
-      "operator: bye isn't a department",
+      "operator: bye isn't a department\nstart: no route from bye leads to a person",
     ),
   )
   with_file(flow, () => {

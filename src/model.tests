@@ -433,6 +433,10 @@ test "the check agrees with trying every path" {
       expect problems.has(:no_route(name)) == (step is :menu(_) and not has_route(script, name, []))
     }
 
+    expect problems.has(:no_route_from_start(script.start))
+      == (script.steps.get(script.start) is not some(:menu(_))
+        and not has_route(script, script.start, []))
+
     has_loop = script.steps.any((name, _) => never_listens(script, name))
     expect problems.any(problem => problem is :endless_loop(_)) == has_loop
     expect checks.faults(script).is_empty() == not has_loop

@@ -9,6 +9,15 @@ pub spec fn is_dead_end(script: Script, name: Name) -> Bool {
   script.steps.get(name) is some(:menu(_)) and not has_route(script, name)
 }
 
+// Whether this is the first step and has no route. That leaves out a menu and a missing step, which
+// are problems of their own.
+pub spec fn is_dead_start(script: Script, name: Name) -> Bool {
+  name == script.start
+    and script.steps.has(name)
+    and not has_route(script, name)
+    and not is_dead_end(script, name)
+}
+
 pub spec fn has_route(script: Script, name: Name) -> Bool {
   opaque
   any moves: Int { has_route_within(script, name, moves) }
