@@ -256,7 +256,6 @@ fn Call.press(edit self, flow: Flow, key: Key) -> Action {
         if @ahead.is_empty()
           and flow.script.operator_for(key) is some(operator)
           and @may_leave_for(flow, operator) => {
-      proof numbers_stay(@numbers, @used, press, flow)
       @used = proof_only(@used + [press])
       @follow_choice(operator)
       @run(flow)
@@ -496,8 +495,10 @@ fn Call.run(edit self, flow: Flow) -> Action {
       @has_no_mistake_ahead(flow) and @call_failures == old @call_failures
     }
 
-    invariant if not old @is_stranded { @is_bound_for(next_mandatory(old @at, flow), flow) }
     invariant identical(@place().next_stop(flow, @now), (old self).place().next_stop(flow, @now))
+
+    // Skipping notices never takes a call past a mandatory one.
+    invariant if not old @is_stranded { @is_bound_for(next_mandatory(old @at, flow), flow) }
 
     // Keys only ever move from the front of `ahead` to the end of `used`.
     invariant @used + @ahead == old @used + old @ahead
@@ -676,7 +677,6 @@ fn Call.type_key(edit self, flow: Flow, number: Number, press: Press) {
   claim @is_moving(flow) and @used == old @used + [press] and @ahead == old @ahead
 
   proof numbers_stay(@numbers, @used, press, flow)
-  proof one_more_key(@digits, @used, press, number)
   @used = proof_only(@used + [press])
   match press.key {
     :digit(digit) => {

@@ -384,15 +384,6 @@ spec fn follows_promptly(first: Press, second: Press, number: Number) -> Bool {
   second.time.micros() - first.time.micros() < number.retry.silence_seconds * 1_000_000
 }
 
-proof fn one_more_key(digits: [Digit], keys: [Press], press: Press, number: Number) {
-  require is_run_at(digits, keys, keys.size - digits.size, number)
-  require digits.is_empty() or follows_promptly(keys[keys.size - 1], press, number)
-  claim is_run_at(digits, keys + [press], keys.size - digits.size, number)
-  claim if press.key is :digit(digit) {
-    is_run_at(digits + [digit], keys + [press], keys.size - digits.size, number)
-  }
-}
-
 proof fn numbers_stay(numbers: Map<Name, List<Digit>>, keys: [Press], press: Press, flow: Flow) {
   require were_typed(numbers, keys, flow)
   claim were_typed(numbers, keys + [press], flow)
