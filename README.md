@@ -159,4 +159,4 @@ Behind other waiting keys it waits its turn, since it may be part of a number. I
 - That a real call can follow each route that the check finds.
 - Keeping a connection open, splitting its input into lines, the limits on a line's length and on idle time, shutdown, callers at the same time, and a full server.
 
-Thousands of random calls and flows are also compared with a plain model, typing ahead is compared with typing after the notice, and the built server is run with 300 callers at once, with a flow of 100,000 steps, with a pause after each of 256 waiting keys, with a million busy tries in one call, and with 1,000 numbers that the operator key takes along.
+Thousands of random calls and flows are also compared with a plain model, typing ahead is compared with typing after the notice, and the built server is run with 300 callers at once, with a flow of 100,000 steps, with the operator key pressed 100,000 notices before a mandatory one, with a pause after each of 256 waiting keys, with a million busy tries in one call, and with 1,000 numbers that the operator key takes along.

@@ -18,6 +18,7 @@ fn main() {
   with_server(program, port, many_numbers_flow(), () => most_pauses(port))
   with_server(program, port, overflowing_flow(), () => most_rings(port))
   with_server(program, port, operator_key_flow(), () => most_numbers_for_operator(port))
+  with_server(program, port, distant_notice_flow(), () => longest_run_of_notices(port))
   few_files = exec.ResourceLimit { resource: :files, soft: max_files, hard: max_files }
   with_server(program, port, carrier_flow, limits: [few_files], () => too_many_calls(port))
 }
@@ -192,6 +193,31 @@ fn most_numbers_for_operator(port: net.Port) {
   }
 
   converse(client, "busy 1258\n", "play 1259 p\n")
+}
+
+// A full notice, 100,000 skippable ones and a mandatory one, then a number and the operator.
+fn distant_notice_flow() -> Text {
+  var steps = List.filled_by(100_000, i => {
+    "\"n{i}\": \{\"type\": \"notice\", \"prompt\": \"p\", \"next\": \"n{i + 1}\"}"
+  })
+
+  fields = `"prompt": "p", "min_digits": 1, "max_digits": 64, "next": "desk"`
+  steps.push(`"w": {"type": "notice", "kind": "full", "prompt": "p", "next": "n0"}`)
+  steps.push(`"n100000": {"type": "notice", "kind": "mandatory", "prompt": "terms", "next": "pin"}`)
+  steps.push(`"pin": {"type": "number", ` + fields + `}`)
+  steps.push(`"desk": {"type": "department", "line": "1"}`)
+  settings = `"time_zone": "UTC", "start": "w", "operator": "desk", "operator_key": "0"`
+  `{` + settings + `, "steps": {` + steps.join(",") + `}}`
+}
+
+// Presses the operator key as often as keys may wait, and runs the longest number on from those.
+fn longest_run_of_notices(port: net.Port) {
+  client = net.connect("127.0.0.1", port)
+  converse(client, "call 2027-01-07T12:00:00Z\n", "play 1 p\n")
+  converse(client, "key 0\n".repeat(256), "ok\n".repeat(256))
+  converse(client, "done 1\ndone 2\n", "play 2 terms\nplay 3 p\n")
+  converse(client, "key 1\n".repeat(64) + "key #\n", "listen\n".repeat(64) + "play 4 not_valid p\n")
+  converse(client, "key 2\nkey #\n", "listen\ntransfer desk 1 pin=2\n")
 }
 
 fn converse(client: net.Conn, requests: Str, expected: Str) {
