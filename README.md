@@ -77,7 +77,7 @@ A mandatory notice may clear the front of a number, so the rest isn't taken for 
 
 A key cuts the prompt of a menu or a number short. Both may have a `retry`, with `silence_seconds` (from 1 to 60, and 5 by default), `tries` (at least 1, and 3 by default) and `give_up`, the step to go to when the tries run out. Without `give_up`, the call then has nowhere to go.
 
-`check` lists missing destinations, menus with no choice of keys that leads to a person, a first step of any other kind with no such route, loops of notices and closed departments, a time zone that's unknown or is `GMT`, `EST` or `MST`, an operator that isn't a department and an `operator_key` with no operator. An `overflow` is a destination, but it's no route to a person, and a loop that passes through one is no problem. The `operator_key` is no route either. `check` doesn't look for steps that can't be reached. It exits with 0 if there are none, 1 if there are some, and 2 if the file isn't a flow, as when a number is out of its range. `serve` only warns of a menu or a first step with no route and of those three zones, and won't start with any of the others.
+`check` lists missing destinations, menus with no choice of keys that leads to a person, a first step of any other kind with no such route, loops of notices and closed departments, a time zone that's unknown or is `GMT`, `EST` or `MST`, an operator that isn't a department and an `operator_key` with no operator. An `overflow` is a destination, but it's no route to a person, and a loop that passes through one is no problem. The `operator_key` is no route either. `check` doesn't look for steps that can't be reached. It exits with 0 if it lists no problem, 1 if it lists any, and 2 if the file isn't a flow, as when a number is out of its range. `serve` only warns of a menu or a first step with no route and of those three zones, and won't start with any of the others.
 
 ## Ringing a department first
 A department with a `ring` keeps the caller until someone picks up. Each of its fields is optional:
