@@ -1,5 +1,5 @@
-import json
-import ./helpers { expect_dialogue, flow_of }
+import ./helpers { expect_dialogue, flow_of, notice }
+import ./samples { carrier_flow, operator_key_flow, ringing_flow }
 
 const bye = `"bye": {"type": "ending", "prompt": "thanks"}`
 
@@ -173,8 +173,8 @@ test "a wrong key pressed ahead doesn't lose the keys after it" {
 }
 
 test "a key past the limit is refused, and the earlier ones are kept" {
-  held = List.filled(255, "key * -> ok")
-  rest = ["key 1 -> ok", "key 2 -> error too_many_keys", "done 1 -> play 2 sub"]
+  held = ahead("*".repeat(255))
+  rest: List<Text> = ["key 1 -> ok", "key 2 -> error too_many_keys", "done 1 -> play 2 sub"]
   expect_dialogue(menus(), ["call -> play 1 welcome"] + held + rest)
 }
 
@@ -369,7 +369,7 @@ test "a number that's too short, too long or has a star is a mistake, and none o
   (digits, last) = each(("", "#"), ("1", "#"), ("123456", "#"), ("12", "*"), ("1".repeat(64), "1"))
   wrong = typing(digits) + ["key {last} -> play 2 not_valid account"]
   right = typing("89") + ["key # -> play 3 pin"]
-  rest = [
+  rest: List<Text> = [
     "key 4 -> listen",
     "key 2 -> play 4 confirm",
     "key 1 -> transfer night 900 code=42 first=89",
@@ -405,55 +405,50 @@ test "the longest silence lasts a minute, and keys still work" {
   ])
 }
 
-const carrier_json: Str = embed "../examples/carrier.json"
-
-// Calls the example flow, whose welcome is a full notice. In its menu, 1 asks for an account of 4
-// to 8 digits, which a pause of 8 seconds ends. In the menu after that, 2 is billing.
-fn expect_carrier_call(dialogue: [Text]) {
-  flow = Flow(json.decode_strict<script.Script>(carrier_json))
-  expect_dialogue(flow, ["call 10:00:00 -> play 1 welcome"] + dialogue.map(line => line[..]))
-}
-
 fn ahead(keys: Str) -> List<Text> { keys.bytes.map(key => "key {Char(key)} -> ok") }
 
 test "a pause ends a number that's typed ahead" {
   pause: List<Text> = ["tick 10:00:{each("10", "08")} -> ok"]
-  expect_carrier_call(
-    ahead("14821") + pause + ["key 2 -> ok", "done 1 -> transfer billing 2001 account=4821"]
+  expect_dialogue(
+    carrier_flow(),
+    call_with("14821") + pause + ["key 2 -> ok", "done 1 -> transfer billing 2001 account=4821"],
   )
 }
 
 test "a shorter wait doesn't end a number that's typed ahead" {
-  expect_carrier_call(
-    ahead("14821") + [
+  expect_dialogue(
+    carrier_flow(),
+    call_with("14821") + [
       "tick 10:00:07 -> ok",
       "key 2 -> ok",
       "done 1 -> listen",
       "tick 10:00:14 -> ok",
       "tick 10:00:15 -> play 2 bills_menu",
       "key 2 -> transfer billing 2001 account=48212",
-    ]
+    ],
   )
 }
 
 test "a number whose pause passed during a notice ends with the notice" {
-  expect_carrier_call(
-    ahead("14821") + [
+  expect_dialogue(
+    carrier_flow(),
+    call_with("14821") + [
       "tick 10:00:{each("20", "08")} -> ok",
       "done 1 -> play 2 bills_menu",
       "key 2 -> transfer billing 2001 account=4821",
-    ]
+    ],
   )
 }
 
 test "only the rest of a pause is waited for after a notice" {
-  expect_carrier_call(
-    ahead("14821") + [
+  expect_dialogue(
+    carrier_flow(),
+    call_with("14821") + [
       "tick 10:00:05 -> ok",
       "done 1 -> listen",
       "tick 10:00:07 -> ok",
       "tick 10:00:08 -> play 2 bills_menu",
-    ]
+    ],
   )
 }
 
@@ -462,30 +457,29 @@ test "a number that a pause leaves too short is a mistake, and the next key begi
     ("5566#2", "transfer billing 2001 account=5566"),
     ("", "play 2 not_valid enter_account_then_hash"),
   )
-  expect_carrier_call(ahead("148") + ["tick 10:00:10 -> ok"] + ahead(keys) + ["done 1 -> {reply}"])
+  expect_dialogue(
+    carrier_flow(),
+    call_with("148") + ["tick 10:00:10 -> ok"] + ahead(keys) + ["done 1 -> {reply}"],
+  )
 }
 
 test "a wait before a number's first digit or a menu's key means nothing among waiting keys" {
-  start = ahead("1") + ["tick 10:00:30 -> ok"]
-  expect_carrier_call(start + ["done 1 -> play 2 enter_account_then_hash"])
-  expect_carrier_call(
+  start = call_with("1") + ["tick 10:00:30 -> ok"]
+  expect_dialogue(carrier_flow(), start + ["done 1 -> play 2 enter_account_then_hash"])
+  expect_dialogue(
+    carrier_flow(),
     start
       + ahead("4821#")
-      + ["tick 10:00:50 -> ok", "key 2 -> ok", "done 1 -> transfer billing 2001 account=4821"]
+      + ["tick 10:00:50 -> ok", "key 2 -> ok", "done 1 -> transfer billing 2001 account=4821"],
   )
 }
 
 test "a hash or a star after a pause is a key for the next step" {
   (key, reply) = each(("#", "play 2 not_valid bills_menu"), ("*", "play 2 main_menu"))
-  expect_carrier_call(ahead("14821") + ["tick 10:00:10 -> ok"] + ahead(key) + ["done 1 -> {reply}"])
-}
-
-const ringing_json: Str = embed "../examples/carrier_ringing.json"
-
-// The second example flow. Billing is rung twice for 15 seconds and overflows to customer care, the
-// operator, which is rung once for 20 and overflows to billing. Billing closes at 17:30.
-fn ringing_flow(max_failures: Int = 6) -> Flow {
-  Flow(script.Script { ..json.decode_strict<script.Script>(ringing_json), max_failures })
+  expect_dialogue(
+    carrier_flow(),
+    call_with("14821") + ["tick 10:00:10 -> ok"] + ahead(key) + ["done 1 -> {reply}"],
+  )
 }
 
 fn call_with(keys: Str, time: Str = "10:00:00") -> List<Text> {
@@ -496,12 +490,9 @@ fn ring_billing(time: Str = "10:00:00") -> List<Text> {
   call_with("14821#2", time) + ["done 1 -> ring 2 billing 2001 account=4821"]
 }
 
-fn expect_ringing_call(dialogue: [Text], max_failures: Int = 6) {
-  expect_dialogue(ringing_flow(max_failures), dialogue.map(line => line[..]))
-}
-
 test "a department with a ring is only transferred to when it answers that ring" {
-  expect_ringing_call(
+  expect_dialogue(
+    ringing_flow(),
     ring_billing() + [
       "done 2 -> ok",
       "busy 1 -> ok",
@@ -510,18 +501,19 @@ test "a department with a ring is only transferred to when it answers that ring"
       "answered 2 -> transfer billing 2001 account=4821",
       "answered 2 -> error no_call",
       "busy 2 -> error no_call",
-    ]
+    ],
   )
 }
 
 test "a closing stops a ring, and the call goes on as from a closed department" {
-  expect_ringing_call(
+  expect_dialogue(
+    ringing_flow(),
     ring_billing("17:29:45") + [
       "tick 17:29:59 -> ok",
       "tick 17:30:00 -> play 3 that_team_is_closed",
       "answered 2 -> ok",
       "done 3 -> play 4 main_menu",
-    ]
+    ],
   )
 }
 
@@ -536,17 +528,19 @@ test "the late answer to an earlier call's ring doesn't transfer the next caller
 }
 
 test "as many keys wait during a ring as during a full notice" {
-  expect_ringing_call(
+  expect_dialogue(
+    ringing_flow(),
     ring_billing("17:29:59") + ahead("*".repeat(255) + "2") + [
       "key 1 -> error too_many_keys",
       "tick 17:30:00 -> play 3 that_team_is_closed",
       "done 3 -> play 4 support_menu",
-    ]
+    ],
   )
 }
 
 test "a ring that times out is held, tried again and passed on with its numbers" {
-  expect_ringing_call(
+  expect_dialogue(
+    ringing_flow(),
     ring_billing() + [
       "tick 10:00:15 -> play 3 please_hold",
       "answered 2 -> ok",
@@ -554,12 +548,13 @@ test "a ring that times out is held, tried again and passed on with its numbers"
       "done 3 -> ring 4 billing 2001 account=4821",
       "busy 4 -> ring 5 customer_care 2000 account=4821",
       "answered 5 -> transfer customer_care 2000 account=4821",
-    ]
+    ],
   )
 }
 
 test "a hold isn't a ring, and each ring is timed from its own start" {
-  expect_ringing_call(
+  expect_dialogue(
+    ringing_flow(),
     ring_billing() + [
       "busy 2 -> play 3 please_hold",
       "busy 2 -> ok",
@@ -569,22 +564,24 @@ test "a hold isn't a ring, and each ring is timed from its own start" {
       "done 3 -> ring 4 billing 2001 account=4821",
       "tick 10:01:14.999 -> ok",
       "tick 10:01:15 -> ring 5 customer_care 2000 account=4821",
-    ]
+    ],
   )
 }
 
 test "a closing during a hold is noticed when the hold ends" {
-  expect_ringing_call(
+  expect_dialogue(
+    ringing_flow(),
     ring_billing("17:29:45") + [
       "busy 2 -> play 3 please_hold",
       "tick 17:30:00 -> ok",
       "done 3 -> play 4 that_team_is_closed",
-    ]
+    ],
   )
 }
 
 test "a menu choice gives every department its tries back, even if it was pressed ahead" {
-  expect_ringing_call(
+  expect_dialogue(
+    ringing_flow(),
     call_with("21") + [
       "done 1 -> ring 2 lost_phone 2999",
       "key 1 -> ok",
@@ -592,7 +589,7 @@ test "a menu choice gives every department its tries back, even if it was presse
       "busy 3 -> play 4 support_menu",
       "key 0 -> ring 5 customer_care 2000",
       "busy 5 -> ring 6 billing 2001",
-    ]
+    ],
   )
 }
 
@@ -602,7 +599,7 @@ test "a failed try isn't one of the caller's failures" {
     "done 3 -> ring 4 billing 2001 account=4821",
     "answered 4 -> transfer billing 2001 account=4821",
   ]
-  expect_ringing_call(ring_billing() + rest, max_failures: 1)
+  expect_dialogue(ringing_flow(max_failures: 1), ring_billing() + rest)
 }
 
 // A department that's rung once, and overflows to the step "next", which has these fields.
@@ -686,21 +683,25 @@ test "a department that's closed follows its closed step, even with no tries lef
 }
 
 test "two teams that overflow to each other run out of tries" {
-  expect_ringing_call(
+  expect_dialogue(
+    ringing_flow(),
     ring_billing() + [
       "busy 2 -> play 3 please_hold",
       "done 3 -> ring 4 billing 2001 account=4821",
       "busy 4 -> ring 5 customer_care 2000 account=4821",
       "tick 10:00:19 -> ok",
       "tick 10:00:20 -> end goodbye",
-    ]
+    ],
   )
 }
 
 test "a call with nowhere to go rings the operator, and doesn't follow its overflow" {
   (keys, max_failures) = each(("999", 6), ("9", 1))
   last: Text = each("busy 2 -> end goodbye", "answered 2 -> transfer customer_care 2000")
-  expect_ringing_call(call_with(keys) + ["done 1 -> ring 2 customer_care 2000", last], max_failures)
+  expect_dialogue(
+    ringing_flow(max_failures),
+    call_with(keys) + ["done 1 -> ring 2 customer_care 2000", last],
+  )
 }
 
 // A menu whose first mistake leaves the call to an operator who is rung twice.
@@ -729,11 +730,11 @@ test "a call with nowhere to go holds between the operator's tries, and no key g
 }
 
 test "a call with nowhere to go is told goodbye if the operator closes during a ring or a hold" {
-  rest: List<Str> = each(
+  rest: List<Text> = each(
     ["tick 17:00:00 -> end goodbye"],
     ["busy 2 -> play 3 music", "tick 17:00:00 -> ok", "done 3 -> end goodbye"],
   )
-  start: List<Str> = ["call 16:59:59 -> play 1 main", "key 9 -> ring 2 desk 200"]
+  start: List<Text> = ["call 16:59:59 -> play 1 main", "key 9 -> ring 2 desk 200"]
   expect_dialogue(last_resort_flow(), start + rest)
 }
 
@@ -748,12 +749,6 @@ test "an operator that the caller chose has its overflow followed, and keeps its
   ])
 }
 
-// The second example flow, with an operator key. Its bills menu lists *, but not 0.
-fn expect_operator_key_call(dialogue: [Text], key: Str = "0", max_failures: Int = 6) {
-  written = script.Script { ..ringing_flow(max_failures).script, operator_key: Key.read(key) }
-  expect_dialogue(Flow(written), dialogue.map(line => line[..]))
-}
-
 fn at_bills_menu(account: Str) -> List<Text> {
   call_with("1")
     + ["done 1 -> play 2 enter_account_then_hash"]
@@ -763,14 +758,16 @@ fn at_bills_menu(account: Str) -> List<Text> {
 
 test "the operator key is a digit at a number step, and leads to the operator from a menu" {
   silence: List<Text> = each([], ["done 3 -> listen"])
-  expect_operator_key_call(
-    at_bills_menu("0482") + silence + ["key 0 -> ring 4 customer_care 2000 account=0482"]
+  expect_dialogue(
+    operator_key_flow(),
+    at_bills_menu("0482") + silence + ["key 0 -> ring 4 customer_care 2000 account=0482"],
   )
 }
 
 test "an operator key behind other keys may be part of a number, and waits for a menu" {
-  expect_operator_key_call(
-    call_with("14021#0") + ["done 1 -> ring 2 customer_care 2000 account=4021"]
+  expect_dialogue(
+    operator_key_flow(),
+    call_with("14021#0") + ["done 1 -> ring 2 customer_care 2000 account=4021"],
   )
 }
 
@@ -780,11 +777,12 @@ test "a number that a pause finished goes with a waiting operator key" {
     "key 0 -> ok",
     "done 1 -> ring 2 customer_care 2000 account=4821",
   ]
-  expect_operator_key_call(call_with("14821") + rest)
+  expect_dialogue(operator_key_flow(), call_with("14821") + rest)
 }
 
 test "the operator key is an ordinary key at a number step, and at a menu that lists it" {
-  expect_operator_key_call(
+  expect_dialogue(
+    operator_key_flow(key: "*"),
     call_with("1")
       + [
         "done 1 -> play 2 enter_account_then_hash",
@@ -792,7 +790,6 @@ test "the operator key is an ordinary key at a number step, and at a menu that l
       ]
       + typing("4821")
       + ["key # -> play 4 bills_menu", "key * -> play 5 main_menu"],
-    key: "*",
   )
 }
 
@@ -802,11 +799,14 @@ test "the operator key is no mistake at a menu, even with only one failure allow
     "key 0 -> ring 4 customer_care 2000 account=4821",
     "busy 4 -> ring 5 billing 2001 account=4821",
   ]
-  expect_operator_key_call(at_bills_menu("4821") + rest, max_failures: 1)
+  expect_dialogue(operator_key_flow(max_failures: 1), at_bills_menu("4821") + rest)
 }
 
 test "other keys that a menu doesn't list are still mistakes" {
-  expect_operator_key_call(at_bills_menu("4821") + ["key 9 -> play 4 not_valid bills_menu"])
+  expect_dialogue(
+    operator_key_flow(),
+    at_bills_menu("4821") + ["key 9 -> play 4 not_valid bills_menu"],
+  )
 }
 
 // A menu that lists no keys, and an operator who is rung once and overflows to it.
@@ -834,34 +834,38 @@ test "the operator key leaves a call nowhere to go if the operator is closed and
 }
 
 test "the operator key stops a full notice, and waits while the operator is rung" {
-  expect_operator_key_call(
+  expect_dialogue(
+    operator_key_flow(),
     call_with("") + [
       "key 0 -> ring 2 customer_care 2000",
       "done 1 -> ok",
       "key 0 -> ok",
       "answered 2 -> transfer customer_care 2000",
-    ]
+    ],
   )
 }
 
 test "the operator key stops another department's ring, whose late answer is ignored" {
-  expect_operator_key_call(
+  expect_dialogue(
+    operator_key_flow(),
     ring_billing() + [
       "key 0 -> ring 3 customer_care 2000 account=4821",
       "answered 2 -> ok",
       "answered 3 -> transfer customer_care 2000 account=4821",
-    ]
+    ],
   )
 }
 
 test "the operator key doesn't stop a ring from behind another key" {
-  expect_operator_key_call(
-    ring_billing() + ahead("50") + ["answered 2 -> transfer billing 2001 account=4821"]
+  expect_dialogue(
+    operator_key_flow(),
+    ring_billing() + ahead("50") + ["answered 2 -> transfer billing 2001 account=4821"],
   )
 }
 
 test "the operator key stops a hold, and gives every department its tries back" {
-  expect_operator_key_call(
+  expect_dialogue(
+    operator_key_flow(),
     call_with("") + [
       "key 0 -> ring 2 customer_care 2000",
       "busy 2 -> ring 3 billing 2001",
@@ -869,51 +873,58 @@ test "the operator key stops a hold, and gives every department its tries back" 
       "key 0 -> ring 5 customer_care 2000",
       "busy 5 -> ring 6 billing 2001",
       "busy 6 -> play 7 please_hold",
-    ]
+    ],
   )
 }
 
 test "from a notice or a menu, the operator key follows a closed operator's closed step" {
-  expect_operator_key_call(
+  expect_dialogue(
+    operator_key_flow(),
     call_with("", "22:00:00")
-      + ["key 0 -> play 2 that_team_is_closed", "done 2 -> play 3 main_menu"]
+      + ["key 0 -> play 2 that_team_is_closed", "done 2 -> play 3 main_menu"],
   )
-  expect_operator_key_call(
+  expect_dialogue(
+    operator_key_flow(),
     call_with("14821#", "22:00:00")
-      + ["done 1 -> play 2 bills_menu", "key 0 -> play 3 that_team_is_closed"]
+      + ["done 1 -> play 2 bills_menu", "key 0 -> play 3 that_team_is_closed"],
   )
 }
 
 test "the operator key stops a skippable notice, even if the menu after it lists that key" {
-  expect_operator_key_call(
+  expect_dialogue(
+    operator_key_flow(key: "1"),
     call_with("") + ["done 1 -> play 2 latest_offers", "key 1 -> ring 3 customer_care 2000"],
-    key: "1",
   )
 }
 
 test "a mandatory notice clears the operator key like any other" {
-  expect_operator_key_call(
+  expect_dialogue(
+    operator_key_flow(),
     call_with("14821#10") + [
       "done 1 -> play 2 payment_terms",
       "key 0 -> ok",
       "done 2 -> play 3 press_1_to_agree",
       "key 0 -> ring 4 customer_care 2000 account=4821",
-    ]
+    ],
   )
 }
 
 test "an operator key that had to wait stops no later ring, even when it's first in line" {
-  expect_operator_key_call(
+  expect_dialogue(
+    operator_key_flow(),
     call_with("14821#20") + [
       "done 1 -> ring 2 billing 2001 account=4821",
       "key 0 -> ok",
       "busy 2 -> play 3 please_hold",
-    ]
+    ],
   )
 }
 
 test "the operator key is refused behind as many keys as may wait" {
-  expect_operator_key_call(call_with("*".repeat(256)) + ["key 0 -> error too_many_keys"])
+  expect_dialogue(
+    operator_key_flow(),
+    call_with("*".repeat(256)) + ["key 0 -> error too_many_keys"],
+  )
 }
 
 test "the operator key doesn't disturb a hold for the operator, whether it was chosen or not" {
@@ -927,7 +938,7 @@ test "the operator key doesn't disturb a hold for the operator, whether it was c
     "done 3 -> ring 4 desk 200",
     "busy 4 -> {last}",
   ]
-  expect_dialogue(flow, dialogue.map(line => line[..]))
+  expect_dialogue(flow, dialogue)
 }
 
 test "the operator key stops a ring for another department on the operator's line" {
@@ -938,23 +949,7 @@ test "the operator key stops a ring for another department on the operator's lin
   ])
 }
 
-// The second example flow, with 0 as its operator key and these steps added or replaced.
-fn sample_with(steps: [Str]) -> Flow {
-  var written = script.Script { ..ringing_flow().script, operator_key: :digit('0') }
-  for name, step in helpers.script_of(steps.join(",")).steps { written.steps[name] = step }
-  Flow(written)
-}
-
-fn expect_sample_call(steps: [Str], dialogue: [Text]) {
-  expect_dialogue(sample_with(steps), dialogue.map(line => line[..]))
-}
-
-fn notice(name: Str, kind: Str, next: Str, prompt: Str = "p") -> Text {
-  fields = "\"kind\": \"{kind}\", \"prompt\": \"{prompt}\", \"next\": \"{next}\""
-  "\"{name}\": \{\"type\": \"notice\", {fields}}"
-}
-
-fn mandatory_offers(next: Str) -> Text { notice("offers", "mandatory", next, "latest_offers") }
+fn mandatory_offers(next: Str) -> Text { notice("offers", next, "mandatory", "latest_offers") }
 
 // A call whose keys are cleared by a mandatory notice just before the account step.
 fn clearing(keys: Str) -> List<Text> {
@@ -965,8 +960,8 @@ fn clearing(keys: Str) -> List<Text> {
 }
 
 test "a number that runs on from a cleared digit is heard out, and is one mistake" {
-  expect_sample_call(
-    [mandatory_offers("account")],
+  expect_dialogue(
+    operator_key_flow([mandatory_offers("account")]),
     clearing("48")
       + typing("2193")
       + ["key # -> play 4 not_valid enter_account_then_hash"]
@@ -984,15 +979,15 @@ test "a pause or another key after the cleared digits keeps a number apart from 
     ("48*", "10:00:00", "bills_menu"),
     ("#0", "10:00:00", "not_valid enter_account_then_hash"),
   )
-  expect_sample_call(
-    [mandatory_offers("account")],
+  expect_dialogue(
+    operator_key_flow([mandatory_offers("account")]),
     clearing(keys) + ["tick {time} -> ok"] + typing("2193") + ["key # -> play 4 {prompts}"],
   )
 }
 
 test "a number can run on from a digit that was waiting when the mandatory notice began" {
-  expect_sample_call(
-    [mandatory_offers("account")],
+  expect_dialogue(
+    operator_key_flow([mandatory_offers("account")]),
     call_with("48")
       + ["done 1 -> play 2 latest_offers", "done 2 -> play 3 enter_account_then_hash"]
       + typing("2193")
@@ -1001,8 +996,8 @@ test "a number can run on from a digit that was waiting when the mandatory notic
 }
 
 test "a second mandatory notice that clears nothing doesn't hide the first one's digits" {
-  expect_sample_call(
-    [mandatory_offers("more"), notice("more", "mandatory", "account")],
+  expect_dialogue(
+    operator_key_flow([mandatory_offers("more"), notice("more", "account", "mandatory")]),
     call_with("48")
       + [
         "done 1 -> play 2 latest_offers",
@@ -1015,8 +1010,8 @@ test "a second mandatory notice that clears nothing doesn't hide the first one's
 }
 
 test "a number that's typed ahead runs on from a cleared digit, however long it then waits" {
-  expect_sample_call(
-    [mandatory_offers("more"), notice("more", "full", "account")],
+  expect_dialogue(
+    operator_key_flow([mandatory_offers("more"), notice("more", "account", "full")]),
     call_with("48")
       + ["done 1 -> play 2 latest_offers", "done 2 -> play 3 p"]
       + ahead("2193#")
@@ -1025,8 +1020,8 @@ test "a number that's typed ahead runs on from a cleared digit, however long it 
 }
 
 test "a menu's key keeps a number apart from the cleared digits" {
-  expect_sample_call(
-    [mandatory_offers("main")],
+  expect_dialogue(
+    operator_key_flow([mandatory_offers("main")]),
     call_with("48")
       + [
         "done 1 -> play 2 latest_offers",
@@ -1039,8 +1034,8 @@ test "a menu's key keeps a number apart from the cleared digits" {
 }
 
 test "the operator key waits for a mandatory notice that follows, which clears it" {
-  expect_sample_call(
-    [mandatory_offers("main")],
+  expect_dialogue(
+    operator_key_flow([mandatory_offers("main")]),
     call_with("0") + [
       "done 1 -> play 2 latest_offers",
       "key 0 -> ok",
@@ -1051,8 +1046,11 @@ test "the operator key waits for a mandatory notice that follows, which clears i
 }
 
 test "the operator key skips a skippable notice only as far as a mandatory one" {
-  expect_sample_call(
-    [notice("welcome", "skippable", "offers", "welcome"), mandatory_offers("main")],
+  expect_dialogue(
+    operator_key_flow([
+      notice("welcome", "offers", "skippable", "welcome"),
+      mandatory_offers("main"),
+    ]),
     call_with("") + ["key 0 -> play 2 latest_offers", "done 2 -> play 3 main_menu"],
   )
 }
@@ -1060,13 +1058,13 @@ test "the operator key skips a skippable notice only as far as a mandatory one" 
 test "the operator key waits through a run of notices, but only until its last mandatory one" {
   steps = [
     mandatory_offers("a"),
-    notice("a", "full", "b", "a"),
-    notice("b", "skippable", "c", "b"),
-    notice("c", "mandatory", "d", "c"),
-    notice("d", "full", "main", "d"),
+    notice("a", "b", "full", "a"),
+    notice("b", "c", "skippable", "b"),
+    notice("c", "d", "mandatory", "c"),
+    notice("d", "main", "full", "d"),
   ]
-  expect_sample_call(
-    steps,
+  expect_dialogue(
+    operator_key_flow(steps),
     call_with("") + [
       "done 1 -> play 2 latest_offers",
       "done 2 -> play 3 a",
@@ -1084,7 +1082,10 @@ test "the operator key passes a mandatory notice that's behind another kind of s
     `{"type": "number", "prompt": "p", "min_digits": 1, "max_digits": 1, "next": "payment_terms"}`,
     `{"type": "department", "line": "1", "hours": [], "closed": "payment_terms"}`,
   )
-  expect_sample_call([`"offers": ` + step], call_with("") + ["key 0 -> ring 2 customer_care 2000"])
+  expect_dialogue(
+    operator_key_flow([`"offers": ` + step]),
+    call_with("") + ["key 0 -> ring 2 customer_care 2000"],
+  )
 }
 
 fn ring_lost_phone(time: Str) -> List<Text> {
@@ -1092,29 +1093,38 @@ fn ring_lost_phone(time: Str) -> List<Text> {
 }
 
 test "a ring goes on if the caller asks for an operator who's closed" {
-  expect_sample_call(
-    [office("customer_care")],
+  expect_dialogue(
+    operator_key_flow([office("customer_care")]),
     ring_lost_phone("22:00:00") + ["key 0 -> ok", "answered 2 -> transfer lost_phone 2999"],
   )
 }
 
 test "a hold goes on if the caller asks for an operator who's closed" {
-  expect_sample_call(
-    [`"lost_phone": {"type": "department", "line": "2999", "ring": {"tries": 2}}`],
+  expect_dialogue(
+    operator_key_flow([
+      `"lost_phone": {"type": "department", "line": "2999", "ring": {"tries": 2}}`,
+    ]),
     ring_lost_phone("22:00:00")
       + ["busy 2 -> play 3 please_hold", "key 0 -> ok", "done 3 -> ring 4 lost_phone 2999"],
   )
 }
 
 test "a key for a closed operator waits out the ring, and the next menu takes it" {
-  expect_operator_key_call(
-    ring_lost_phone("22:00:00") + ["key 0 -> ok", "busy 2 -> play 3 that_team_is_closed"]
+  expect_dialogue(
+    operator_key_flow(),
+    ring_lost_phone("22:00:00") + ["key 0 -> ok", "busy 2 -> play 3 that_team_is_closed"],
   )
 }
 
 test "the latest tick says whether the operator key stops a ring" {
   reaches_operator = "key 0 -> ring 3 customer_care 2000"
-  expect_operator_key_call(ring_lost_phone("20:59:59") + [reaches_operator])
-  expect_operator_key_call(ring_lost_phone("20:59:59") + ["tick 21:00:00 -> ok", "key 0 -> ok"])
-  expect_operator_key_call(ring_lost_phone("07:59:59") + ["tick 08:00:00 -> ok", reaches_operator])
+  expect_dialogue(operator_key_flow(), ring_lost_phone("20:59:59") + [reaches_operator])
+  expect_dialogue(
+    operator_key_flow(),
+    ring_lost_phone("20:59:59") + ["tick 21:00:00 -> ok", "key 0 -> ok"],
+  )
+  expect_dialogue(
+    operator_key_flow(),
+    ring_lost_phone("07:59:59") + ["tick 08:00:00 -> ok", reaches_operator],
+  )
 }

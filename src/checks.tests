@@ -1,13 +1,9 @@
 import time
 import zone { Offset }
-import ./helpers { script_of }
+import ./helpers { notice, script_of }
 
 fn report(steps: [Str], fields: Str = "") -> List<Text> {
   faults(script_of(steps.join(","), fields)).map(problem => "{problem}")
-}
-
-fn notice(name: Str, next: Str) -> Text {
-  `"` + name + `": {"type": "notice", "prompt": "p", "next": "` + next + `"}`
 }
 
 test "each missing destination is named, with where it's written" {

@@ -11,9 +11,14 @@ pub fn script_of(steps: Str, fields: Str = "") -> Script {
 
 pub fn flow_of(steps: Str, fields: Str = "") -> Flow { Flow(script_of(steps, fields)) }
 
+pub fn notice(name: Str, next: Str, kind: Str = "skippable", prompt: Str = "p") -> Text {
+  fields = "\"kind\": \"{kind}\", \"prompt\": \"{prompt}\", \"next\": \"{next}\""
+  "\"{name}\": \{\"type\": \"notice\", {fields}}"
+}
+
 // Each line of the dialogue is a request, then " -> ", then the reply that it has to get. A time
 // with no date is on Thursday 7 January 2027, and a call with no time starts at noon that day.
-pub fn expect_dialogue(flow: Flow, dialogue: [Str]) {
+pub fn expect_dialogue(flow: Flow, dialogue: [Text]) {
   var session = Session()
   for line in dialogue {
     (sent, _) = line.cut_text(" -> ")
