@@ -1,7 +1,5 @@
-import ./helpers { expect_dialogue, flow_of, notice }
-import ./samples { carrier_flow, operator_key_flow, ringing_flow }
-
-const bye = `"bye": {"type": "ending", "prompt": "thanks"}`
+import ./helpers { ahead, bye, expect_dialogue, flow_of, night_desk, notice, office, typing }
+import ./samples { call_with, carrier_flow, operator_key_flow, ring_billing, ringing_flow }
 
 const two_notices = [
   `"first": {"type": "notice", "prompt": "welcome", "next": "second"}`,
@@ -40,14 +38,6 @@ test "a connection carries one call after another" {
     "call -> play 4 welcome",
   ])
 }
-
-// A department that's open from 9 to 5 on weekdays.
-fn office(name: Str, fields: Str = "") -> Text {
-  hours = `[{"days": ["mon", "tue", "wed", "thu", "fri"], "from": "09:00", "to": "17:00"}]`
-  `"` + name + `": {"type": "department", "line": "200", ` + fields + `"hours": ` + hours + `}`
-}
-
-const night_desk = `"night": {"type": "department", "line": "900"}`
 
 test "a department's hours are in the flow's time zone, summer time included" {
   expect_dialogue(flow_of(office("first")), [
@@ -334,8 +324,6 @@ fn numbers() -> Flow {
   flow_of(steps.join(","), `"operator": "night",`)
 }
 
-fn typing(digits: Str) -> List<Text> { digits.bytes.map(digit => "key {Char(digit)} -> listen") }
-
 const account_007: List<Text> = ["call -> play 1 account"] + typing("007") + ["key # -> play 2 pin"]
 
 test "numbers are passed on as they were typed" {
@@ -404,8 +392,6 @@ test "the longest silence lasts a minute, and keys still work" {
     "key 2 -> transfer night 900",
   ])
 }
-
-fn ahead(keys: Str) -> List<Text> { keys.bytes.map(key => "key {Char(key)} -> ok") }
 
 test "a pause ends a number that's typed ahead" {
   pause: List<Text> = ["tick 10:00:{each("10", "08")} -> ok"]
@@ -480,14 +466,6 @@ test "a hash or a star after a pause is a key for the next step" {
     carrier_flow(),
     call_with("14821") + ["tick 10:00:10 -> ok"] + ahead(key) + ["done 1 -> {reply}"],
   )
-}
-
-fn call_with(keys: Str, time: Str = "10:00:00") -> List<Text> {
-  ["call {time} -> play 1 welcome"] + ahead(keys)
-}
-
-fn ring_billing(time: Str = "10:00:00") -> List<Text> {
-  call_with("14821#2", time) + ["done 1 -> ring 2 billing 2001 account=4821"]
 }
 
 test "a department with a ring is only transferred to when it answers that ring" {

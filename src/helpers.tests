@@ -1,3 +1,4 @@
+// Builds small flows for tests, and checks the calls that go through them.
 import json
 import ./flow { Flow }
 import ./protocol { Session }
@@ -16,6 +17,16 @@ pub fn notice(name: Str, next: Str, kind: Str = "skippable", prompt: Str = "p") 
   "\"{name}\": \{\"type\": \"notice\", {fields}}"
 }
 
+// A department that's open from 9 to 5 on weekdays.
+pub fn office(name: Str, fields: Str = "") -> Text {
+  hours = `[{"days": ["mon", "tue", "wed", "thu", "fri"], "from": "09:00", "to": "17:00"}]`
+  `"` + name + `": {"type": "department", "line": "200", ` + fields + `"hours": ` + hours + `}`
+}
+
+pub const night_desk = `"night": {"type": "department", "line": "900"}`
+
+pub const bye = `"bye": {"type": "ending", "prompt": "thanks"}`
+
 // Each line of the dialogue is a request, then " -> ", then the reply that it has to get. A time
 // with no date is on Thursday 7 January 2027, and a call with no time starts at noon that day.
 pub fn expect_dialogue(flow: Flow, dialogue: [Text]) {
@@ -24,6 +35,14 @@ pub fn expect_dialogue(flow: Flow, dialogue: [Text]) {
     (sent, _) = line.cut_text(" -> ")
     expect "{sent} -> {answer_line(edit session, flow, in_full(sent))}" == line
   }
+}
+
+// The lines for keys that are pressed ahead, which change nothing that the caller hears.
+pub fn ahead(keys: Str) -> List<Text> { keys.bytes.map(key => "key {Char(key)} -> ok") }
+
+// The lines for digits that a number step takes without ending its number.
+pub fn typing(digits: Str) -> List<Text> {
+  digits.bytes.map(digit => "key {Char(digit)} -> listen")
 }
 
 pub fn answer_line(edit session: Session, flow: Flow, line: Str) -> Text {

@@ -1,7 +1,7 @@
-// The two flows in examples/, for the tests of several modules.
+// The two flows in examples/, and the ways that tests begin a call to them.
 import json
 import ./flow { Flow }
-import ./helpers { script_of }
+import ./helpers { ahead, script_of }
 import ./keypad { Key }
 import ./script { Script }
 
@@ -24,4 +24,13 @@ pub fn operator_key_flow(steps: [Str] = [], key: Str = "0", max_failures: Int = 
   var written = Script { ..ringing_flow(max_failures).script, operator_key: Key.read(key) }
   for name, step in script_of(steps.join(",")).steps { written.steps[name] = step }
   Flow(written)
+}
+
+// The start of a call to either sample, with these keys pressed during its welcome.
+pub fn call_with(keys: Str, time: Str = "10:00:00") -> List<Text> {
+  ["call {time} -> play 1 welcome"] + ahead(keys)
+}
+
+pub fn ring_billing(time: Str = "10:00:00") -> List<Text> {
+  call_with("14821#2", time) + ["done 1 -> ring 2 billing 2001 account=4821"]
 }
