@@ -27,6 +27,15 @@ pub const night_desk = `"night": {"type": "department", "line": "900"}`
 
 pub const bye = `"bye": {"type": "ending", "prompt": "thanks"}`
 
+// The first fields of a step that asks for a number of 2 or 3 digits.
+pub const two_digits = `"type": "number", "min_digits": 2, "max_digits": 3, `
+
+// A department that's rung once, and overflows to the step "next", which has these fields.
+pub fn overflowing_to(fields: Str) -> Flow {
+  first = office("first", `"ring": {"overflow": "next"},`)
+  flow_of([first, `"next": {"prompt": "p", ` + fields + `}`, night_desk].join(","))
+}
+
 // Each line of the dialogue is a request, then " -> ", then the reply that it has to get. A time
 // with no date is on Thursday 7 January 2027, and a call with no time starts at noon that day.
 pub fn expect_dialogue(flow: Flow, dialogue: [Text]) {
