@@ -36,6 +36,19 @@ pub fn overflowing_to(fields: Str) -> Flow {
   flow_of([first, `"next": {"prompt": "p", ` + fields + `}`, night_desk].join(","))
 }
 
+// A menu whose first mistake leaves the call to an operator who is rung twice.
+pub fn last_resort_flow() -> Flow {
+  steps = [
+    `"first": {"type": "menu", "prompt": "main", "keys": {"1": "desk"}, "retry": {"tries": 1}}`,
+    office(
+      "desk",
+      `"closed": "night", "ring": {"tries": 2, "hold": "music", "overflow": "first"},`,
+    ),
+    night_desk,
+  ]
+  flow_of(steps.join(","), `"operator": "desk",`)
+}
+
 // Each line of the dialogue is a request, then " -> ", then the reply that it has to get. A time
 // with no date is on Thursday 7 January 2027, and a call with no time starts at noon that day.
 pub fn expect_dialogue(flow: Flow, dialogue: [Text]) {
