@@ -30,6 +30,41 @@ fn send(connection: Str, text: Str) -> Text {
   write_bytes(connection, text, 1s).bytes().utf8_lossy()
 }
 
+// Expects the check to pass a flow that was made from either sample.
+fn expect_no_problems(flow: Str) {
+  with_file(flow, () => {
+    checked = run_command("check flow.json")
+    expect checked.exit_code == 0 and checked.stdout == "no problems in 13 steps\n"
+  })
+}
+
+// Expects the check of the scenario's flow to list just these problems, in this order.
+fn expect_listed(problems: [Str]) {
+  checked = run_command("check flow.json")
+  expect checked.exit_code == 1 and checked.stdout == problems.join("\n") + "\n"
+}
+
+// Expects the check to list these problems, and the first of them to stop the server from starting.
+fn expect_unusable(flow: Str, problems: [Str]) {
+  with_file(flow, () => {
+    expect_listed(problems)
+    served = run_command("serve flow.json --listen 127.0.0.1:8090")
+    expect served.exit_code == 1 and served.stdout == ""
+    logged = problems[0].replace(`"`, `\x22`)  // The log quotes a problem, and escapes its quotes.
+    expect served.stderr.contains("the flow can't be used: \"{logged}\"")
+  })
+}
+
+// Expects both commands to say that the file isn't a flow, in a message with each of these parts.
+fn expect_not_a_flow(flow: Str, message_parts: [Str], environment: Str = "") {
+  command = each("check flow.json", "serve flow.json --listen 127.0.0.1:8090")
+  with_file(flow, () => {
+    process = scenarios.start_command("{environment} {command}")
+    expect process.wait_for_exit(5s) == 2
+    for part in message_parts { expect process.stderr().contains(part) }
+  })
+}
+
 test "a call follows the flow" with scenarios {
   with_server(goodbye_flow, () => {
     expect send("a", "call 2027-01-07T12:00:00Z\n") == "end goodbye\n"
@@ -98,16 +133,12 @@ test "a shutdown doesn't wait for an idle client" with scenarios {
 }
 
 test "the server doesn't start on a flow with a missing destination" with scenarios {
-  with_file(`{"time_zone": "UTC", "start": "main", "steps": {}}`, () => {
-    result = run_command("serve flow.json --listen 127.0.0.1:8090")
-    expect result.exit_code == 1
-    expect result.stderr.contains("start: there is no step named main")
-  })
+  expect_unusable(flow_with(""), ["start: there is no step named main"])
 }
 
 test "neither the check nor the server accepts a flow that a call couldn't follow" with scenarios {
   desk = flow_with(`"main": {"type": "department", "line": "1"}`)
-  (flow, problem) = each(
+  (flow, problems) = each(
     (desk.replace("UTC", "London"), `time_zone: there is no zone named "London"`),
     (desk.replace(`"1"`, `"1", "closed": "main"`), "main: a loop that never listens to the caller"),
     (
@@ -115,13 +146,7 @@ test "neither the check nor the server accepts a flow that a call couldn't follo
       "operator: bye isn't a department\nstart: no route from bye leads to a person",
     ),
   )
-  with_file(flow, () => {
-    checked = run_command("check flow.json")
-    expect checked.exit_code == 1 and checked.stdout == "{problem}\n"
-    served = run_command("serve flow.json --listen 127.0.0.1:8090")
-    expect served.exit_code == 1 and served.stdout == ""
-    expect served.stderr.contains("the flow can't be used: ")
-  })
+  expect_unusable(flow, problems.lines())
 }
 
 test "callers at the same time each keep their own keys and clock" with scenarios {
@@ -159,19 +184,15 @@ test "callers who ring one department at the same time each have their own tries
 }
 
 test "the example flow passes the check" with scenarios {
-  with_file(each(carrier_flow, ringing_flow), () => {
-    result = run_command("check flow.json")
-    expect result.exit_code == 0
-    expect result.stdout == "no problems in 13 steps\n"
-  })
+  expect_no_problems(each(carrier_flow, ringing_flow))
 }
 
 test "the check lists every problem" with scenarios {
   with_file(flow_with(`"main": {"type": "menu", "prompt": "p", "keys": {"1": "biling"}}`), () => {
-    result = run_command("check flow.json")
-    expect result.exit_code == 1
-    expect result.stdout.lines()
-      == ["main.keys.1: there is no step named biling", "main: no choice of keys leads to a person"]
+    expect_listed([
+      "main.keys.1: there is no step named biling",
+      "main: no choice of keys leads to a person",
+    ])
   })
 }
 
@@ -202,12 +223,8 @@ test "a refusal names the file, and the line that's wrong" with scenarios {
 
 test "a misspelled field is refused, whatever the environment says" with scenarios {
   field = each("hours", "holidays", "closed", "kind", "give_up", "operator")
-  command = each("check flow.json", "serve flow.json --listen 127.0.0.1:8090")
-  with_file(carrier_flow.replace("\"{field}\":", "\"{field}z\":"), () => {
-    process = scenarios.start_command("STET_UNKNOWN_KEYS=warn {command}")
-    expect process.wait_for_exit(5s) == 2
-    expect process.stderr().contains("{field}z")
-  })
+  flow = carrier_flow.replace("\"{field}\":", "\"{field}z\":")
+  expect_not_a_flow(flow, ["{field}z"], environment: "STET_UNKNOWN_KEYS=warn")
 }
 
 test "a flow with no route to a person is still served" with scenarios {
@@ -225,9 +242,7 @@ fn carrier_with(silence_seconds: Int, max_failures: Int) -> Text {
 }
 
 test "a flow may use the whole range of its silences and failures" with scenarios {
-  with_file(carrier_with(each(1, 60), each(1, 50)), () => {
-    expect run_command("check flow.json").exit_code == 0
-  })
+  expect_no_problems(carrier_with(each(1, 60), each(1, 50)))
 }
 
 test "a silence or a count of failures that's out of range is refused by name" with scenarios {
@@ -240,22 +255,12 @@ test "a silence or a count of failures that's out of range is refused by name" w
     (carrier_with(60, 1_000_000_000), "max_failures", "1 to 50"),
     (carrier_with(60, 0), "max_failures", "1 to 50"),
   )
-  command = each("check flow.json", "serve flow.json --listen 127.0.0.1:8090")
-  with_file(flow, () => {
-    process = scenarios.start_command(command)
-    expect process.wait_for_exit(5s) == 2
-    expect process.stderr().contains(field) and process.stderr().contains(range)
-  })
+  expect_not_a_flow(flow, [field, range])
 }
 
 test "neither the check nor the server accepts a missing overflow" with scenarios {
-  problem = "billing.ring.overflow: there is no step named sales"
-  with_file(ringing_flow.replace(`"overflow": "customer_care"`, `"overflow": "sales"`), () => {
-    checked = run_command("check flow.json")
-    expect checked.exit_code == 1 and checked.stdout == "{problem}\n"
-    served = run_command("serve flow.json --listen 127.0.0.1:8090")
-    expect served.exit_code == 1 and served.stderr.contains(problem)
-  })
+  flow = ringing_flow.replace(`"overflow": "customer_care"`, `"overflow": "sales"`)
+  expect_unusable(flow, ["billing.ring.overflow: there is no step named sales"])
 }
 
 // The second example flow, with billing's `seconds` and `tries`.
@@ -264,9 +269,7 @@ fn ringing_with(seconds: Int, tries: Int) -> Text {
 }
 
 test "a ring may use the whole range of its seconds and tries" with scenarios {
-  with_file(ringing_with(each(1, 120), each(1, 10)), () => {
-    expect run_command("check flow.json").exit_code == 0
-  })
+  expect_no_problems(ringing_with(each(1, 120), each(1, 10)))
 }
 
 test "a ring's seconds or tries that are out of range are refused by name" with scenarios {
@@ -276,12 +279,7 @@ test "a ring's seconds or tries that are out of range are refused by name" with 
     (ringing_with(15, 11), "ring.tries", "1 to 10"),
     (ringing_with(15, 0), "ring.tries", "1 to 10"),
   )
-  command = each("check flow.json", "serve flow.json --listen 127.0.0.1:8090")
-  with_file(flow, () => {
-    process = scenarios.start_command(command)
-    expect process.wait_for_exit(5s) == 2
-    expect process.stderr().contains(field) and process.stderr().contains(range)
-  })
+  expect_not_a_flow(flow, [field, range])
 }
 
 // The second example flow, with this JSON as its `operator_key`.
@@ -290,30 +288,17 @@ fn ringing_with_key(value: Str) -> Text {
 }
 
 test "a flow with an operator key passes the check" with scenarios {
-  with_file(ringing_with_key(`"0"`), () => {
-    result = run_command("check flow.json")
-    expect result.exit_code == 0 and result.stdout == "no problems in 13 steps\n"
-  })
+  expect_no_problems(ringing_with_key(`"0"`))
 }
 
 test "neither the check nor the server accepts an operator key with no operator" with scenarios {
-  problem = "operator_key: there is no operator"
-  with_file(ringing_with_key(`"0"`).replace(`"operator": "customer_care",`, ""), () => {
-    checked = run_command("check flow.json")
-    expect checked.exit_code == 1 and checked.stdout == "{problem}\n"
-    served = run_command("serve flow.json --listen 127.0.0.1:8090")
-    expect served.exit_code == 1 and served.stderr.contains(problem)
-  })
+  flow = ringing_with_key(`"0"`).replace(`"operator": "customer_care",`, "")
+  expect_unusable(flow, ["operator_key: there is no operator"])
 }
 
 test "an operator key that isn't a key is refused by name" with scenarios {
   value = each(`"00"`, `""`, `"A"`, `" 0"`, `"star"`, `0`, `true`, `["0"]`, `{"digit": 48}`)
-  command = each("check flow.json", "serve flow.json --listen 127.0.0.1:8090")
-  with_file(ringing_with_key(value), () => {
-    process = scenarios.start_command(command)
-    expect process.wait_for_exit(5s) == 2
-    expect process.stderr().contains("operator_key")
-  })
+  expect_not_a_flow(ringing_with_key(value), ["operator_key"])
 }
 
 test "one caller's operator key leaves the other callers' rings alone" with scenarios {
@@ -349,16 +334,12 @@ test "a zone that's only a winter time fails the check, but is served with a war
     expect scenarios.Checkpoint {}.was_logged(problem)
     _ = send("a", "call {now}\n" + "key 1\n".repeat(5) + "key #\nkey 2\n")
     expect send("a", "done 1\n") == "ring 2 billing 2001 account=1111\n"
-    checked = run_command("check flow.json")
-    expect checked.exit_code == 1 and checked.stdout == "{problem}\n"
+    expect_listed([problem])
   })
 }
 
 test "other zones pass the check, with or without summer time" with scenarios {
-  with_file(ringing_in(each("UTC", "CET", "America/Phoenix")), () => {
-    result = run_command("check flow.json")
-    expect result.exit_code == 0 and result.stdout == "no problems in 13 steps\n"
-  })
+  expect_no_problems(ringing_in(each("UTC", "CET", "America/Phoenix")))
 }
 
 test "a flow that hangs up on everyone fails the check, but is served with a warning"
@@ -367,8 +348,7 @@ test "a flow that hangs up on everyone fails the check, but is served with a war
   flow = ringing_with_key(`"0"`)
     .replace(`"latest_offers", "next": "main"`, `"latest_offers", "next": "coverage"`)
   with_server(flow, () => {
-    checked = run_command("check flow.json")
-    expect checked.exit_code == 1 and checked.stdout == "{problem}\n"
+    expect_listed([problem])
     expect scenarios.Checkpoint {}.was_logged(problem)
     expect send("a", noon_call + "done 1\ndone 2\n")
       == "play 1 welcome\nplay 2 latest_offers\nend see_coverage_map_goodbye\n"
@@ -380,10 +360,7 @@ fn ringing_from(start: Str) -> Text {
 }
 
 test "a flow may start at a department" with scenarios {
-  with_file(ringing_from("billing"), () => {
-    result = run_command("check flow.json")
-    expect result.exit_code == 0 and result.stdout == "no problems in 13 steps\n"
-  })
+  expect_no_problems(ringing_from("billing"))
 }
 
 test "a first step that's a menu with no route, or is missing, is listed once" with scenarios {
@@ -394,8 +371,5 @@ test "a first step that's a menu with no route, or is missing, is listed once" w
     ),
     (ringing_from("sales"), "start: there is no step named sales"),
   )
-  with_file(flow, () => {
-    result = run_command("check flow.json")
-    expect result.exit_code == 1 and result.stdout == "{problem}\n"
-  })
+  with_file(flow, () => expect_listed([problem]))
 }
