@@ -1,15 +1,41 @@
 // These tests run the real main on a simulated network and clock.
 import tasks
 import server/scenarios { checkpoint, close, run_command, send_sigterm, wait, write_bytes }
+import ./samples { carrier_json, ringing_json }
 
-const goodbye_flow =
+const goodbye_json =
   `{"time_zone": "UTC", "start": "bye", "steps": {"bye": {"type": "ending", "prompt": "goodbye"}}}`
 
-const carrier_flow: Str = embed "../examples/carrier.json"
-const ringing_flow: Str = embed "../examples/carrier_ringing.json"
-
-fn flow_with(steps: Str) -> Text {
+fn flow_json(steps: Str) -> Text {
   `{"time_zone": "UTC", "start": "main", "steps": {` + steps + `}}`
+}
+
+// Replaces a part of a flow's JSON. That part has to be there, or a test could pass on a flow that
+// was never edited.
+fn edited(flow: Str, part: Str, replacement: Str) -> Text {
+  expect flow.contains(part)
+  flow.replace(part, replacement)
+}
+
+// The first sample, with the account step's `silence_seconds` and the call's `max_failures`.
+fn limits_json(silence_seconds: Int, max_failures: Int) -> Text {
+  flow = edited(carrier_json, `"silence_seconds": 8`, "\"silence_seconds\": {silence_seconds}")
+  edited(flow, `"max_failures": 6`, "\"max_failures\": {max_failures}")
+}
+
+// The second sample, with billing's `seconds` and `tries`.
+fn billing_ring_json(seconds: Int, tries: Int) -> Text {
+  edited(ringing_json, `"seconds": 15, "tries": 2`, "\"seconds\": {seconds}, \"tries\": {tries}")
+}
+
+// The second sample with an `operator_key`, whose value is given as JSON.
+fn operator_key_json(
+  key: Str = `"0"`,
+  time_zone: Str = "Europe/London",
+  start: Str = "welcome",
+) -> Text {
+  flow = edited(ringing_json, "Europe/London", time_zone)
+  edited(flow, `"start": "welcome"`, "\"start\": \"{start}\", \"operator_key\": {key}")
 }
 
 fn with_server(flow: Str, scenario: fn()) {
@@ -66,13 +92,13 @@ fn expect_not_a_flow(flow: Str, message_parts: [Str], environment: Str = "") {
 }
 
 test "a call follows the flow" with scenarios {
-  with_server(goodbye_flow, () => {
+  with_server(goodbye_json, () => {
     expect send("a", "call 2027-01-07T12:00:00Z\n") == "end goodbye\n"
   })
 }
 
 test "a line that isn't a request closes the connection" with scenarios {
-  with_server(goodbye_flow, () => {
+  with_server(goodbye_json, () => {
     reply = write_bytes("a", each("dial 5", "", "x".repeat(300).bytes) + "\nhangup\n", 1s)
     expect reply.bytes() == "error bad_request\n"
     expect reply.is_closed()
@@ -82,7 +108,7 @@ test "a line that isn't a request closes the connection" with scenarios {
 const noon_call = "call 2027-01-07T12:00:00Z\n"
 
 test "a request may arrive in pieces, and end with CR LF" with scenarios {
-  with_server(carrier_flow, () => {
+  with_server(carrier_json, () => {
     expect send("a", "call 2027-01-07T12") == ""
     expect send("a", ":00:00Z\r\nkey") == "play 1 welcome\n"
     expect send("a", " 0\r\ndone 1\r\n") == "ok\ntransfer customer_care 2000\n"
@@ -90,21 +116,21 @@ test "a request may arrive in pieces, and end with CR LF" with scenarios {
 }
 
 test "a line may have 256 bytes and no more" with scenarios {
-  with_server(goodbye_flow, () => {
+  with_server(goodbye_json, () => {
     expect send("a", "hangup".pad_end(256) + "\n") == "error no_call\n"
     expect send("a", "hangup".pad_end(257) + "\n") == "error bad_request\n"
   })
 }
 
 test "the requests before a bad line are answered, and those after it aren't" with scenarios {
-  with_server(carrier_flow, () => {
+  with_server(carrier_json, () => {
     expect send("a", noon_call + "key 0\nkey A\ndone 1\n")
       == "play 1 welcome\nok\nerror bad_request\n"
   })
 }
 
 test "a connection is closed after 60 seconds with no request" with scenarios {
-  with_server(carrier_flow, () => {
+  with_server(carrier_json, () => {
     expect send("a", noon_call) == "play 1 welcome\n"
     wait(58s)
     expect send("a", "key 0\n") == "ok\n"
@@ -114,7 +140,7 @@ test "a connection is closed after 60 seconds with no request" with scenarios {
 }
 
 test "a call and its keys end with their connection" with scenarios {
-  with_server(carrier_flow, () => {
+  with_server(carrier_json, () => {
     expect send("a", noon_call + "key 0\n") == "play 1 welcome\nok\n"
     close("a")
     expect send("a", "done 1\n" + noon_call + "done 1\n")
@@ -123,7 +149,7 @@ test "a call and its keys end with their connection" with scenarios {
 }
 
 test "a shutdown doesn't wait for an idle client" with scenarios {
-  with_server(goodbye_flow, () => {
+  with_server(goodbye_json, () => {
     expect send("a", "call 2027-01-07T12:00:00Z\n") == "end goodbye\n"
     since = checkpoint()
     send_sigterm()
@@ -133,16 +159,16 @@ test "a shutdown doesn't wait for an idle client" with scenarios {
 }
 
 test "the server doesn't start on a flow with a missing destination" with scenarios {
-  expect_unusable(flow_with(""), ["start: there is no step named main"])
+  expect_unusable(flow_json(""), ["start: there is no step named main"])
 }
 
 test "neither the check nor the server accepts a flow that a call couldn't follow" with scenarios {
-  desk = flow_with(`"main": {"type": "department", "line": "1"}`)
+  desk = flow_json(`"main": {"type": "department", "line": "1"}`)
   (flow, problems) = each(
-    (desk.replace("UTC", "London"), `time_zone: there is no zone named "London"`),
-    (desk.replace(`"1"`, `"1", "closed": "main"`), "main: a loop that never listens to the caller"),
+    (edited(desk, "UTC", "London"), `time_zone: there is no zone named "London"`),
+    (edited(desk, `"1"`, `"1", "closed": "main"`), "main: a loop that never listens to the caller"),
     (
-      goodbye_flow.replace(`"start"`, `"operator": "bye", "start"`),
+      edited(goodbye_json, `"start"`, `"operator": "bye", "start"`),
       "operator: bye isn't a department\nstart: no route from bye leads to a person",
     ),
   )
@@ -150,7 +176,7 @@ test "neither the check nor the server accepts a flow that a call couldn't follo
 }
 
 test "callers at the same time each keep their own keys and clock" with scenarios {
-  with_server(carrier_flow, () => {
+  with_server(carrier_json, () => {
     replies = simulate(only: [], () => tasks.map_index(3, i => {
       caller = "caller-{i}"
       _ = send(caller, "call 2027-01-07T{[10, 23, 11][i]}:00:00Z\nkey 1\n")
@@ -167,7 +193,7 @@ test "callers at the same time each keep their own keys and clock" with scenario
 }
 
 test "callers who ring one department at the same time each have their own tries" with scenarios {
-  with_server(ringing_flow, () => {
+  with_server(ringing_json, () => {
     replies = simulate(only: [], () => tasks.map_index(3, i => {
       caller = "caller-{i}"
       _ = send(caller, noon_call + "key 1\n" + "key {i}\n".repeat(4) + "key #\nkey 2\ndone 1\n")
@@ -184,11 +210,11 @@ test "callers who ring one department at the same time each have their own tries
 }
 
 test "the example flow passes the check" with scenarios {
-  expect_no_problems(each(carrier_flow, ringing_flow))
+  expect_no_problems(each(carrier_json, ringing_json))
 }
 
 test "the check lists every problem" with scenarios {
-  with_file(flow_with(`"main": {"type": "menu", "prompt": "p", "keys": {"1": "biling"}}`), () => {
+  with_file(flow_json(`"main": {"type": "menu", "prompt": "p", "keys": {"1": "biling"}}`), () => {
     expect_listed([
       "main.keys.1: there is no step named biling",
       "main: no choice of keys leads to a person",
@@ -209,11 +235,11 @@ test "a file that isn't a flow is refused" with scenarios {
     `"main": {"type": "number", "prompt": "p", "min_digits": 3, "max_digits": 2, "next": "main"}`,
     `"main": `,
   )
-  with_file(flow_with(steps), () => { expect run_command("check flow.json").exit_code == 2 })
+  with_file(flow_json(steps), () => { expect run_command("check flow.json").exit_code == 2 })
 }
 
 test "a refusal names the file, and the line that's wrong" with scenarios {
-  with_file(flow_with("\n\n" + `"main": {"type": "ending"}`), () => {
+  with_file(flow_json("\n\n" + `"main": {"type": "ending"}`), () => {
     malformed = run_command("check flow.json").stderr
     expect malformed.contains("flow.json") and malformed.contains("line 3")
     missing = run_command("check other.json")
@@ -223,86 +249,69 @@ test "a refusal names the file, and the line that's wrong" with scenarios {
 
 test "a misspelled field is refused, whatever the environment says" with scenarios {
   field = each("hours", "holidays", "closed", "kind", "give_up", "operator")
-  flow = carrier_flow.replace("\"{field}\":", "\"{field}z\":")
+  flow = edited(carrier_json, "\"{field}\":", "\"{field}z\":")
   expect_not_a_flow(flow, ["{field}z"], environment: "STET_UNKNOWN_KEYS=warn")
 }
 
 test "a flow with no route to a person is still served" with scenarios {
-  with_server(flow_with(`"main": {"type": "menu", "prompt": "p", "keys": {}}`), () => {
+  with_server(flow_json(`"main": {"type": "menu", "prompt": "p", "keys": {}}`), () => {
     expect scenarios.Checkpoint {}.was_logged("main: no choice of keys leads to a person")
     expect send("a", "call 2027-01-07T12:00:00Z\n") == "play 1 p\n"
   })
 }
 
-// The example flow, with the account step's `silence_seconds` and the call's `max_failures`.
-fn carrier_with(silence_seconds: Int, max_failures: Int) -> Text {
-  carrier_flow
-    .replace(`"silence_seconds": 8`, "\"silence_seconds\": {silence_seconds}")
-    .replace(`"max_failures": 6`, "\"max_failures\": {max_failures}")
-}
-
 test "a flow may use the whole range of its silences and failures" with scenarios {
-  expect_no_problems(carrier_with(each(1, 60), each(1, 50)))
+  expect_no_problems(limits_json(each(1, 60), each(1, 50)))
 }
 
 test "a silence or a count of failures that's out of range is refused by name" with scenarios {
   (flow, field, range) = each(
-    (carrier_with(61, 50), "silence_seconds", "1 to 60"),
-    (carrier_with(5000, 50), "silence_seconds", "1 to 60"),
-    (carrier_with(Int.max_value(), 50), "silence_seconds", "1 to 60"),
-    (carrier_with(0, 50), "silence_seconds", "1 to 60"),
-    (carrier_with(60, 51), "max_failures", "1 to 50"),
-    (carrier_with(60, 1_000_000_000), "max_failures", "1 to 50"),
-    (carrier_with(60, 0), "max_failures", "1 to 50"),
+    (limits_json(61, 50), "silence_seconds", "1 to 60"),
+    (limits_json(5000, 50), "silence_seconds", "1 to 60"),
+    (limits_json(Int.max_value(), 50), "silence_seconds", "1 to 60"),
+    (limits_json(0, 50), "silence_seconds", "1 to 60"),
+    (limits_json(60, 51), "max_failures", "1 to 50"),
+    (limits_json(60, 1_000_000_000), "max_failures", "1 to 50"),
+    (limits_json(60, 0), "max_failures", "1 to 50"),
   )
   expect_not_a_flow(flow, [field, range])
 }
 
 test "neither the check nor the server accepts a missing overflow" with scenarios {
-  flow = ringing_flow.replace(`"overflow": "customer_care"`, `"overflow": "sales"`)
+  flow = edited(ringing_json, `"overflow": "customer_care"`, `"overflow": "sales"`)
   expect_unusable(flow, ["billing.ring.overflow: there is no step named sales"])
 }
 
-// The second example flow, with billing's `seconds` and `tries`.
-fn ringing_with(seconds: Int, tries: Int) -> Text {
-  ringing_flow.replace(`"seconds": 15, "tries": 2`, "\"seconds\": {seconds}, \"tries\": {tries}")
-}
-
 test "a ring may use the whole range of its seconds and tries" with scenarios {
-  expect_no_problems(ringing_with(each(1, 120), each(1, 10)))
+  expect_no_problems(billing_ring_json(each(1, 120), each(1, 10)))
 }
 
 test "a ring's seconds or tries that are out of range are refused by name" with scenarios {
   (flow, field, range) = each(
-    (ringing_with(121, 2), "ring.seconds", "1 to 120"),
-    (ringing_with(0, 2), "ring.seconds", "1 to 120"),
-    (ringing_with(15, 11), "ring.tries", "1 to 10"),
-    (ringing_with(15, 0), "ring.tries", "1 to 10"),
+    (billing_ring_json(121, 2), "ring.seconds", "1 to 120"),
+    (billing_ring_json(0, 2), "ring.seconds", "1 to 120"),
+    (billing_ring_json(15, 11), "ring.tries", "1 to 10"),
+    (billing_ring_json(15, 0), "ring.tries", "1 to 10"),
   )
   expect_not_a_flow(flow, [field, range])
 }
 
-// The second example flow, with this JSON as its `operator_key`.
-fn ringing_with_key(value: Str) -> Text {
-  ringing_flow.replace(`"max_failures"`, `"operator_key": ` + value + `, "max_failures"`)
-}
-
 test "a flow with an operator key passes the check" with scenarios {
-  expect_no_problems(ringing_with_key(`"0"`))
+  expect_no_problems(operator_key_json())
 }
 
 test "neither the check nor the server accepts an operator key with no operator" with scenarios {
-  flow = ringing_with_key(`"0"`).replace(`"operator": "customer_care",`, "")
+  flow = edited(operator_key_json(), `"operator": "customer_care",`, "")
   expect_unusable(flow, ["operator_key: there is no operator"])
 }
 
 test "an operator key that isn't a key is refused by name" with scenarios {
   value = each(`"00"`, `""`, `"A"`, `" 0"`, `"star"`, `0`, `true`, `["0"]`, `{"digit": 48}`)
-  expect_not_a_flow(ringing_with_key(value), ["operator_key"])
+  expect_not_a_flow(operator_key_json(value), ["operator_key"])
 }
 
 test "one caller's operator key leaves the other callers' rings alone" with scenarios {
-  with_server(ringing_with_key(`"0"`), () => {
+  with_server(operator_key_json(), () => {
     replies = simulate(only: [], () => tasks.map_index(3, i => {
       caller = "caller-{i}"
       _ = send(caller, noon_call + "key 1\n" + "key {i}\n".repeat(4) + "key #\nkey 2\ndone 1\n")
@@ -317,10 +326,6 @@ test "one caller's operator key leaves the other callers' rings alone" with scen
   })
 }
 
-fn ringing_in(time_zone: Str) -> Text {
-  ringing_with_key(`"0"`).replace("Europe/London", time_zone)
-}
-
 test "a zone that's only a winter time fails the check, but is served with a warning"
     with scenarios {
   // Billing has a quarter of an hour left by each zone's own time.
@@ -330,7 +335,7 @@ test "a zone that's only a winter time fails the check, but is served with a war
     ("MST", "2027-07-07T18:15:00-06:00"),
   )
   problem = "time_zone: {name} has no summer time, so name a place or UTC"
-  with_server(ringing_in(name), () => {
+  with_server(operator_key_json(time_zone: name), () => {
     expect scenarios.Checkpoint {}.was_logged(problem)
     _ = send("a", "call {now}\n" + "key 1\n".repeat(5) + "key #\nkey 2\n")
     expect send("a", "done 1\n") == "ring 2 billing 2001 account=1111\n"
@@ -339,14 +344,17 @@ test "a zone that's only a winter time fails the check, but is served with a war
 }
 
 test "other zones pass the check, with or without summer time" with scenarios {
-  expect_no_problems(ringing_in(each("UTC", "CET", "America/Phoenix")))
+  expect_no_problems(operator_key_json(time_zone: each("UTC", "CET", "America/Phoenix")))
 }
 
 test "a flow that hangs up on everyone fails the check, but is served with a warning"
     with scenarios {
   problem = "start: no route from welcome leads to a person"
-  flow = ringing_with_key(`"0"`)
-    .replace(`"latest_offers", "next": "main"`, `"latest_offers", "next": "coverage"`)
+  flow = edited(
+    operator_key_json(),
+    `"latest_offers", "next": "main"`,
+    `"latest_offers", "next": "coverage"`,
+  )
   with_server(flow, () => {
     expect_listed([problem])
     expect scenarios.Checkpoint {}.was_logged(problem)
@@ -355,21 +363,21 @@ test "a flow that hangs up on everyone fails the check, but is served with a war
   })
 }
 
-fn ringing_from(start: Str) -> Text {
-  ringing_with_key(`"0"`).replace(`"start": "welcome"`, "\"start\": \"{start}\"")
-}
-
 test "a flow may start at a department" with scenarios {
-  expect_no_problems(ringing_from("billing"))
+  expect_no_problems(operator_key_json(start: "billing"))
 }
 
 test "a first step that's a menu with no route, or is missing, is listed once" with scenarios {
   (flow, problem) = each(
     (
-      ringing_from("agree").replace(`{ "1": "billing", "*": "main" }`, `{"1": "coverage"}`),
+      edited(
+        operator_key_json(start: "agree"),
+        `{ "1": "billing", "*": "main" }`,
+        `{"1": "coverage"}`,
+      ),
       "agree: no choice of keys leads to a person",
     ),
-    (ringing_from("sales"), "start: there is no step named sales"),
+    (operator_key_json(start: "sales"), "start: there is no step named sales"),
   )
   with_file(flow, () => expect_listed([problem]))
 }
