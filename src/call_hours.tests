@@ -1,6 +1,7 @@
 // Calls to departments that open and close, by the clock and calendar of the flow's time zone.
 import ./flow { Flow }
 import ./helpers { bye, expect_dialogue, flow_of, night_desk, office, script_of }
+import ./samples { call_with, operator_key_flow }
 import ./script { Script }
 
 test "a department's hours are in the flow's time zone, summer time included" {
@@ -62,6 +63,21 @@ test "a closed department passes the call on, and its holidays are local dates" 
     "call 2027-07-06T23:00:00-12:00 -> transfer night 900",
     "call 2027-07-07T23:00:00-12:00 -> transfer first 200",
   ])
+}
+
+test "a holiday closes only its own half of a night shift" {
+  shifts = [
+    `{"days": ["fri"], "from": "22:00", "to": "24:00"}`,
+    `{"days": ["sat"], "from": "00:00", "to": "06:00"}`,
+  ]
+  fields = `"line": "2999", "ring": {"overflow": "support"}, "holidays": ["2027-01-08"]`
+  lost_phone =
+    `"lost_phone": {"type": "department", ` + fields + `, "hours": [` + shifts.join(",") + `]}`
+  (time, reply) = each(
+    ("2027-01-08T23:00:00Z", "end goodbye"),
+    ("2027-01-09T01:00:00Z", "ring 2 lost_phone 2999"),
+  )
+  expect_dialogue(operator_key_flow([lost_phone]), call_with("21", time) + ["done 1 -> {reply}"])
 }
 
 test "a call with nowhere to go reaches the operator only while it's open" {

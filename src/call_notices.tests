@@ -2,7 +2,7 @@
 // operator key and to the number after it.
 import ./flow { Flow }
 import ./helpers { ahead, expect_dialogue, flow_of, night_desk, notice, typing }
-import ./samples { call_with, operator_key_flow }
+import ./samples { call_with, four_digit_account, operator_key_flow }
 
 // A welcome that can't be skipped, a notice of the given kind, and a menu.
 fn notice_before_menu(kind: Str) -> Flow {
@@ -161,6 +161,17 @@ test "a number that runs on from a cleared digit is heard out, and is one mistak
       + ["key # -> play 4 not_valid enter_account_then_hash"]
       + typing("482193")
       + ["key # -> play 5 bills_menu", "key 2 -> ring 6 billing 2001 account=482193"],
+  )
+}
+
+test "the try after a number that ran on is accepted, even with no pause between them" {
+  expect_dialogue(
+    operator_key_flow([four_digit_account, mandatory_offers("account")]),
+    clearing("48")
+      + typing("219")
+      + ["key 3 -> play 4 not_valid enter_account_then_hash"]
+      + typing("556")
+      + ["key 6 -> play 5 bills_menu", "key 2 -> ring 6 billing 2001 account=5566"],
   )
 }
 

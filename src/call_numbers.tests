@@ -4,7 +4,7 @@ import ./flow { Flow }
 import ./helpers {
   ahead, expect_dialogue, flow_of, night_desk, office, overflowing_to, two_digits, typing,
 }
-import ./samples { call_with, carrier_flow }
+import ./samples { call_with, carrier_flow, four_digit_account, operator_key_flow }
 
 // Asks for an account of 2 or 3 digits and a PIN of 2. Then 1 confirms them and 2 starts again.
 fn numbers() -> Flow {
@@ -42,6 +42,13 @@ test "a number that's too short, too long or has a star is a mistake, and none o
   expect_dialogue(numbers(), ["call -> play 1 account"] + wrong + right + rest)
 }
 
+test "a hash after a number that ended at its most digits is a key for the next step" {
+  expect_dialogue(
+    operator_key_flow([four_digit_account]),
+    call_with("14821#") + ["done 1 -> play 2 not_valid bills_menu"],
+  )
+}
+
 test "a number that the caller came back to correct isn't passed on" {
   expect_dialogue(
     numbers(),
@@ -72,6 +79,19 @@ test "an overflow to a number step asks for its number afresh" {
     "busy 2 -> play 3 p",
     "key * -> transfer night 900",
   ])
+}
+
+test "a hangup after a refused call keeps the last caller's number from the next" {
+  expect_dialogue(
+    operator_key_flow(),
+    call_with("14821#") + [
+      "done 1 -> play 2 bills_menu",
+      "call 10:00:00 -> error call_in_progress",
+      "hangup -> ok",
+      "call 10:00:00 -> play 3 welcome",
+      "key 0 -> ring 4 customer_care 2000",
+    ],
+  )
 }
 
 test "a pause ends a number, and each digit starts the pause again" {
@@ -142,6 +162,18 @@ test "only the rest of a pause is waited for after a notice" {
       "done 1 -> listen",
       "tick 10:00:07 -> ok",
       "tick 10:00:08 -> play 2 bills_menu",
+    ],
+  )
+}
+
+test "a key that's refused doesn't put off a number's pause" {
+  expect_dialogue(
+    operator_key_flow(),
+    call_with("*".repeat(251) + "14821") + [
+      "tick 10:00:05 -> ok",
+      "key 9 -> error too_many_keys",
+      "tick 10:00:08 -> ok",
+      "done 1 -> play 2 bills_menu",
     ],
   )
 }

@@ -221,6 +221,18 @@ test "a key for a closed operator waits out the ring, and the next menu takes it
   )
 }
 
+test "a key for a closed operator keeps waiting when it opens, and so does a second press" {
+  expect_dialogue(
+    operator_key_flow(),
+    ring_lost_phone("07:59:59") + [
+      "key 0 -> ok",
+      "tick 08:00:00 -> ok",
+      "key 0 -> ok",
+      "busy 2 -> ring 3 customer_care 2000",
+    ],
+  )
+}
+
 test "the latest tick says whether the operator key stops a ring" {
   reaches_operator = "key 0 -> ring 3 customer_care 2000"
   expect_dialogue(operator_key_flow(), ring_lost_phone("20:59:59") + [reaches_operator])

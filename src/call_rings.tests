@@ -3,7 +3,7 @@ import ./helpers {
   ahead, bye, expect_dialogue, flow_of, last_resort_flow, night_desk, office, overflowing_to,
   two_digits,
 }
-import ./samples { call_with, ring_billing, ringing_flow }
+import ./samples { call_with, operator_key_flow, ring_billing, ringing_flow }
 
 test "a department with a ring is only transferred to when it answers that ring" {
   expect_dialogue(
@@ -91,6 +91,13 @@ test "a closing during a hold is noticed when the hold ends" {
       "tick 17:30:00 -> ok",
       "done 3 -> play 4 that_team_is_closed",
     ],
+  )
+}
+
+test "a department that closes and opens again between two ticks has stayed open" {
+  expect_dialogue(
+    operator_key_flow(),
+    ring_billing("17:29:59") + ["tick 2027-01-08T09:00:00Z -> play 3 please_hold"],
   )
 }
 

@@ -222,6 +222,19 @@ test "the check lists every problem" with scenarios {
   })
 }
 
+test "the check lists missing destinations, then the zone, the first step and the menus"
+    with scenarios {
+  var flow = operator_key_json(time_zone: "GMT")
+  flow = edited(flow, `"latest_offers", "next": "main"`, `"latest_offers", "next": "coverage"`)
+  flow = edited(flow, `{ "1": "billing", "*": "main" }`, `{"1": "sales"}`)
+  with_file(flow, () => expect_listed([
+    "agree.keys.1: there is no step named sales",
+    "time_zone: GMT has no summer time, so name a place or UTC",
+    "start: no route from welcome leads to a person",
+    "agree: no choice of keys leads to a person",
+  ]))
+}
+
 test "a file that isn't a flow is refused" with scenarios {
   steps = each(
     `"main": {"type": "ending", "prompt": "two words"}`,

@@ -26,6 +26,13 @@ pub fn operator_key_flow(steps: [Str] = [], key: Str = "0", max_failures: Int = 
   Flow(written)
 }
 
+// The samples' account step, changed so that its number ends at the fourth digit.
+pub const four_digit_account = [
+  `"account": {"type": "number", "prompt": "enter_account_then_hash", "next": "bills"`,
+  `"min_digits": 4, "max_digits": 4, "wait_for_hash": false`,
+  `"retry": {"silence_seconds": 8, "give_up": "billing"}}`,
+].join(",")
+
 // The start of a call to either sample, with these keys pressed during its welcome.
 pub fn call_with(keys: Str, time: Str = "10:00:00") -> List<Text> {
   ["call {time} -> play 1 welcome"] + ahead(keys)
