@@ -63,7 +63,7 @@ fn menu(name: Str, keys: Str, retry: Str = "") -> Text {
     + `}}`
 }
 
-fn stuck_menus(steps: [Str], fields: Str = "") -> List<Problem> {
+fn route_problems(steps: [Str], fields: Str = "") -> List<Problem> {
   missing_routes(script_of(steps.join(","), fields))
 }
 
@@ -79,7 +79,7 @@ test "a route may pass through notices, numbers and other menus" {
     number,
     desk,
   ]
-  expect stuck_menus(steps).is_empty()
+  expect route_problems(steps).is_empty()
 }
 
 test "menus that only lead to each other, to an ending or to nothing have no route" {
@@ -90,12 +90,12 @@ test "menus that only lead to each other, to an ending or to nothing have no rou
     `"bye": {"type": "ending", "prompt": "p"}`,
     desk,
   ]
-  expect stuck_menus(steps) == [:no_route("a"), :no_route("b")]
+  expect route_problems(steps) == [:no_route("a"), :no_route("b")]
 }
 
 test "running out of tries isn't a route" {
   steps = [menu("first", `"1": "first"`, `"give_up": "desk"`), desk]
-  expect stuck_menus(steps, `"operator": "desk",`) == [:no_route("first")]
+  expect route_problems(steps, `"operator": "desk",`) == [:no_route("first")]
 }
 
 test "a department that never opens is only a route if it passes calls on to one that does" {
@@ -103,10 +103,11 @@ test "a department that never opens is only a route if it passes calls on to one
   shut = `"shut": {"type": "department", "line": "1", "hours": ` + hours
   first = menu("first", `"1": "shut"`)
   operator = `"operator": "desk",`
-  expect stuck_menus([first, shut + `}`, desk]) == [:no_route("first")]
-  expect stuck_menus([first, shut + `}`, desk], operator).is_empty()
-  expect stuck_menus([first, shut + `, "closed": "desk"}`, desk]).is_empty()
-  expect stuck_menus([first, shut + `, "closed": "first"}`, desk], operator) == [:no_route("first")]
+  expect route_problems([first, shut + `}`, desk]) == [:no_route("first")]
+  expect route_problems([first, shut + `}`, desk], operator).is_empty()
+  expect route_problems([first, shut + `, "closed": "desk"}`, desk]).is_empty()
+  expect route_problems([first, shut + `, "closed": "first"}`, desk], operator)
+    == [:no_route("first")]
 }
 
 fn overflowing(name: Str, overflow: Str, fields: Str = "") -> Text {
@@ -126,14 +127,14 @@ test "an overflow doesn't excuse a loop of closed departments" {
 
 test "a department that's rung is a person, but its overflow is no route" {
   first = menu("first", `"1": "a"`)
-  expect stuck_menus([first, overflowing("a", "first")]).is_empty()
-  expect stuck_menus([first, overflowing("a", "desk", `"hours": [],`), desk])
+  expect route_problems([first, overflowing("a", "first")]).is_empty()
+  expect route_problems([first, overflowing("a", "desk", `"hours": [],`), desk])
     == [:no_route("first")]
 }
 
 test "the operator key isn't a route" {
   steps = [menu("first", `"1": "first"`), desk]
-  expect stuck_menus(steps, `"operator": "desk", "operator_key": "0",`) == [:no_route("first")]
+  expect route_problems(steps, `"operator": "desk", "operator_key": "0",`) == [:no_route("first")]
 }
 
 fn offset_in(name: Str, month: Str) -> Offset {
