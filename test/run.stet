@@ -1,11 +1,11 @@
-// Runs the built program on real sockets, with many calls at once, with a very large flow, and with
-// more calls than fit.
+// Runs the built program on real sockets, with the most callers, the largest flows and the longest
+// calls. `main` lists the runs. One that needs a flow of its own has that flow named after it.
 import exec
 import io
 import net
 import settings
 
-const carrier_flow: Str = embed "../examples/carrier.json"
+const carrier_json: Str = embed "../examples/carrier.json"
 
 // For the server that's to be filled. Each connection takes a file.
 const max_files = 64
@@ -13,14 +13,14 @@ const max_files = 64
 fn main() {
   program = Env.get("PROGRAM") else panic("PROGRAM isn't set")
   port = settings.port("PORT") else panic("PORT isn't set")
-  with_server(program, port, carrier_flow, () => many_calls(port))
-  with_server(program, port, large_flow(), () => longest_call(port))
-  with_server(program, port, many_numbers_flow(), () => most_pauses(port))
-  with_server(program, port, overflowing_flow(), () => most_rings(port))
-  with_server(program, port, operator_key_flow(), () => most_numbers_for_operator(port))
-  with_server(program, port, distant_notice_flow(), () => longest_run_of_notices(port))
+  with_server(program, port, carrier_json, () => many_calls(port))
+  with_server(program, port, most_steps_flow(), () => most_steps(port))
+  with_server(program, port, most_pauses_flow(), () => most_pauses(port))
+  with_server(program, port, most_rings_flow(), () => most_rings(port))
+  with_server(program, port, most_numbers_flow(), () => most_numbers(port))
+  with_server(program, port, most_notices_flow(), () => most_notices(port))
   few_files = exec.ResourceLimit { resource: :files, soft: max_files, hard: max_files }
-  with_server(program, port, carrier_flow, limits: [few_files], () => too_many_calls(port))
+  with_server(program, port, carrier_json, limits: [few_files], () => too_many_calls(port))
 }
 
 fn with_server<E>(
@@ -80,7 +80,7 @@ fn too_many_calls(port: net.Port) {
 }
 
 // A full notice, 100,000 skippable ones, 256 menus in a row and a department.
-fn large_flow() -> Text {
+fn most_steps_flow() -> Text {
   var steps: List<Text> = [`"n0": {"type": "notice", "kind": "full", "prompt": "p", "next": "n1"}`]
   for i in 1..=100_000 {
     next = if i < 100_000 { "n{i + 1}" } else { "m0" }
@@ -97,8 +97,8 @@ fn large_flow() -> Text {
   `{"time_zone": "UTC", "start": "n0", "steps": {` + steps.join(",") + `}}`
 }
 
-// Presses as many keys ahead as a call may, which take it through the whole of the large flow.
-fn longest_call(port: net.Port) {
+// Presses as many keys ahead as a call may, which take it through the whole flow.
+fn most_steps(port: net.Port) {
   client = net.connect("127.0.0.1", port)
   converse(client, "call 2027-01-07T12:00:00Z\n", "play 1 p\n")
   converse(client, List.filled_by(256, i => "key {i % 10}\n").join(""), "ok\n".repeat(256))
@@ -106,7 +106,7 @@ fn longest_call(port: net.Port) {
 }
 
 // A full notice, 256 numbers in a row with the longest pause that's allowed, and a department.
-fn many_numbers_flow() -> Text {
+fn most_pauses_flow() -> Text {
   var steps: List<Text> = [`"w": {"type": "notice", "kind": "full", "prompt": "p", "next": "n000"}`]
   fields = `"prompt": "p", "min_digits": 1, "max_digits": 64, "retry": {"silence_seconds": 60}`
   for i in 0..256 {
@@ -132,7 +132,7 @@ fn most_pauses(port: net.Port) {
 }
 
 // A circle of 100,000 departments that overflow to each other, each with the most tries allowed.
-fn overflowing_flow() -> Text {
+fn most_rings_flow() -> Text {
   steps = List.filled_by(100_000, i => {
     ring = `{"seconds": 120, "tries": 10, "overflow": "d` + "{(i + 1) % 100_000}" + `"}`
     "\"d{i}\": \{\"type\": \"department\", \"line\": \"{i}\", \"ring\": {ring}}"
@@ -164,7 +164,7 @@ fn most_rings(port: net.Port) {
 }
 
 // 1,000 of the longest numbers in a row and then a menu, which the operator overflows to.
-fn operator_key_flow() -> Text {
+fn most_numbers_flow() -> Text {
   fields = `"prompt": "p", "min_digits": 64, "max_digits": 64, "wait_for_hash": false`
   var steps = List.filled_by(1000, i => {
     next = if i < 999 { "n{(i + 1).zero_pad(3)}" } else { "menu" }
@@ -178,7 +178,7 @@ fn operator_key_flow() -> Text {
 }
 
 // Presses nothing but the operator key: as every digit, and then as often as keys may wait.
-fn most_numbers_for_operator(port: net.Port) {
+fn most_numbers(port: net.Port) {
   client = net.connect("127.0.0.1", port)
   converse(client, "call 2027-01-07T12:00:00Z\n", "play 1 p\n")
   for i in 0..1000 {
@@ -196,7 +196,7 @@ fn most_numbers_for_operator(port: net.Port) {
 }
 
 // A full notice, 100,000 skippable ones and a mandatory one, then a number and the operator.
-fn distant_notice_flow() -> Text {
+fn most_notices_flow() -> Text {
   var steps = List.filled_by(100_000, i => {
     "\"n{i}\": \{\"type\": \"notice\", \"prompt\": \"p\", \"next\": \"n{i + 1}\"}"
   })
@@ -211,7 +211,7 @@ fn distant_notice_flow() -> Text {
 }
 
 // Presses the operator key as often as keys may wait, and runs the longest number on from those.
-fn longest_run_of_notices(port: net.Port) {
+fn most_notices(port: net.Port) {
   client = net.connect("127.0.0.1", port)
   converse(client, "call 2027-01-07T12:00:00Z\n", "play 1 p\n")
   converse(client, "key 0\n".repeat(256), "ok\n".repeat(256))
