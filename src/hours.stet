@@ -39,6 +39,8 @@ pub const always: List<Shift> = [
   },
 ]
 
+// A department without `hours` gets `always`, and README.md promises that it's open all week. No
+// other proof uses this one, which is here to prove that promise.
 pub proof fn always_is_open(now: LocalTime) { claim is_open(always, [], now) }
 
 pub fn is_open(shifts: [Shift], holidays: [Date], now: LocalTime) -> Bool {
