@@ -37,6 +37,14 @@ data Press {
   cleared_digit_time: Moment?,
 }
 
+// A number that the caller has begun and not yet finished.
+type PartialNumber {
+  digits: List<Digit>,
+  last_digit_time: Moment,
+  runs_on: Bool,  // Its first digit ran on from a cleared one, so the number will be a mistake.
+}
+  claim not @digits.is_empty()
+
 type TriesSpent = Int where 0 <= it <= script.max_ring_tries
 
 // A call is only `ready` while it's handling an event.
@@ -55,9 +63,7 @@ pub type Call {
   pub readonly play_id: Int,  // That of the latest `play` or `ring`, which share one series.
   ahead: List<Press> = [],  // The keys that haven't been used yet, oldest first.
   cleared_digit_time: Moment? = none,  // What the next `Press` will have.
-  digits: List<Digit> = [],  // The number that's being typed.
-  last_digit_time: Moment = Moment.epoch(),  // This only counts while there are digits.
-  is_clipped: Bool = false,  // So does this, which says that they run on from a cleared digit.
+  typing: PartialNumber? = none,
   // The finished numbers, by the step that asked for them.
   numbers: Map<Name, List<Digit>> = Map(),
   used: ProofOnly<List<Press>> = proof_only([]),  // Every key that a step has acted on, in order.
@@ -329,7 +335,7 @@ fn Call.tick(edit self, flow: Flow, now: Moment) -> Action {
   :listening(deadline) = @phase else return :carry_on
   if now < deadline { return :carry_on }
   match flow.step(@at) {
-    :number(number) if not @digits.is_empty() => @finish_number(flow, number)
+    :number(number) if @typing is not none => @finish_number(flow, number)
     :number(number) => @count_failure(flow, number.retry, flow.script.prompts.silence)
     :menu(menu) => @count_failure(flow, menu.retry, flow.script.prompts.silence)
     :notice(_) | :department(_) | :ending(_) => panic("a call never listens at such a step")
@@ -437,7 +443,7 @@ fn Call.reach_again(edit self, flow: Flow) -> Action {
 }
 
 fn Call.go_to(edit self, destination: Name?) {
-  proved require @digits.is_empty() and not @is_stranded
+  proved require @typing is none and not @is_stranded
   claim identical(@place(), (old self).place().sent_to(destination))
   claim every flow: Flow {
     if were_typed(old @numbers, @used, flow) { were_typed(@numbers, @used, flow) }
@@ -606,7 +612,7 @@ fn Call.advance(edit self, flow: Flow) -> Action? {
 }
 
 fn Call.give_notice(edit self, notice: Notice) -> Action? {
-  proved require @digits.is_empty() and not @is_stranded
+  proved require @typing is none and not @is_stranded
 
   if notice.kind is :skippable and not @ahead.is_empty() {
     @go_to(notice.next)
@@ -649,7 +655,7 @@ fn Call.choose(edit self, flow: Flow, menu: Menu, press: Press) {
 }
 
 fn Call.follow_choice(edit self, destination: Name) {
-  proved require @digits.is_empty() and not @is_stranded
+  proved require @typing is none and not @is_stranded
 
   @rings = Map()
   @go_to(destination)
@@ -657,22 +663,20 @@ fn Call.follow_choice(edit self, destination: Name) {
 
 // Whether a pause followed the last digit, before the next waiting key or else by now.
 fn Call.has_paused(self, number: Number) -> Bool {
+  typed = @typing else return false
   quiet_until = @ahead.first()?.time else @now
-  not @digits.is_empty() and quiet_until >= end_of_silence(number.retry, @last_digit_time)
+  quiet_until >= end_of_silence(number.retry, typed.last_digit_time)
 }
 
 fn Call.ask_for_digits(edit self, number: Number) -> Action {
-  if @digits.is_empty() {
-    @play(number.prompt)
-  } else {
-    @listen(number.retry, since: @last_digit_time)
-  }
+  typed = @typing else return @play(number.prompt)
+  @listen(number.retry, since: typed.last_digit_time)
 }
 
 fn Call.type_key(edit self, flow: Flow, number: Number, press: Press) {
   proved require not @is_stranded and flow.script.steps.get(@at) == :number(number)
   proved require @is_moving(flow) and press.time <= @now
-  proved require @digits.is_empty() or follows_promptly(@used[@used.size - 1], press, number)
+  proved require @typing is none or follows_promptly(@used[@used.size - 1], press, number)
   claim identical(@place(), (old self).place().after_typing(press, number, flow))
   claim @is_moving(flow) and @used == old @used + [press] and @ahead == old @ahead
 
@@ -680,25 +684,33 @@ fn Call.type_key(edit self, flow: Flow, number: Number, press: Press) {
   @used = proof_only(@used + [press])
   match press.key {
     :digit(digit) => {
-      if @digits.is_empty() { @is_clipped = press.runs_on(number) }
-      @digits.push(digit)
-      @last_digit_time = press.time
+      if edit @typing is some(typed) {
+        typed.digits.push(digit)
+        typed.last_digit_time = press.time
+      } else {
+        runs_on = press.runs_on(number)
+        @typing = PartialNumber { digits: [digit], last_digit_time: press.time, runs_on }
+      }
 
-      // A number that's too long is heard out, so that its tail isn't taken for the next try.
-      limit = if number.wait_for_hash { script.max_number_size + 1 } else { number.max_digits }
-      if @digits.size >= limit { @finish_number(flow, number) }
+      if @typing is some(typed) and typed.is_full(number) { @finish_number(flow, number) }
     }
     :hash => @finish_number(flow, number)
     :star => {
-      @digits.clear()
+      @typing = none
       @count_failure(flow, number.retry, flow.script.prompts.mistake)
     }
   }
 }
 
+// A number that's too long is heard out, so that its tail isn't taken for the next try.
+fn PartialNumber.is_full(self, number: Number) -> Bool {
+  limit = if number.wait_for_hash { script.max_number_size + 1 } else { number.max_digits }
+  @digits.size >= limit
+}
+
 // Whether no pause lay between a cleared digit and this key.
 fn Press.runs_on(self, number: Number) -> Bool {
-  claim result == follows_cleared_digit(self, number)
+  claim result == runs_on(self, number)
 
   cleared = @cleared_digit_time else return false
   @time - cleared < Duration.from_seconds(number.retry.silence_seconds)
@@ -707,17 +719,22 @@ fn Press.runs_on(self, number: Number) -> Bool {
 fn Call.finish_number(edit self, flow: Flow, number: Number) {
   proved require not @is_stranded and flow.script.steps.get(@at) == :number(number)
   proved require were_typed(@numbers, @used, flow)
-    and (@is_clipped or is_run_in(@digits, @used, number))
+  proved require if @typing is some(typed) {
+    typed.runs_on or is_run_in(typed.digits, @used, number)
+  }
+
   proved require @is_within_limit(flow) and @has_no_future_keys()
   claim identical(@place(), (old self).place().after_number(number, flow))
   claim @is_moving(flow) and @used == old @used and @ahead == old @ahead
 
-  digits = replace(edit @digits, [])
-  if number.min_digits <= digits.size <= number.max_digits and not @is_clipped {
-    @numbers[@at] = digits
+  if @typing.take() is some(typed)
+      and number.min_digits <= typed.digits.size <= number.max_digits
+      and not typed.runs_on {
+    spec digits = typed.digits
+    @numbers[@at] = typed.digits
 
     // Without this step, the proof needs a long search.
-    prove identical(SpecMap.of(@numbers), SpecMap.of(old @numbers).with_entry(@at, old @digits))
+    prove identical(SpecMap.of(@numbers), SpecMap.of(old @numbers).with_entry(@at, digits))
     @go_to(number.next)
   } else {
     @count_failure(flow, number.retry, flow.script.prompts.mistake)
@@ -725,7 +742,7 @@ fn Call.finish_number(edit self, flow: Flow, number: Number) {
 }
 
 fn Call.count_failure(edit self, flow: Flow, retry: Retry, apology: Name) {
-  proved require @digits.is_empty() and not @is_stranded and @is_within_limit(flow)
+  proved require @typing is none and not @is_stranded and @is_within_limit(flow)
   claim never panics
   claim identical(@place(), (old self).place().after_failure(apology, retry, flow))
 

@@ -10,7 +10,7 @@ spec data Place {
   keys: List<Press> = [],
   digits: List<Digit> = [],
   last_digit_time: Moment? = none,  // This is none if there are no digits.
-  is_clipped: Bool = false,         // Whether there are digits, and they run on from a cleared one.
+  runs_on: Bool = false,            // Whether there are digits, and they run on from a cleared one.
   numbers: SpecMap<Name, List<Digit>> = SpecMap<Name, List<Digit>>(),
   failures_here: Int = 0,
   failures: Int = 0,
@@ -54,9 +54,9 @@ spec fn Call.place(self) -> Place {
     at: if @is_stranded { none } else { @at },
     apology: if @phase is :ready(apology) { apology } else { none },
     keys: @ahead,
-    digits: @digits,
-    last_digit_time: if @digits.is_empty() { none } else { @last_digit_time },
-    is_clipped: not @digits.is_empty() and @is_clipped,
+    digits: @typing?.digits else [],
+    last_digit_time: @typing?.last_digit_time,
+    runs_on: @typing?.runs_on else false,
     numbers: SpecMap.of(@numbers),
     failures_here: @step_failures,
     failures: @call_failures,
@@ -226,7 +226,7 @@ spec fn Place.sent_to(self, destination: Name?) -> Place {
 }
 
 spec fn Place.without_digits(self) -> Place {
-  Place { ..self, digits: [], last_digit_time: none, is_clipped: false }
+  Place { ..self, digits: [], last_digit_time: none, runs_on: false }
 }
 
 spec fn Place.after_choice(self, key: Key, menu: Menu, flow: Flow) -> Place {
@@ -248,13 +248,13 @@ spec fn Place.after_typing(self, press: Press, number: Number, flow: Flow) -> Pl
     :star => @after_failure(flow.script.prompts.mistake, number.retry, flow)
     :hash => @after_number(number, flow)
     :digit(digit) => {
-      is_clipped = if @digits.is_empty() {
-        follows_cleared_digit(press, number)
-      } else {
-        @is_clipped
+      typed = Place {
+        ..self,
+        digits: @digits + [digit],
+        last_digit_time: press.time,
+        runs_on: if @digits.is_empty() { runs_on(press, number) } else { @runs_on },
       }
 
-      typed = Place { ..self, digits: @digits + [digit], last_digit_time: press.time, is_clipped }
       is_last = typed.digits.size > 64
         or (not number.wait_for_hash and typed.digits.size >= number.max_digits)
       if is_last { typed.after_number(number, flow) } else { typed }
@@ -263,9 +263,7 @@ spec fn Place.after_typing(self, press: Press, number: Number, flow: Flow) -> Pl
 }
 
 spec fn Place.after_number(self, number: Number, flow: Flow) -> Place {
-  if @at is some(name)
-      and not @is_clipped
-      and number.min_digits <= @digits.size <= number.max_digits {
+  if @at is some(name) and not @runs_on and number.min_digits <= @digits.size <= number.max_digits {
     Place { ..@without_digits(), numbers: @numbers.with_entry(name, @digits) }.sent_to(number.next)
   } else {
     @after_failure(flow.script.prompts.mistake, number.retry, flow)

@@ -53,13 +53,13 @@ pub spec fn Call.is_waiting(self, flow: Flow) -> Bool {
 
   // A call with nowhere to go only waits for the operator.
   may_wait_here = if @is_stranded {
-    flow.script.operator == @at and ring_of(@at, flow) is not none and @digits.is_empty()
+    flow.script.operator == @at and ring_of(@at, flow) is not none and @typing is none
   } else {
     @is_within_limit(flow)
   }
 
   // A number is only left unfinished until its pause has passed.
-  digits_may_wait = @digits.is_empty()
+  digits_may_wait = @typing is none
     or (@is_timing_silence(flow) and @phase is :listening(deadline) and @now < deadline)
   keys_may_wait
     and digits_may_wait
@@ -84,7 +84,7 @@ spec fn Call.is_moving(self, flow: Flow) -> Bool {
     and @has_only_typed_numbers(flow)
     and @has_no_future_keys()
     and @call_failures <= flow.script.max_failures
-    and if @is_stranded { @digits.is_empty() } else { is_at_step }
+    and if @is_stranded { @typing is none } else { is_at_step }
 }
 
 // Whether the call could move on from a ring, whatever the time is now.
@@ -125,11 +125,11 @@ spec fn Call.is_within_limit(self, flow: Flow) -> Bool {
 }
 
 spec fn Call.has_no_stray_digits(self, flow: Flow) -> Bool {
-  @digits.is_empty() or flow.script.steps.get(@at) is some(:number(_))
+  @typing is none or flow.script.steps.get(@at) is some(:number(_))
 }
 
 spec fn Call.has_no_future_keys(self) -> Bool {
-  (@digits.is_empty() or @last_digit_time <= @now) and every press in @ahead { press.time <= @now }
+  (@typing?.last_digit_time else @now) <= @now and every press in @ahead { press.time <= @now }
 }
 
 spec fn Call.is_hearing(self, kind: NoticeKind, flow: Flow) -> Bool {
@@ -213,7 +213,7 @@ spec fn Call.asks_for_what_it_awaits(self, action: Action, last_play_id: Int, fl
 // Whether the call is listening for its step's `silence_seconds`, counted from the last digit of an
 // unfinished number, or else from now.
 spec fn Call.is_timing_silence(self, flow: Flow) -> Bool {
-  since = if @digits.is_empty() { @now } else { @last_digit_time }
+  since = @typing?.last_digit_time else @now
   match flow.script.steps.get(@at) {
     some(:menu(Menu { retry, .. })) | some(:number(Number { retry, .. })) =>
       @phase == :listening(since + Duration.from_seconds(retry.silence_seconds))
@@ -254,7 +254,7 @@ spec fn Call.is_operator_key_outside_number(self, key: Key, flow: Flow) -> Bool 
 // Whether the call has no input left to judge, but for one operator key at a menu. Keys that a
 // mandatory notice will clear are never judged.
 spec fn Call.has_no_mistake_ahead(self, flow: Flow) -> Bool {
-  if @ahead.is_empty() or next_mandatory(@at, flow) is not none { return @digits.is_empty() }
+  if @ahead.is_empty() or next_mandatory(@at, flow) is not none { return @typing is none }
   @ahead.size == 1
     and flow.script.operator_key == @ahead[0].key
     and flow.script.steps.get(@at) is some(:menu(_))
@@ -291,15 +291,16 @@ proof fn course_leads_to_operator(call: Call, key: Key, flow: Flow) {
 
 spec fn Call.has_whole_number(self, flow: Flow) -> Bool {
   flow.script.steps.get(@at) is some(:number(number))
-    and number.min_digits <= @digits.size <= number.max_digits
-    and not @is_clipped
+    and @typing is some(typed)
+    and number.min_digits <= typed.digits.size <= number.max_digits
+    and not typed.runs_on
 }
 
 // How far the call is from its end, if no more keys come. No part is ever negative, so this can't
 // go on falling forever.
 spec fn Call.distance(self, flow: Flow) -> (Int, Int, Int, Int, Int) {
   failures_left = flow.script.max_failures - @call_failures
-  input_left = 2 * @ahead.size + min(@digits.size, 1)
+  input_left = 2 * @ahead.size + if @typing is none { 0 } else { 1 }
   ringing_left = 2 * tries_left(@rings, flow) + if @phase is :ringing(_) { 1 } else { 0 }
   stages_left = match @phase {
     :playing if ring_of(@at, flow) is not none => 3
@@ -344,10 +345,11 @@ spec fn passes_on_only_typed_numbers(action: Action, keys: [Press], flow: Flow) 
 spec fn Call.has_only_typed_numbers(self, flow: Flow) -> Bool {
   if not were_typed(@numbers, @used, flow) { return false }
   some(:number(number)) = flow.script.steps.get(@at) else return true
-  from = @used.size - @digits.size
-  is_run_at(@digits, @used, from, number)
-    and (@digits.is_empty() or @used[@used.size - 1].time == @last_digit_time)
-    and (@digits.is_empty() or @is_clipped == follows_cleared_digit(@used[from], number))
+  typed = @typing else return true
+  from = @used.size - typed.digits.size
+  is_run_at(typed.digits, @used, from, number)
+    and @used[@used.size - 1].time == typed.last_digit_time
+    and typed.runs_on == runs_on(@used[from], number)
 }
 
 // Whether each number is an unbroken run of these keys, of a length that its step asks for, and
@@ -363,12 +365,11 @@ spec fn were_typed(numbers: Map<Name, List<Digit>>, keys: [Press], flow: Flow) -
 
 spec fn is_run_in(digits: [Digit], keys: [Press], number: Number) -> Bool {
   any from in 0..=keys.size {
-    is_run_at(digits, keys, from, number)
-      and (digits.is_empty() or not follows_cleared_digit(keys[from], number))
+    is_run_at(digits, keys, from, number) and (digits.is_empty() or not runs_on(keys[from], number))
   }
 }
 
-spec fn follows_cleared_digit(press: Press, number: Number) -> Bool {
+spec fn runs_on(press: Press, number: Number) -> Bool {
   press.cleared_digit_time is some(cleared)
     and press.time.micros() - cleared.micros() < number.retry.silence_seconds * 1_000_000
 }
