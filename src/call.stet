@@ -30,11 +30,13 @@ pub type Action =
   | transfer(department: Name, line: Name, numbers: Map<Name, List<Digit>>)
   | end(prompt: Name)  // play it, and hang up
 
+// A mandatory notice may clear the front of a number, and the rest mustn't pass for the whole. A
+// key "runs on" if no pause lay between a cleared digit and it. How long a pause is depends on the
+// step that takes the key, which isn't known yet, so the key carries its gap until then.
 data Press {
   key: Key,
-  time: Moment,  // A key counts as pressed at the latest tick.
-  // The time of the key just before this one, if that was a digit that a mandatory notice cleared.
-  cleared_digit_time: Moment?,
+  time: Moment,                        // A key counts as pressed at the latest tick.
+  gap_after_cleared_digit: Duration?,  // This is none unless the key just before was one.
 }
 
 // A number that the caller has begun and not yet finished.
@@ -62,7 +64,7 @@ pub type Call {
   is_stranded: Bool = false,  // The call has nowhere to go but the operator, from now on.
   pub readonly play_id: Int,  // That of the latest `play` or `ring`, which share one series.
   ahead: List<Press> = [],  // The keys that haven't been used yet, oldest first.
-  cleared_digit_time: Moment? = none,  // What the next `Press` will have.
+  cleared_digit_time: Moment? = none,  // That of the latest key, if it's a digit that was cleared.
   typing: PartialNumber? = none,
   // The finished numbers, by the step that asked for them.
   numbers: Map<Name, List<Digit>> = Map(),
@@ -248,7 +250,7 @@ fn Call.press(edit self, flow: Flow, key: Key) -> Action {
   }
 
   if @ahead.size >= max_keys_ahead { fail Refusal.too_many_keys }
-  press = Press { key, time: @now, cleared_digit_time: @cleared_digit_time.take() }
+  press = @new_press(key)
   match flow.step(@at) {
     // This clears even the operator key.
     :notice(Notice { kind: :mandatory, .. }) => {
@@ -629,6 +631,18 @@ fn Call.clear_keys(edit self) {
   @ahead.clear()
 }
 
+fn Call.new_press(edit self, key: Key) -> Press {
+  gap_after_cleared_digit = @cleared_digit_time.take().map(cleared => @now - cleared)
+  Press { key, time: @now, gap_after_cleared_digit }
+}
+
+fn Press.runs_on(self, number: Number) -> Bool {
+  claim result == runs_on(self, number)
+
+  gap = @gap_after_cleared_digit else return false
+  gap < Duration.from_seconds(number.retry.silence_seconds)
+}
+
 fn Call.next_press(edit self) -> Press? {
   if @ahead.is_empty() { none } else { @ahead.remove(0) }
 }
@@ -706,14 +720,6 @@ fn Call.type_key(edit self, flow: Flow, number: Number, press: Press) {
 fn PartialNumber.is_full(self, number: Number) -> Bool {
   limit = if number.wait_for_hash { script.max_number_size + 1 } else { number.max_digits }
   @digits.size >= limit
-}
-
-// Whether no pause lay between a cleared digit and this key.
-fn Press.runs_on(self, number: Number) -> Bool {
-  claim result == runs_on(self, number)
-
-  cleared = @cleared_digit_time else return false
-  @time - cleared < Duration.from_seconds(number.retry.silence_seconds)
 }
 
 fn Call.finish_number(edit self, flow: Flow, number: Number) {

@@ -164,7 +164,8 @@ pub spec fn Call.refuses(self, event: Event) -> Bool {
 }
 
 spec fn Call.press_of(self, key: Key) -> Press {
-  Press { key, time: @now, cleared_digit_time: @cleared_digit_time }
+  gap: Duration? = if @cleared_digit_time is some(cleared) { @now - cleared } else { none }
+  Press { key, time: @now, gap_after_cleared_digit: gap }
 }
 
 // Whether these are exactly the keys that were used, followed by those that are waiting. A
@@ -370,8 +371,8 @@ spec fn is_run_in(digits: [Digit], keys: [Press], number: Number) -> Bool {
 }
 
 spec fn runs_on(press: Press, number: Number) -> Bool {
-  press.cleared_digit_time is some(cleared)
-    and press.time.micros() - cleared.micros() < number.retry.silence_seconds * 1_000_000
+  press.gap_after_cleared_digit is some(gap)
+    and gap.micros() < number.retry.silence_seconds * 1_000_000
 }
 
 // A run is broken by any other key, and by a wait of the step's `silence_seconds` or more.
