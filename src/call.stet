@@ -251,45 +251,39 @@ fn Call.press(edit self, flow: Flow, key: Key) -> Action {
 
   if @ahead.size >= max_keys_ahead { fail Refusal.too_many_keys }
   press = @new_press(key)
-  match flow.step(@at) {
-    // This clears even the operator key.
+  step = flow.step(@at)
+  if flow.script.operator_for(key) is some(operator) and @may_leave_for(flow, step, operator) {
+    @used = proof_only(@used + [press])
+    @follow_choice(operator)
+    return @run(flow)
+  }
+
+  @ahead.push(press)
+  match step {
     :notice(Notice { kind: :mandatory, .. }) => {
-      @ahead.push(press)
       @clear_keys()
       :carry_on
     }
-
-    // Behind other keys, the operator key may be part of a number, so it waits its turn.
-    :notice(_) | :department(_)
-        if @ahead.is_empty()
-          and flow.script.operator_for(key) is some(operator)
-          and @may_leave_for(flow, operator) => {
-      @used = proof_only(@used + [press])
-      @follow_choice(operator)
-      @run(flow)
-    }
-    :notice(Notice { kind: :full, .. }) | :department(_) => {
-      @ahead.push(press)
-      :carry_on
-    }
-    else => {
-      @ahead.push(press)
-      @reach_again(flow)
-    }
+    :notice(Notice { kind: :full, .. }) | :department(_) => :carry_on
+    :notice(Notice { kind: :skippable, .. }) | :menu(_) | :number(_) => @reach_again(flow)
+    :ending(_) => panic("a call never waits at such a step")
   }
 }
 
-// Whether the operator key may stop the notice, ring or hold that's under way.
-fn Call.may_leave_for(self, flow: Flow, operator: Name) -> Bool {
-  proved require flow.script.steps.has(@at)
-
-  if flow.step(@at) is :notice(_) { return not leads_to_mandatory(flow, @at) }
-  operator != @at
-    and flow.script.steps.get(operator) is some(:department(desk))
-    and desk.is_open(flow.local_time(@now))
+// Whether the operator key stops the call's step at once. If not, it joins the waiting keys.
+fn Call.may_leave_for(self, flow: Flow, step: Step, operator: Name) -> Bool {
+  // Behind other keys, it may be part of a number.
+  if not @ahead.is_empty() { return false }
+  match step {
+    :notice(_) => not leads_to_mandatory(flow, @at)
+    :department(_) => operator != @at
+      and flow.script.steps.get(operator) is some(:department(desk))
+      and desk.is_open(flow.local_time(@now))
+    :menu(_) | :number(_) | :ending(_) => false  // At a menu, `choose` decides.
+  }
 }
 
-// Whether a mandatory notice follows from this step through notices alone.
+// Whether this step is a mandatory notice, or leads to one through notices alone.
 fn leads_to_mandatory(flow: Flow, name: Name) -> Bool {
   claim terminates
   claim result == (next_mandatory(name, flow) is not none)
