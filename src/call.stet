@@ -62,7 +62,7 @@ pub type Call {
   at: Name,
   phase: Phase = :ready(none),
   is_stranded: Bool = false,  // The call has nowhere to go but the operator, from now on.
-  pub readonly play_id: Int,  // That of the latest `play` or `ring`, which share one series.
+  pub readonly last_id: Int,  // That of the latest `play` or `ring`, which share one series.
   ahead: List<Press> = [],  // The keys that haven't been used yet, oldest first.
   cleared_digit_time: Moment? = none,  // That of the latest key, if it's a digit that was cleared.
   typing: PartialNumber? = none,
@@ -74,15 +74,15 @@ pub type Call {
   rings: Map<Name, TriesSpent> = Map(),  // For each department, since the last menu choice.
 }
 
-// The call's play IDs carry on from `last_play_id`.
-pub fn start(flow: Flow, now: Moment, last_play_id: Int) -> (Call, Action) {
+// The IDs of the call's prompts and rings carry on from `last_id`.
+pub fn start(flow: Flow, now: Moment, last_id: Int) -> (Call, Action) {
   claim terminates
-  claim never panics except [Call.next_id]  // if a play ID passed 2^63
+  claim never panics except [Call.next_id]  // if an ID passed 2^63
   claim result.0.is_over() or result.0.is_waiting(flow)
   claim result.0.is_over() == (result.1 is :transfer(_, _, _) | :end(_))
   claim result.0.now == now and result.0.accounts_for([], none, flow)
   claim transfers_only_if_open(result.1, flow, now)
-  claim result.0.asks_for_what_it_awaits(result.1, last_play_id, flow)
+  claim result.0.asks_for_what_it_awaits(result.1, last_id, flow)
   claim result.0.has_come_to(first_stop(flow, now), result.1)
   claim result.0.is_bound_for(next_mandatory(flow.script.start, flow), flow)
   claim passes_on_only_typed_numbers(result.1, [], flow)
@@ -90,7 +90,7 @@ pub fn start(flow: Flow, now: Moment, last_play_id: Int) -> (Call, Action) {
   claim result.0.keeps_to_tries(result.1, flow)
   claim if result.0.phase is :ringing(deadline) { deadline <= now + 120s }
 
-  var call = Call { now, at: flow.script.start, play_id: last_play_id }
+  var call = Call { now, at: flow.script.start, last_id }
   action = call.run(flow)
   (call, action)
 }
@@ -100,7 +100,7 @@ pub fn Call.is_over(self) -> Bool { @phase is :over }
 pub fn Call.handle(edit self, flow: Flow, event: Event) -> Action {
   proved require @is_waiting(flow)
   claim terminates
-  claim never panics except [Call.next_id]  // if a play ID passed 2^63
+  claim never panics except [Call.next_id]  // if an ID passed 2^63
   claim fails == (old self).refuses(event)
   claim if fails { identical(self, old self) }
 
@@ -122,7 +122,7 @@ pub fn Call.handle(edit self, flow: Flow, event: Event) -> Action {
   }
 
   // Nothing but its own end interrupts a mandatory notice, and no key outlasts it.
-  claim if succeeds and (old self).is_hearing(:mandatory, flow) and event != :done(old @play_id) {
+  claim if succeeds and (old self).is_hearing(:mandatory, flow) and event != :done(old @last_id) {
     result is :carry_on
       and identical(self, Call { ..old self, now: @now, cleared_digit_time: @cleared_digit_time })
   }
@@ -168,7 +168,7 @@ pub fn Call.handle(edit self, flow: Flow, event: Event) -> Action {
         cleared_digit_time: @cleared_digit_time,
       })
     } else {
-      @asks_for_what_it_awaits(result, old @play_id, flow)
+      @asks_for_what_it_awaits(result, old @last_id, flow)
     }
   }
 
@@ -182,7 +182,7 @@ pub fn Call.handle(edit self, flow: Flow, event: Event) -> Action {
 
   // A department with a `ring` only gets the call by answering the ring that's now sounding.
   claim if succeeds and result is :transfer(name, _, _) and ring_of(name, flow) is not none {
-    old @phase is :ringing(_) and name == old @at and event == :answered(old @play_id)
+    old @phase is :ringing(_) and name == old @at and event == :answered(old @last_id)
   }
 
   // No department is rung more than its tries, and no count is forgotten unless a key is used.
@@ -309,7 +309,7 @@ fn Call.tick(edit self, flow: Flow, now: Moment) -> Action {
   }
 
   claim if succeeds and result is not :carry_on {
-    @asks_for_what_it_awaits(result, old @play_id, flow)
+    @asks_for_what_it_awaits(result, old @last_id, flow)
   }
 
   claim @now == max(now, old @now)
@@ -347,7 +347,7 @@ fn Call.finish_prompt(edit self, flow: Flow, play_id: Int) -> Action {
     @is_on_course((old self).stop_after(:done(play_id), flow), result)
   }
 
-  claim if result is not :carry_on { @asks_for_what_it_awaits(result, old @play_id, flow) }
+  claim if result is not :carry_on { @asks_for_what_it_awaits(result, old @last_id, flow) }
   claim if (old self).awaits(:done(play_id), flow) {
     @is_over() or @distance(flow) < (old self).distance(flow)
   } else {
@@ -355,7 +355,7 @@ fn Call.finish_prompt(edit self, flow: Flow, play_id: Int) -> Action {
   }
 
   // A prompt may end just as it's being replaced, and that says nothing about the new one.
-  if @phase is not :playing or play_id != @play_id { return :carry_on }
+  if @phase is not :playing or play_id != @last_id { return :carry_on }
   match flow.step(@at) {
     :notice(notice) => {
       @go_to(notice.next)
@@ -368,7 +368,7 @@ fn Call.finish_prompt(edit self, flow: Flow, play_id: Int) -> Action {
   }
 }
 
-fn Call.is_ringing(self, ring_id: Int) -> Bool { @phase is :ringing(_) and ring_id == @play_id }
+fn Call.is_ringing(self, ring_id: Int) -> Bool { @phase is :ringing(_) and ring_id == @last_id }
 
 // The department that the call is waiting for.
 fn Call.department(self, flow: Flow) -> read Department {
@@ -382,7 +382,7 @@ fn Call.department(self, flow: Flow) -> read Department {
 fn Call.put_through(edit self, flow: Flow) -> Action {
   proved require @is_waiting(flow) and @phase is :ringing(_)
   claim identical(self, Call { ..old self, phase: :over })
-  claim @is_on_course((old self).stop_after(:answered(@play_id), flow), result)
+  claim @is_on_course((old self).stop_after(:answered(@last_id), flow), result)
   claim result is :transfer(name, _, _) and name == @at
   claim transfers_only_if_open(result, flow, @now)
     and passes_on_only_typed_numbers(result, @used, flow)
@@ -470,7 +470,7 @@ fn Call.run(edit self, flow: Flow) -> Action {
   claim if (old self).is_about_to_fail(flow) { @call_failures > old @call_failures }
   claim @is_over() or @distance(flow) < (old self).distance(flow)
   claim @is_over() == (result is :transfer(_, _, _) | :end(_))
-  claim @asks_for_what_it_awaits(result, old @play_id, flow)
+  claim @asks_for_what_it_awaits(result, old @last_id, flow)
   claim @has_come_to((old self).place().next_stop(flow, @now), result)
   claim passes_on_only_typed_numbers(result, @used, flow)
   claim not needs_an_answer(result, flow) and @keeps_to_tries(result, flow)
@@ -529,9 +529,9 @@ fn Call.advance(edit self, flow: Flow) -> Action? {
   claim @is_over() or @distance(flow) < (old self).distance(flow)
   claim @is_over() == (result is some(:transfer(_, _, _)) | some(:end(_)))
   claim if result is some(action) {
-    @asks_for_what_it_awaits(action, old @play_id, flow)
+    @asks_for_what_it_awaits(action, old @last_id, flow)
   } else {
-    @play_id == old @play_id
+    @last_id == old @last_id
   }
 
   claim if result is some(action) {
@@ -818,8 +818,8 @@ fn Call.play(edit self, prompt: Name) -> Action {
 }
 
 fn Call.next_id(edit self) -> Int {
-  @play_id += 1
-  @play_id
+  @last_id += 1
+  @last_id
 }
 
 fn Call.listen(edit self, retry: Retry, since: Moment) -> Action {

@@ -107,7 +107,7 @@ spec fn Call.may_act(self, before: Call, action: Action, flow: Flow) -> Bool {
   @is_over() == (action is :transfer(_, _, _) | :end(_))
     and @now == before.now
     and @call_failures >= before.call_failures
-    and @asks_for_what_it_awaits(action, before.play_id, flow)
+    and @asks_for_what_it_awaits(action, before.last_id, flow)
     and transfers_only_if_open(action, flow, @now)
     and passes_on_only_typed_numbers(action, @used, flow)
     and not needs_an_answer(action, flow)
@@ -147,7 +147,7 @@ spec fn next_mandatory(name: Name, flow: Flow) -> Name? {
 // The mandatory notice that the caller still has to hear to its end after this event.
 spec fn Call.notice_owed_after(self, event: Event, flow: Flow) -> Name? {
   some(:notice(notice)) = flow.script.steps.get(@at) else return none
-  next_mandatory(if event == :done(@play_id) { notice.next } else { @at }, flow)
+  next_mandatory(if event == :done(@last_id) { notice.next } else { @at }, flow)
 }
 
 // Whether the call is at this mandatory notice, or has only other notices between it and there.
@@ -184,10 +184,10 @@ spec fn Call.accounts_for(self, keys: [Press], cleared_digit_time: Moment?, flow
 // the ring that's sounding.
 spec fn Call.awaits(self, event: Event, flow: Flow) -> Bool {
   match @phase {
-    :playing => event == :done(@play_id)
+    :playing => event == :done(@last_id)
     :listening(deadline) => event is :tick(now) and now >= deadline and now >= @now
     :ringing(deadline) => match event {
-      :answered(ring_id) | :busy(ring_id) => ring_id == @play_id
+      :answered(ring_id) | :busy(ring_id) => ring_id == @last_id
       :tick(now) => now >= @now and (now >= deadline or not is_open_at(@at, flow, now))
       :key(_) | :done(_) => false
     }
@@ -197,15 +197,15 @@ spec fn Call.awaits(self, event: Event, flow: Flow) -> Bool {
 
 // Whether the action has the phone system send the event that the call awaits. Each prompt and ring
 // gets a new ID, so the late end of an earlier one can't be taken for its own.
-spec fn Call.asks_for_what_it_awaits(self, action: Action, last_play_id: Int, flow: Flow) -> Bool {
+spec fn Call.asks_for_what_it_awaits(self, action: Action, last_id: Int, flow: Flow) -> Bool {
   match action {
-    :play(play_id, _) => @phase is :playing and play_id == @play_id and play_id == last_play_id + 1
-    :listen => @play_id == last_play_id and @is_timing_silence(flow)
+    :play(play_id, _) => @phase is :playing and play_id == @last_id and play_id == last_id + 1
+    :listen => @last_id == last_id and @is_timing_silence(flow)
     :ring(ring_id, name, _, _) => ring_of(name, flow) is some(ring)
       and @phase == :ringing(@now + Duration.from_seconds(ring.seconds))
       and name == @at
-      and ring_id == @play_id
-      and ring_id == last_play_id + 1
+      and ring_id == @last_id
+      and ring_id == last_id + 1
     :transfer(_, _, _) | :end(_) => @is_over()
     :carry_on => false
   }

@@ -38,7 +38,7 @@ fn parse_time(text: Str) -> Moment? {
 // A connection carries one call at a time.
 pub type Session {
   current: Call? = none,
-  last_play_id: Int = 0,  // The latest that was sent on this connection, in any of its calls.
+  last_id: Int = 0,  // The latest that was sent on this connection, in any of its calls.
 }
 
 pub fn Session.new() -> Session { Session {} }
@@ -46,7 +46,7 @@ pub fn Session.new() -> Session { Session {} }
 // Whether the current call, if there is one, is in this flow and is waiting for an event.
 pub spec fn Session.follows(self, flow: Flow) -> Bool {
   current = @current else return true
-  current.is_waiting(flow) and current.play_id == @last_play_id
+  current.is_waiting(flow) and current.last_id == @last_id
 }
 
 pub fn Session.answer(edit self, flow: Flow, request: Request) -> Text {
@@ -56,8 +56,8 @@ pub fn Session.answer(edit self, flow: Flow, request: Request) -> Text {
   // All that `call.start` and `Call.handle` claim is true of the reply, and of the call that's
   // kept. No ID is sent twice, so no prompt or ring is ended by a report of another, in any call.
   claim if request is :new_call(now) and old @current is none {
-    if call.start(flow, now, old @last_play_id) returns outcome {
-      @passes_on(outcome, result) and @repeats_no_play_id(outcome.1, old @last_play_id)
+    if call.start(flow, now, old @last_id) returns outcome {
+      @passes_on(outcome, result) and @repeats_no_id(outcome.1, old @last_id)
     }
   }
 
@@ -65,7 +65,7 @@ pub fn Session.answer(edit self, flow: Flow, request: Request) -> Text {
       and old @current is some(current)
       and not current.refuses(event) {
     if handled(current, flow, event) returns outcome {
-      @passes_on(outcome, result) and @repeats_no_play_id(outcome.1, old @last_play_id)
+      @passes_on(outcome, result) and @repeats_no_id(outcome.1, old @last_id)
     }
   }
 
@@ -74,13 +74,13 @@ pub fn Session.answer(edit self, flow: Flow, request: Request) -> Text {
   }
 
   claim if request is :hang_up and old @current is not none {
-    result == "ok" and @current is none and @last_play_id == old @last_play_id
+    result == "ok" and @current is none and @last_id == old @last_id
   }
 
   match request {
     :new_call(now) => {
       if @current is not none { return "error call_in_progress" }
-      (started, action) = call.start(flow, now, @last_play_id)
+      (started, action) = call.start(flow, now, @last_id)
       if not started.is_over() { @current = started }
       @reply(action)
     }
@@ -97,7 +97,7 @@ pub fn Session.answer(edit self, flow: Flow, request: Request) -> Text {
 fn Session.reply(edit self, action: Action) -> Text {
   claim result == spelling(action)
 
-  if action is :play(id, _) | :ring(id, _, _, _) { @last_play_id = id }
+  if action is :play(id, _) | :ring(id, _, _, _) { @last_id = id }
   match action {
     :carry_on => "ok"
     :play(play_id, prompts) => "play {play_id} {prompts.join(" ")}"

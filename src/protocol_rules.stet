@@ -48,10 +48,10 @@ spec fn Session.passes_on(self, outcome: (Call, Action), reply: Str) -> Bool {
 
 // Whether a `play` or a `ring` has a higher ID than all before it, and the session still knows the
 // highest.
-spec fn Session.repeats_no_play_id(self, action: Action, highest_before: Int) -> Bool {
+spec fn Session.repeats_no_id(self, action: Action, highest_before: Int) -> Bool {
   match action {
-    :play(id, _) | :ring(id, _, _, _) => id > highest_before and @last_play_id == id
-    else => @last_play_id == highest_before
+    :play(id, _) | :ring(id, _, _, _) => id > highest_before and @last_id == id
+    else => @last_id == highest_before
   }
 }
 
