@@ -1,5 +1,8 @@
 // One call's way through a flow. Nothing here waits or reads a clock, since the time comes from the
 // phone system.
+//
+// `start` and `Call.handle` claim what README.md promises of a call, and `Call.advance` adds two
+// promises about a single step. All other claims here only help to prove those.
 part call_course, call_rules
 
 import ./flow { Flow }
@@ -78,14 +81,13 @@ pub type Call {
 pub fn start(flow: Flow, now: Moment, last_id: Int) -> (Call, Action) {
   claim terminates
   claim never panics except [Call.next_id]  // if an ID passed 2^63
-  claim result.0.is_over() or result.0.is_waiting(flow)
-  claim result.0.is_over() == (result.1 is :transfer(_, _, _) | :end(_))
-  claim result.0.now == now and result.0.accounts_for([], none, flow)
-  claim transfers_only_if_open(result.1, flow, now)
-  claim result.0.asks_for_what_it_awaits(result.1, last_id, flow)
   claim result.0.has_come_to(first_stop(flow, now), result.1)
+  claim result.0.waits_unless_ended_by(result.1, flow)
+  claim result.0.asks_for_what_it_awaits(result.1, last_id, flow)
+  claim result.0.now == now and result.0.accounts_for([], none, flow)
   claim result.0.is_bound_for(next_mandatory(flow.script.start, flow), flow)
   claim passes_on_only_typed_numbers(result.1, [], flow)
+  claim transfers_only_if_open(result.1, flow, now)
   claim not needs_an_answer(result.1, flow)
   claim result.0.keeps_to_tries(result.1, flow)
   claim if result.0.phase is :ringing(deadline) { deadline <= now + 120s }
@@ -108,69 +110,17 @@ pub fn Call.handle(edit self, flow: Flow, event: Event) -> Action {
   claim if succeeds { @is_on_course((old self).stop_after(event, flow), result) }
 
   // The only ways out of a call are a transfer and a goodbye.
-  claim @is_over() or @is_waiting(flow)
-  claim @is_over() == (succeeds and result is :transfer(_, _, _) | :end(_))
-
-  // Keys are used once each and in order, and only a mandatory notice drops any. If the last that
-  // it drops is a digit, the very next key says so.
-  claim if succeeds {
-    if event is :key(key) {
-      @accounts_for(old @used + old @ahead + [(old self).press_of(key)], none, flow)
-    } else {
-      @accounts_for(old @used + old @ahead, old @cleared_digit_time, flow)
-    }
-  }
-
-  // Nothing but its own end interrupts a mandatory notice, and no key outlasts it.
-  claim if succeeds and (old self).is_hearing(:mandatory, flow) and event != :done(old @last_id) {
-    result is :carry_on
-      and identical(self, Call { ..old self, now: @now, cleared_digit_time: @cleared_digit_time })
-  }
-
-  claim if @is_hearing(:mandatory, flow) { @ahead.is_empty() }
-
-  // In a run of notices, nothing gets a caller past a mandatory one but hearing it to its end.
-  claim @is_bound_for((old self).notice_owed_after(event, flow), flow)
-
-  // Each failure is counted, and at the flow's limit `is_waiting` leaves a call only the operator.
-  claim @call_failures >= old @call_failures
-  claim if (old self).is_failure(event, flow) { @call_failures > old @call_failures }
-
-  // A call that gets no keys comes to an end. Whatever it's waiting for brings that closer, and no
-  // other event puts it off.
-  claim if event is not :key(_) {
-    if (old self).awaits(event, flow) {
-      succeeds and (@is_over() or @distance(flow) < (old self).distance(flow))
-    } else {
-      identical(self, Call { ..old self, now: @now })
-    }
-  }
-
-  // Whatever its flow says, no call listens for over a minute, rings for over two, or goes on to
-  // anything but the operator after 50 failures.
-  claim if succeeds and result is :listen {
-    @phase is :listening(deadline) and deadline <= @now + 60s
-  }
-
-  claim if succeeds and result is :ring(_, _, _, _) {
-    @phase is :ringing(deadline) and deadline <= @now + 120s
-  }
-
-  claim @is_over() or @call_failures < 50 or (@is_stranded and flow.script.operator == @at)
+  claim if succeeds { @waits_unless_ended_by(result, flow) }
 
   // The phone system has been told what the call is waiting for.
-  claim if succeeds {
-    if result is :carry_on {
-      identical(self, Call {
-        ..old self,
-        now: @now,
-        ahead: @ahead,
-        cleared_digit_time: @cleared_digit_time,
-      })
-    } else {
-      @asks_for_what_it_awaits(result, old @last_id, flow)
-    }
-  }
+  claim if succeeds { @reports_every_move(old self, result, flow) }
+
+  // Keys are used once each and in order, and only a mandatory notice drops any.
+  claim if succeeds { @keeps_keys_in_order(old self, event, flow) }
+
+  // Nothing but its own end interrupts a mandatory notice, and no key outlasts it. In a run of
+  // notices, nothing else gets a caller past it.
+  claim if succeeds { @respects_mandatory_notices(old self, event, result, flow) }
 
   // No number is made up, or put together from digits that had another key or a pause between them.
   // None runs straight on from a digit that a mandatory notice cleared.
@@ -178,37 +128,27 @@ pub fn Call.handle(edit self, flow: Flow, event: Event) -> Action {
 
   // Nobody is transferred to a department that's closed at the latest time that was reported.
   claim if succeeds { transfers_only_if_open(result, flow, @now) }
-  claim @now == if event is :tick(now) and now > old @now { now } else { old @now }
+  claim @now == (old self).time_after(event)
 
   // A department with a `ring` only gets the call by answering the ring that's now sounding.
-  claim if succeeds and result is :transfer(name, _, _) and ring_of(name, flow) is not none {
-    old @phase is :ringing(_) and name == old @at and event == :answered(old @last_id)
-  }
+  claim if succeeds { transfers_only_if_answered(old self, event, result, flow) }
 
   // No department is rung more than its tries, and no count is forgotten unless a key is used.
-  claim if succeeds { @keeps_to_tries(result, flow) }
-  claim if succeeds and @used.size == old @used.size { counts_ring(@rings, old @rings, result) }
+  claim if succeeds { @counts_tries(old self, result, flow) }
 
-  // Only a number step takes the operator key for a mistake. `advance` covers a key that waited.
-  claim if event is :key(key) and (old self).is_operator_key_outside_number(key, flow) {
-    @call_failures == old @call_failures
-  }
+  // The operator key is no mistake at a menu. Where it isn't an ordinary key, it gets an open
+  // operator at once, with every finished number. No key stops a ring or a hold for anything less.
+  claim if succeeds { @respects_operator_key(old self, event, result, flow) }
 
-  // It gets an open operator at once, whatever tries were spent, with every number that was
-  // finished.
-  claim if event is :key(key) and (old self).asks_for_open_operator(key, flow) {
-    succeeds and goes_to_operator(result, old @numbers, flow)
-  } by {
-    if event is :key(key) and (old self).asks_for_open_operator(key, flow) {
-      course_leads_to_operator(old self, key, flow)
-    }
-  }
+  // Each failure is counted, and at the flow's limit `is_waiting` leaves a call only the operator.
+  claim @counts_failure(old self, event, flow)
 
-  // No key costs a caller a ring or a hold, unless it gets them an operator who's open.
-  claim if succeeds and event is :key(_) and ring_of(old @at, flow) is not none {
-    result is :carry_on
-      or (has_open_operator(flow, @now) and goes_to_operator(result, old @numbers, flow))
-  }
+  // A call that gets no keys comes to an end.
+  claim @nears_its_end(old self, event, flow)
+
+  // Whatever its flow says, no call listens for over a minute, rings for over two, or goes on to
+  // anything but the operator after 50 failures.
+  claim if succeeds { @keeps_to_fixed_limits(result, flow) }
 
   match event {
     :key(key) => @press(flow, key)
@@ -219,34 +159,19 @@ pub fn Call.handle(edit self, flow: Flow, event: Event) -> Action {
   }
 }
 
-// Its claims are all that `handle` needs, whose proof would be too long if it had to look in here.
 fn Call.press(edit self, flow: Flow, key: Key) -> Action {
   proved require @is_waiting(flow)
   claim never panics except [Call.next_id]
   claim fails == (old self).refuses(:key(key))
   claim if fails { identical(self, old self) }
-  claim @is_over() or @is_waiting(flow)
+
+  // The course is one of the promises, but the rest are much quicker to prove once it's known.
   claim if succeeds {
     @is_on_course((old self).stop_after(:key(key), flow), result)
-      and @accounts_for(old @used + old @ahead + [(old self).press_of(key)], none, flow)
   }
 
-  claim if succeeds {
-    if result is :carry_on {
-      identical(self, Call { ..old self, ahead: @ahead, cleared_digit_time: @cleared_digit_time })
-    } else {
-      not (old self).is_hearing(:mandatory, flow) and @may_act(old self, result, flow)
-    }
-  }
-
-  claim @is_bound_for(next_mandatory(old @at, flow), flow)
-  claim if (old self).is_failure(:key(key), flow) { @call_failures > old @call_failures }
-  claim if (old self).is_operator_key_outside_number(key, flow) {
-    @call_failures == old @call_failures
-  }
-
-  claim if succeeds and ring_of(old @at, flow) is not none and result is not :carry_on {
-    (old self).asks_for_open_operator(key, flow)
+  claim if succeeds { @keeps_promises(old self, :key(key), result, flow) } by {
+    course_leads_to_operator(old self, key, self, result, flow)
   }
 
   if @ahead.size >= max_keys_ahead { fail Refusal.too_many_keys }
@@ -304,26 +229,9 @@ fn leads_to_mandatory(flow: Flow, name: Name) -> Bool {
 fn Call.tick(edit self, flow: Flow, now: Moment) -> Action {
   proved require @is_waiting(flow)
   claim never panics except [Call.next_id]
-  claim if succeeds {
-    @is_on_course((old self).stop_after(:tick(now), flow), result)
-  }
-
-  claim if succeeds and result is not :carry_on {
-    @asks_for_what_it_awaits(result, old @last_id, flow)
-  }
-
-  claim @now == max(now, old @now)
-  claim if succeeds and (old self).awaits(:tick(now), flow) {
-    @has_moved_on(Call { ..old self, now }, result, flow)
-  }
-
-  claim if succeeds and not (old self).awaits(:tick(now), flow) { result is :carry_on }
-  claim if (old self).is_failure(:tick(now), flow) { @call_failures > old @call_failures }
-  claim if (old self).awaits(:tick(now), flow) {
-    succeeds and (@is_over() or @distance(flow) < (old self).distance(flow))
-  } else {
-    identical(self, Call { ..old self, now: @now })
-  }
+  claim fails == (old self).refuses(:tick(now))
+  claim if fails { identical(self, old self) }
+  claim if succeeds { @keeps_promises(old self, :tick(now), result, flow) }
 
   if now < @now { fail Refusal.clock_went_back }
   @now = now
@@ -343,16 +251,7 @@ fn Call.tick(edit self, flow: Flow, now: Moment) -> Action {
 fn Call.finish_prompt(edit self, flow: Flow, play_id: Int) -> Action {
   proved require @is_waiting(flow)
   claim never panics except [Call.next_id]
-  claim if succeeds {
-    @is_on_course((old self).stop_after(:done(play_id), flow), result)
-  }
-
-  claim if result is not :carry_on { @asks_for_what_it_awaits(result, old @last_id, flow) }
-  claim if (old self).awaits(:done(play_id), flow) {
-    @is_over() or @distance(flow) < (old self).distance(flow)
-  } else {
-    identical(self, old self)
-  }
+  claim @keeps_promises(old self, :done(play_id), result, flow)
 
   // A prompt may end just as it's being replaced, and that says nothing about the new one.
   if @phase is not :playing or play_id != @last_id { return :carry_on }
@@ -397,7 +296,7 @@ fn Call.watch_ring(edit self, flow: Flow, deadline: Moment) -> Action {
   claim if @now < deadline and is_open_at(old @at, flow, @now) {
     result is :carry_on and identical(self, old self)
   } else {
-    @has_moved_on(old self, result, flow)
+    @keeps_action_rules(old self, result, flow)
   }
 
   claim @now == old @now
@@ -417,7 +316,7 @@ fn Call.watch_ring(edit self, flow: Flow, deadline: Moment) -> Action {
 fn Call.fail_try(edit self, flow: Flow) -> Action {
   proved require @has_rung(flow)
   claim never panics except [Call.next_id]
-  claim @has_moved_on(old self, result, flow)
+  claim @keeps_action_rules(old self, result, flow)
   claim if ring_of(old @at, flow) is some(ring) {
     @has_come_to((old self).place().after_failed_try(ring, flow, @now), result)
   }
@@ -457,54 +356,22 @@ fn Call.go_to(edit self, destination: Name?) {
   }
 }
 
-// Follows the flow until there's something for the phone system to do. Its claims, and those of
-// `advance`, are what `handle` needs for its own.
+// Follows the flow until there's something for the phone system to do.
 fn Call.run(edit self, flow: Flow) -> Action {
   proved require @is_moving(flow)
   claim terminates
   claim never panics except [Call.next_id]
-  claim @is_over() or @is_waiting(flow)
-  claim @accounts_for(old @used + old @ahead, old @cleared_digit_time, flow)
-  claim @now == old @now and transfers_only_if_open(result, flow, @now)
-  claim @call_failures >= old @call_failures
-  claim if (old self).is_about_to_fail(flow) { @call_failures > old @call_failures }
-  claim @is_over() or @distance(flow) < (old self).distance(flow)
-  claim @is_over() == (result is :transfer(_, _, _) | :end(_))
-  claim @asks_for_what_it_awaits(result, old @last_id, flow)
   claim @has_come_to((old self).place().next_stop(flow, @now), result)
-  claim passes_on_only_typed_numbers(result, @used, flow)
-  claim not needs_an_answer(result, flow) and @keeps_to_tries(result, flow)
-  claim if @used.size == old @used.size { counts_ring(@rings, old @rings, result) }
-  claim if (old self).has_no_mistake_ahead(flow) { @call_failures == old @call_failures }
-  claim if not old @is_stranded { @is_bound_for(next_mandatory(old @at, flow), flow) }
+  claim @keeps_action_rules(old self, result, flow)
+  claim @counts_mistakes_since(old self, flow) and @skips_no_mandatory_since(old self, flow)
 
   loop {
-    decreases (
-      @distance(flow).0,
-      @distance(flow).1,
-      @distance(flow).2,
-      @distance(flow).3,
-      @distance(flow).4,
-    )
-    invariant @used.size > old @used.size
-      or (@used.size == old @used.size and identical(@rings, old @rings))
+    spec left = @distance(flow)
+
+    decreases (left.0, left.1, left.2, left.3, left.4)
     invariant @distance(flow) <= (old self).distance(flow)
-    invariant if (old self).is_about_to_fail(flow) {
-      @call_failures > old @call_failures or identical(self, old self)
-    }
-
-    invariant if (old self).has_no_mistake_ahead(flow) {
-      @has_no_mistake_ahead(flow) and @call_failures == old @call_failures
-    }
-
-    invariant identical(@place().next_stop(flow, @now), (old self).place().next_stop(flow, @now))
-
-    // Skipping notices never takes a call past a mandatory one.
-    invariant if not old @is_stranded { @is_bound_for(next_mandatory(old @at, flow), flow) }
-
-    // Keys only ever move from the front of `ahead` to the end of `used`.
-    invariant @used + @ahead == old @used + old @ahead
-    invariant @cleared_digit_time == old @cleared_digit_time
+    invariant @is_on_its_way_from(old self, flow) and @skips_no_mandatory_since(old self, flow)
+    invariant identical(self, old self) or @counts_mistakes_since(old self, flow)
 
     if @advance(flow) is some(action) { return action }
   }
@@ -514,65 +381,22 @@ fn Call.run(edit self, flow: Flow) -> Action {
 fn Call.advance(edit self, flow: Flow) -> Action? {
   proved require @is_moving(flow)
   claim never panics except [Call.next_id]
-  claim if result is none { @is_moving(flow) } else { @is_over() or @is_waiting(flow) }
-  claim if result is none {
-    @used + @ahead == old @used + old @ahead and @cleared_digit_time == old @cleared_digit_time
-  } else {
-    @accounts_for(old @used + old @ahead, old @cleared_digit_time, flow)
-  }
 
-  claim @now == old @now
-  claim if result is some(action) { transfers_only_if_open(action, flow, @now) }
-  claim if result is some(action) { passes_on_only_typed_numbers(action, @used, flow) }
-  claim @call_failures >= old @call_failures
-  claim if (old self).is_about_to_fail(flow) { @call_failures > old @call_failures }
-  claim @is_over() or @distance(flow) < (old self).distance(flow)
-  claim @is_over() == (result is some(:transfer(_, _, _)) | some(:end(_)))
-  claim if result is some(action) {
-    @asks_for_what_it_awaits(action, old @last_id, flow)
-  } else {
-    @last_id == old @last_id
-  }
+  // A promise in README.md: a call that reaches a mandatory notice plays it, whatever keys wait.
+  claim @plays_mandatory_notice(old self, result, flow)
 
+  // A promise in README.md: however long the operator key has waited, it's no mistake at the menu
+  // that takes it. Unless that lists it, the call goes to the operator with all of its numbers.
+  claim @respects_waiting_operator_key(old self, flow)
+
+  // The rest only help to prove `run`.
+  claim @counts_mistakes_since(old self, flow) and @skips_no_mandatory_since(old self, flow)
   claim if result is some(action) {
     @has_come_to((old self).place().next_stop(flow, @now), action)
-  } else {
-    identical(@place().next_stop(flow, @now), (old self).place().next_stop(flow, @now))
-  }
-
-  claim if result is some(action) {
-    not needs_an_answer(action, flow)
-      and @keeps_to_tries(action, flow)
+      and @keeps_action_rules(old self, action, flow)
       and @used == old @used
-      and counts_ring(@rings, old @rings, action)
   } else {
-    @used.size > old @used.size or (@used.size == old @used.size and identical(@rings, old @rings))
-  }
-
-  claim if not old @is_stranded { @is_bound_for(next_mandatory(old @at, flow), flow) }
-
-  // A call that reaches a mandatory notice plays it, whatever keys are waiting.
-  claim if not old @is_stranded
-      and flow.script.steps.get(old @at) is some(:notice(notice))
-      and notice.kind is :mandatory {
-    result is some(:play(_, prompts))
-      and prompts.has(notice.prompt)
-      and @is_hearing(:mandatory, flow)
-  }
-
-  claim if (old self).has_no_mistake_ahead(flow) {
-    @call_failures == old @call_failures and (result is not none or @has_no_mistake_ahead(flow))
-  }
-
-  // However long the operator key has waited, it's no mistake at the menu that takes it. Unless
-  // that lists it, the call goes to the operator with all of its numbers.
-  claim if not old @is_stranded
-      and flow.script.steps.get(old @at) is some(:menu(menu))
-      and (old @ahead).first() is some(press)
-      and flow.script.operator_key == press.key {
-    @call_failures == old @call_failures
-      and not @is_stranded
-      and (menu.keys.has(press.key) or (flow.script.operator == @at and @numbers == old @numbers))
+    @is_on_its_way_from(old self, flow) and @distance(flow) < (old self).distance(flow)
   }
 
   if @is_stranded { return @last_resort(flow) }
@@ -760,7 +584,7 @@ fn Call.count_failure(edit self, flow: Flow, retry: Retry, apology: Name) {
 // This doesn't follow a closed operator's `closed` exit, which may lead back into the menus.
 fn Call.last_resort(edit self, flow: Flow) -> Action {
   proved require @is_stranded and @is_moving(flow)
-  claim @has_stopped_since(old self, result, flow)
+  claim @keeps_action_rules(old self, result, flow) and @used == old @used
   claim @has_come_to((old self).place().last_stop(flow, @now), result)
 
   if flow.script.operator is some(name) {
@@ -789,7 +613,7 @@ fn Call.connect(edit self, flow: Flow, department: Department) -> Action? {
   }
 
   claim if result is some(action) {
-    @has_stopped_since(old self, action, flow)
+    @keeps_action_rules(old self, action, flow) and @used == old @used
   } else {
     identical(self, old self)
   }

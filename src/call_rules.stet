@@ -95,29 +95,44 @@ spec fn Call.has_rung(self, flow: Flow) -> Bool {
     and Call { ..self, phase: :ready(none) }.is_moving(flow)
 }
 
-// All that `handle` needs to know of a call that has moved on to this action, but for its course.
-spec fn Call.has_moved_on(self, before: Call, action: Action, flow: Flow) -> Bool {
-  (@is_over() or (@is_waiting(flow) and @distance(flow) < before.distance(flow)))
-    and @accounts_for(before.used + before.ahead, before.cleared_digit_time, flow)
-    and @may_act(before, action, flow)
-}
-
-// The rules that every action but `:carry_on` keeps, whichever event led to it.
-spec fn Call.may_act(self, before: Call, action: Action, flow: Flow) -> Bool {
-  @is_over() == (action is :transfer(_, _, _) | :end(_))
-    and @now == before.now
-    and @call_failures >= before.call_failures
+// What holds of every action that a moving call arrives at, whichever event set it moving.
+spec fn Call.keeps_action_rules(self, before: Call, action: Action, flow: Flow) -> Bool {
+  @waits_unless_ended_by(action, flow)
     and @asks_for_what_it_awaits(action, before.last_id, flow)
-    and transfers_only_if_open(action, flow, @now)
+    and @accounts_for(before.used + before.ahead, before.cleared_digit_time, flow)
     and passes_on_only_typed_numbers(action, @used, flow)
+    and transfers_only_if_open(action, flow, @now)
+    and @now == before.now
     and not needs_an_answer(action, flow)
-    and @keeps_to_tries(action, flow)
-    and (@used.size != before.used.size or counts_ring(@rings, before.rings, action))
+    and @counts_tries(before, action, flow)
+    and @call_failures >= before.call_failures
+    and (@is_over() or @distance(flow) < before.distance(flow))
 }
 
-// The same, if it used no keys on the way.
-spec fn Call.has_stopped_since(self, before: Call, action: Action, flow: Flow) -> Bool {
-  @has_moved_on(before, action, flow) and @used == before.used
+// What holds of a moving call until it arrives at an action. Keys only go from the front of `ahead`
+// to the end of `used`, and the counts of tries only change if one does.
+spec fn Call.is_on_its_way_from(self, before: Call, flow: Flow) -> Bool {
+  @is_moving(flow)
+    and identical(@place().next_stop(flow, @now), before.place().next_stop(flow, @now))
+    and @now == before.now
+    and @last_id == before.last_id
+    and @used + @ahead == before.used + before.ahead
+    and @cleared_digit_time == before.cleared_digit_time
+    and (@used.size > before.used.size
+      or (@used.size == before.used.size and identical(@rings, before.rings)))
+    and (not before.has_no_mistake_ahead(flow) or @has_no_mistake_ahead(flow))
+}
+
+// Whether a mistake that was next in line has been counted, and none has if there was none to come.
+spec fn Call.counts_mistakes_since(self, before: Call, flow: Flow) -> Bool {
+  @call_failures >= before.call_failures
+    and (not before.is_about_to_fail(flow) or @call_failures > before.call_failures)
+    and (not before.has_no_mistake_ahead(flow) or @call_failures == before.call_failures)
+}
+
+// Whether a moving call is still bound for any mandatory notice that it was.
+spec fn Call.skips_no_mandatory_since(self, before: Call, flow: Flow) -> Bool {
+  before.is_stranded or @is_bound_for(next_mandatory(before.at, flow), flow)
 }
 
 spec fn Call.is_within_limit(self, flow: Flow) -> Bool {
@@ -274,14 +289,12 @@ spec fn goes_to_operator(action: Action, numbers: Map<Name, List<Digit>>, flow: 
     and identical(SpecMap.of(passed_on), SpecMap.of(numbers))
 }
 
-proof fn course_leads_to_operator(call: Call, key: Key, flow: Flow) {
-  require call.is_waiting(flow) and call.asks_for_open_operator(key, flow)
-  claim call.stop_after(:key(key), flow) is some(stop) and every after: Call {
-    every action: Action {
-      if after.has_come_to(stop, action) { goes_to_operator(action, call.numbers, flow) }
-    }
-  }
+// A call that follows its course takes a caller who asks for an open operator straight there.
+proof fn course_leads_to_operator(call: Call, key: Key, after: Call, action: Action, flow: Flow) {
+  require call.is_waiting(flow) and after.is_on_course(call.stop_after(:key(key), flow), action)
+  claim if call.asks_for_open_operator(key, flow) { goes_to_operator(action, call.numbers, flow) }
 
+  if not call.asks_for_open_operator(key, flow) { return }
   operator = flow.script.operator else return
   prove not call.numbers.has(operator)
   chosen = call.place().after_choosing(operator)
@@ -389,4 +402,141 @@ spec fn follows_promptly(first: Press, second: Press, number: Number) -> Bool {
 proof fn numbers_stay(numbers: Map<Name, List<Digit>>, keys: [Press], press: Press, flow: Flow) {
   require were_typed(numbers, keys, flow)
   claim were_typed(numbers, keys + [press], flow)
+}
+
+spec fn Call.waits_unless_ended_by(self, action: Action, flow: Flow) -> Bool {
+  if action is :transfer(_, _, _) | :end(_) { @is_over() } else { @is_waiting(flow) }
+}
+
+// After `:carry_on`, only the time and the keys may differ.
+spec fn Call.reports_every_move(self, before: Call, action: Action, flow: Flow) -> Bool {
+  if action is not :carry_on {
+    return @asks_for_what_it_awaits(action, before.last_id, flow)
+  }
+
+  identical(self, Call {
+    ..before,
+    now: @now,
+    ahead: @ahead,
+    cleared_digit_time: @cleared_digit_time,
+  })
+}
+
+spec fn Call.time_after(self, event: Event) -> Moment {
+  if event is :tick(now) and now > @now { now } else { @now }
+}
+
+spec fn Call.keeps_keys_in_order(self, before: Call, event: Event, flow: Flow) -> Bool {
+  if event is :key(key) {
+    @accounts_for(before.used + before.ahead + [before.press_of(key)], none, flow)
+  } else {
+    @accounts_for(before.used + before.ahead, before.cleared_digit_time, flow)
+  }
+}
+
+spec fn Call.respects_mandatory_notices(
+  self,
+  before: Call,
+  event: Event,
+  action: Action,
+  flow: Flow,
+) -> Bool {
+  must_play_on = before.is_hearing(:mandatory, flow) and event != :done(before.last_id)
+  plays_on = action is :carry_on
+    and identical(self, Call { ..before, now: @now, cleared_digit_time: @cleared_digit_time })
+  (plays_on or not must_play_on)
+    and (@ahead.is_empty() or not @is_hearing(:mandatory, flow))
+    and @is_bound_for(before.notice_owed_after(event, flow), flow)
+}
+
+// Whether a step that was taken at a mandatory notice plays it.
+spec fn Call.plays_mandatory_notice(self, before: Call, action: Action?, flow: Flow) -> Bool {
+  some(:notice(notice)) = flow.script.steps.get(before.at) else return true
+  if before.is_stranded or notice.kind is not :mandatory { return true }
+  action is some(:play(_, prompts)) and prompts.has(notice.prompt) and @is_hearing(:mandatory, flow)
+}
+
+spec fn transfers_only_if_answered(before: Call, event: Event, action: Action, flow: Flow) -> Bool {
+  :transfer(name, _, _) = action else return true
+  if ring_of(name, flow) is none { return true }
+  before.phase is :ringing(_) and name == before.at and event == :answered(before.last_id)
+}
+
+spec fn Call.counts_tries(self, before: Call, action: Action, flow: Flow) -> Bool {
+  @keeps_to_tries(action, flow)
+    and (@used.size != before.used.size or counts_ring(@rings, before.rings, action))
+}
+
+spec fn Call.respects_operator_key(
+  self,
+  before: Call,
+  event: Event,
+  action: Action,
+  flow: Flow,
+) -> Bool {
+  :key(key) = event else return true
+  is_mistake = @call_failures != before.call_failures
+  if is_mistake and before.is_operator_key_outside_number(key, flow) { return false }
+  stops_ring_or_hold = ring_of(before.at, flow) is not none and action is not :carry_on
+  if not stops_ring_or_hold and not before.asks_for_open_operator(key, flow) { return true }
+  has_open_operator(flow, @now) and goes_to_operator(action, before.numbers, flow)
+}
+
+// Whether a step that was taken at a menu, with the operator key first in line, made a choice of
+// it.
+spec fn Call.respects_waiting_operator_key(self, before: Call, flow: Flow) -> Bool {
+  some(:menu(menu)) = flow.script.steps.get(before.at) else return true
+  press = before.ahead.first() else return true
+  if before.is_stranded or flow.script.operator_key != press.key { return true }
+  @call_failures == before.call_failures
+    and not @is_stranded
+    and (menu.keys.has(press.key) or (flow.script.operator == @at and @numbers == before.numbers))
+}
+
+spec fn Call.counts_failure(self, before: Call, event: Event, flow: Flow) -> Bool {
+  if before.is_failure(event, flow) {
+    @call_failures > before.call_failures
+  } else {
+    @call_failures >= before.call_failures
+  }
+}
+
+// Whatever the call was waiting for brings its end closer, and only a key can put that off.
+spec fn Call.nears_its_end(self, before: Call, event: Event, flow: Flow) -> Bool {
+  if event is :key(_) { return true }
+  if before.awaits(event, flow) {
+    @is_over() or @distance(flow) < before.distance(flow)
+  } else {
+    identical(self, Call { ..before, now: @now })
+  }
+}
+
+// All that `handle` promises of an event that it accepts. The function for each kind of event
+// proves its own share, since one proof for all of them is too long to find.
+spec fn Call.keeps_promises(self, before: Call, event: Event, action: Action, flow: Flow) -> Bool {
+  @is_on_course(before.stop_after(event, flow), action)
+    and @waits_unless_ended_by(action, flow)
+    and @reports_every_move(before, action, flow)
+    and @keeps_keys_in_order(before, event, flow)
+    and @respects_mandatory_notices(before, event, action, flow)
+    and passes_on_only_typed_numbers(action, @used, flow)
+    and transfers_only_if_open(action, flow, @now)
+    and @now == before.time_after(event)
+    and transfers_only_if_answered(before, event, action, flow)
+    and @counts_tries(before, action, flow)
+    and @respects_operator_key(before, event, action, flow)
+    and @counts_failure(before, event, flow)
+    and @nears_its_end(before, event, flow)
+    and @keeps_to_fixed_limits(action, flow)
+}
+
+// The numbers are written out, so that a change to the flow's own limits can't loosen them.
+spec fn Call.keeps_to_fixed_limits(self, action: Action, flow: Flow) -> Bool {
+  is_brief = match action {
+    :listen => @phase is :listening(deadline) and deadline <= @now + 60s
+    :ring(_, _, _, _) => @phase is :ringing(deadline) and deadline <= @now + 120s
+    else => true
+  }
+
+  is_brief and (@is_over() or @call_failures < 50 or (@is_stranded and flow.script.operator == @at))
 }
