@@ -147,51 +147,11 @@ spec fn Call.has_no_future_keys(self) -> Bool {
   (@typing?.last_digit_time else @now) <= @now and every press in @ahead { press.time <= @now }
 }
 
-spec fn Call.is_hearing(self, kind: NoticeKind, flow: Flow) -> Bool {
-  @phase is :playing and flow.script.steps.get(@at) is some(:notice(notice)) and notice.kind == kind
-}
-
-// The first mandatory notice at this step or after it, through notices alone.
-spec fn next_mandatory(name: Name, flow: Flow) -> Name? {
-  decreases flow.ranks.of(name)
-
-  some(:notice(notice)) = flow.script.steps.get(name) else return none
-  if notice.kind is :mandatory { name } else { next_mandatory(notice.next, flow) }
-}
-
-// The mandatory notice that the caller still has to hear to its end after this event.
-spec fn Call.notice_owed_after(self, event: Event, flow: Flow) -> Name? {
-  some(:notice(notice)) = flow.script.steps.get(@at) else return none
-  next_mandatory(if event == :done(@last_id) { notice.next } else { @at }, flow)
-}
-
-// Whether the call is at this mandatory notice, or has only other notices between it and there.
-spec fn Call.is_bound_for(self, notice: Name?, flow: Flow) -> Bool {
-  notice is none or (not @is_over() and not @is_stranded and next_mandatory(@at, flow) == notice)
-}
-
 pub spec fn Call.refuses(self, event: Event) -> Bool {
   match event {
     :key(_) => @ahead.size >= 256
     :tick(now) => now < @now
     :done(_) | :answered(_) | :busy(_) => false
-  }
-}
-
-spec fn Call.press_of(self, key: Key) -> Press {
-  gap: Duration? = if @cleared_digit_time is some(cleared) { @now - cleared } else { none }
-  Press { key, time: @now, gap_after_cleared_digit: gap }
-}
-
-// Whether these are exactly the keys that were used, followed by those that are waiting. A
-// mandatory notice may have dropped some from the end, and only that changes `cleared_digit_time`.
-spec fn Call.accounts_for(self, keys: [Press], cleared_digit_time: Moment?, flow: Flow) -> Bool {
-  if @is_hearing(:mandatory, flow) and @used.size < keys.size {
-    last = keys[keys.size - 1]
-    @used.is_prefix_of(keys)
-      and @cleared_digit_time == if last.key is :digit(_) { last.time } else { none }
-  } else {
-    @used + @ahead == keys and @cleared_digit_time == cleared_digit_time
   }
 }
 
@@ -303,13 +263,6 @@ proof fn course_leads_to_operator(call: Call, key: Key, after: Call, action: Act
     and identical(stop, chosen.next_stop(flow, call.now))
 }
 
-spec fn Call.has_whole_number(self, flow: Flow) -> Bool {
-  flow.script.steps.get(@at) is some(:number(number))
-    and @typing is some(typed)
-    and number.min_digits <= typed.digits.size <= number.max_digits
-    and not typed.runs_on
-}
-
 // How far the call is from its end, if no more keys come. No part is ever negative, so this can't
 // go on falling forever.
 spec fn Call.distance(self, flow: Flow) -> (Int, Int, Int, Int, Int) {
@@ -347,63 +300,6 @@ proof fn one_try_fewer(
   claim tries_left(rings, flow) < tries_left(before, flow)
 }
 
-spec fn passes_on_only_typed_numbers(action: Action, keys: [Press], flow: Flow) -> Bool {
-  if action is :transfer(_, _, numbers) | :ring(_, _, _, numbers) {
-    were_typed(numbers, keys, flow)
-  } else {
-    true
-  }
-}
-
-// The number that's being typed is the last of the keys that were used.
-spec fn Call.has_only_typed_numbers(self, flow: Flow) -> Bool {
-  if not were_typed(@numbers, @used, flow) { return false }
-  some(:number(number)) = flow.script.steps.get(@at) else return true
-  typed = @typing else return true
-  from = @used.size - typed.digits.size
-  is_run_at(typed.digits, @used, from, number)
-    and @used[@used.size - 1].time == typed.last_digit_time
-    and typed.runs_on == runs_on(@used[from], number)
-}
-
-// Whether each number is an unbroken run of these keys, of a length that its step asks for, and
-// isn't the tail of one that was cleared.
-spec fn were_typed(numbers: Map<Name, List<Digit>>, keys: [Press], flow: Flow) -> Bool {
-  opaque
-  every name, digits in numbers {
-    flow.script.steps.get(name) is some(:number(number))
-      and number.min_digits <= digits.size <= number.max_digits
-      and is_run_in(digits, keys, number)
-  }
-}
-
-spec fn is_run_in(digits: [Digit], keys: [Press], number: Number) -> Bool {
-  any from in 0..=keys.size {
-    is_run_at(digits, keys, from, number) and (digits.is_empty() or not runs_on(keys[from], number))
-  }
-}
-
-spec fn runs_on(press: Press, number: Number) -> Bool {
-  press.gap_after_cleared_digit is some(gap)
-    and gap.micros() < number.retry.silence_seconds * 1_000_000
-}
-
-// A run is broken by any other key, and by a wait of the step's `silence_seconds` or more.
-spec fn is_run_at(digits: [Digit], keys: [Press], from: Int, number: Number) -> Bool {
-  0 <= from <= keys.size - digits.size
-    and (every i, digit in digits { keys[from + i].key == :digit(digit) })
-    and every i in from + 1..from + digits.size { follows_promptly(keys[i - 1], keys[i], number) }
-}
-
-spec fn follows_promptly(first: Press, second: Press, number: Number) -> Bool {
-  second.time.micros() - first.time.micros() < number.retry.silence_seconds * 1_000_000
-}
-
-proof fn numbers_stay(numbers: Map<Name, List<Digit>>, keys: [Press], press: Press, flow: Flow) {
-  require were_typed(numbers, keys, flow)
-  claim were_typed(numbers, keys + [press], flow)
-}
-
 spec fn Call.waits_unless_ended_by(self, action: Action, flow: Flow) -> Bool {
   if action is :transfer(_, _, _) | :end(_) { @is_over() } else { @is_waiting(flow) }
 }
@@ -424,36 +320,6 @@ spec fn Call.reports_every_move(self, before: Call, action: Action, flow: Flow) 
 
 spec fn Call.time_after(self, event: Event) -> Moment {
   if event is :tick(now) and now > @now { now } else { @now }
-}
-
-spec fn Call.keeps_keys_in_order(self, before: Call, event: Event, flow: Flow) -> Bool {
-  if event is :key(key) {
-    @accounts_for(before.used + before.ahead + [before.press_of(key)], none, flow)
-  } else {
-    @accounts_for(before.used + before.ahead, before.cleared_digit_time, flow)
-  }
-}
-
-spec fn Call.respects_mandatory_notices(
-  self,
-  before: Call,
-  event: Event,
-  action: Action,
-  flow: Flow,
-) -> Bool {
-  must_play_on = before.is_hearing(:mandatory, flow) and event != :done(before.last_id)
-  plays_on = action is :carry_on
-    and identical(self, Call { ..before, now: @now, cleared_digit_time: @cleared_digit_time })
-  (plays_on or not must_play_on)
-    and (@ahead.is_empty() or not @is_hearing(:mandatory, flow))
-    and @is_bound_for(before.notice_owed_after(event, flow), flow)
-}
-
-// Whether a step that was taken at a mandatory notice plays it.
-spec fn Call.plays_mandatory_notice(self, before: Call, action: Action?, flow: Flow) -> Bool {
-  some(:notice(notice)) = flow.script.steps.get(before.at) else return true
-  if before.is_stranded or notice.kind is not :mandatory { return true }
-  action is some(:play(_, prompts)) and prompts.has(notice.prompt) and @is_hearing(:mandatory, flow)
 }
 
 spec fn transfers_only_if_answered(before: Call, event: Event, action: Action, flow: Flow) -> Bool {
