@@ -1,51 +1,6 @@
 // The terms that a call's claims use.
 part of call
 
-spec fn transfers_only_if_open(action: Action, flow: Flow, now: Moment) -> Bool {
-  :transfer(name, line, _) = action else return true
-  flow.script.steps.get(name) is some(:department(department))
-    and department.line == line
-    and hours.is_open(department.hours, department.holidays, flow.local_time(now))
-}
-
-// Whether the action is a transfer to a department that has a `ring`.
-spec fn needs_an_answer(action: Action, flow: Flow) -> Bool {
-  action is :transfer(name, _, _) and ring_of(name, flow) is not none
-}
-
-spec fn ring_of(name: Name, flow: Flow) -> Ring? {
-  if flow.script.steps.get(name) is some(:department(department)) { department.ring } else { none }
-}
-
-spec fn is_open_at(name: Name, flow: Flow, now: Moment) -> Bool {
-  flow.script.steps.get(name) is some(:department(department))
-    and hours.is_open(department.hours, department.holidays, flow.local_time(now))
-}
-
-spec fn has_open_operator(flow: Flow, now: Moment) -> Bool {
-  flow.script.operator is some(name) and is_open_at(name, flow, now)
-}
-
-// Whether the action, if it's a ring, is within its department's tries.
-spec fn Call.keeps_to_tries(self, action: Action, flow: Flow) -> Bool {
-  :ring(_, name, _, _) = action else return true
-  ring_of(name, flow) is some(ring) and 1 <= tries_in(@rings, name) <= ring.tries
-}
-
-// Whether these counts are the earlier ones, with one more for any ring that the action asks for.
-spec fn counts_ring(
-  rings: Map<Name, TriesSpent>,
-  before: Map<Name, TriesSpent>,
-  action: Action,
-) -> Bool {
-  :ring(_, rung, _, _) = action else return identical(rings, before)
-  every name: Name {
-    tries_in(rings, name) == tries_in(before, name) + (if name == rung { 1 } else { 0 })
-  }
-}
-
-spec fn tries_in(rings: Map<Name, TriesSpent>, name: Name) -> Int { rings.get(name) else 0 }
-
 // Whether the call is as it has to be between two events.
 pub spec fn Call.is_waiting(self, flow: Flow) -> Bool {
   // Keys are only left waiting for a notice that can't be skipped, a ring or a hold.
@@ -223,10 +178,6 @@ spec fn Call.is_wrong_key(self, key: Key, flow: Flow) -> Bool {
   }
 }
 
-spec fn Call.is_operator_key_outside_number(self, key: Key, flow: Flow) -> Bool {
-  flow.script.operator_key == key and flow.script.steps.get(@at) is not some(:number(_))
-}
-
 // Whether the call has no input left to judge, but for one operator key at a menu. Keys that a
 // mandatory notice will clear are never judged.
 spec fn Call.has_no_mistake_ahead(self, flow: Flow) -> Bool {
@@ -234,33 +185,6 @@ spec fn Call.has_no_mistake_ahead(self, flow: Flow) -> Bool {
   @ahead.size == 1
     and flow.script.operator_key == @ahead[0].key
     and flow.script.steps.get(@at) is some(:menu(_))
-}
-
-// Whether this is the operator key, pressed where it's no ordinary key, while the operator is open.
-spec fn Call.asks_for_open_operator(self, key: Key, flow: Flow) -> Bool {
-  if not has_open_operator(flow, @now) { return false }
-  some(:menu(menu)) = flow.script.steps.get(@at) else return @is_interrupted_by(key, flow)
-  flow.script.operator_key == key and not menu.keys.has(key)
-}
-
-spec fn goes_to_operator(action: Action, numbers: Map<Name, List<Digit>>, flow: Flow) -> Bool {
-  action is :transfer(name, _, passed_on) | :ring(_, name, _, passed_on)
-    and flow.script.operator == name
-    and identical(SpecMap.of(passed_on), SpecMap.of(numbers))
-}
-
-// A call that follows its course takes a caller who asks for an open operator straight there.
-proof fn course_leads_to_operator(call: Call, key: Key, after: Call, action: Action, flow: Flow) {
-  require call.is_waiting(flow) and after.is_on_course(call.stop_after(:key(key), flow), action)
-  claim if call.asks_for_open_operator(key, flow) { goes_to_operator(action, call.numbers, flow) }
-
-  if not call.asks_for_open_operator(key, flow) { return }
-  operator = flow.script.operator else return
-  prove not call.numbers.has(operator)
-  chosen = call.place().after_choosing(operator)
-  prove identical(chosen.numbers, SpecMap.of(call.numbers))
-  prove call.stop_after(:key(key), flow) is some(stop)
-    and identical(stop, chosen.next_stop(flow, call.now))
 }
 
 // How far the call is from its end, if no more keys come. No part is ever negative, so this can't
@@ -278,26 +202,6 @@ spec fn Call.distance(self, flow: Flow) -> (Int, Int, Int, Int, Int) {
 
   if @is_stranded { return (0, 0, ringing_left, 0, stages_left) }
   (failures_left, input_left, ringing_left, flow.ranks.of(@at), stages_left)
-}
-
-// At least as many tries as all of the flow's departments have left.
-spec fn tries_left(rings: Map<Name, TriesSpent>, flow: Flow) -> Int {
-  opaque
-
-  claim result >= 0
-
-  flow.script.steps.keys().sum(name => script.max_ring_tries - tries_in(rings, name))
-}
-
-proof fn one_try_fewer(
-  rings: Map<Name, TriesSpent>,
-  before: Map<Name, TriesSpent>,
-  rung: Name,
-  flow: Flow,
-) {
-  require flow.script.steps.has(rung) and tries_in(rings, rung) > tries_in(before, rung)
-  require every name: Name { tries_in(rings, name) >= tries_in(before, name) }
-  claim tries_left(rings, flow) < tries_left(before, flow)
 }
 
 spec fn Call.waits_unless_ended_by(self, action: Action, flow: Flow) -> Bool {
@@ -320,43 +224,6 @@ spec fn Call.reports_every_move(self, before: Call, action: Action, flow: Flow) 
 
 spec fn Call.time_after(self, event: Event) -> Moment {
   if event is :tick(now) and now > @now { now } else { @now }
-}
-
-spec fn transfers_only_if_answered(before: Call, event: Event, action: Action, flow: Flow) -> Bool {
-  :transfer(name, _, _) = action else return true
-  if ring_of(name, flow) is none { return true }
-  before.phase is :ringing(_) and name == before.at and event == :answered(before.last_id)
-}
-
-spec fn Call.counts_tries(self, before: Call, action: Action, flow: Flow) -> Bool {
-  @keeps_to_tries(action, flow)
-    and (@used.size != before.used.size or counts_ring(@rings, before.rings, action))
-}
-
-spec fn Call.respects_operator_key(
-  self,
-  before: Call,
-  event: Event,
-  action: Action,
-  flow: Flow,
-) -> Bool {
-  :key(key) = event else return true
-  is_mistake = @call_failures != before.call_failures
-  if is_mistake and before.is_operator_key_outside_number(key, flow) { return false }
-  stops_ring_or_hold = ring_of(before.at, flow) is not none and action is not :carry_on
-  if not stops_ring_or_hold and not before.asks_for_open_operator(key, flow) { return true }
-  has_open_operator(flow, @now) and goes_to_operator(action, before.numbers, flow)
-}
-
-// Whether a step that was taken at a menu, with the operator key first in line, made a choice of
-// it.
-spec fn Call.respects_waiting_operator_key(self, before: Call, flow: Flow) -> Bool {
-  some(:menu(menu)) = flow.script.steps.get(before.at) else return true
-  press = before.ahead.first() else return true
-  if before.is_stranded or flow.script.operator_key != press.key { return true }
-  @call_failures == before.call_failures
-    and not @is_stranded
-    and (menu.keys.has(press.key) or (flow.script.operator == @at and @numbers == before.numbers))
 }
 
 spec fn Call.counts_failure(self, before: Call, event: Event, flow: Flow) -> Bool {
