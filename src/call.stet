@@ -4,7 +4,8 @@
 // `start` and `Call.handle` claim what README.md promises of a call, and `Call.advance` adds two
 // promises about a single step. All other claims here only help to prove those.
 part call_course, call_rules
-part call_rules/departments, call_rules/keys, call_rules/numbers, call_rules/operator_key
+part call_rules/departments, call_rules/ending, call_rules/keys, call_rules/numbers
+part call_rules/operator_key
 
 import ./flow { Flow }
 import ./hours

@@ -152,15 +152,6 @@ spec fn Call.is_timing_silence(self, flow: Flow) -> Bool {
   }
 }
 
-// Whether the event is a silence or a mistake by the caller.
-spec fn Call.is_failure(self, event: Event, flow: Flow) -> Bool {
-  match event {
-    :key(key) => @is_wrong_key(key, flow)
-    :tick(_) => @phase is :listening(_) and @awaits(event, flow) and not @has_whole_number(flow)
-    :done(_) | :answered(_) | :busy(_) => false
-  }
-}
-
 spec fn Call.is_about_to_fail(self, flow: Flow) -> Bool {
   if @is_stranded { return false }
   if flow.script.steps.get(@at) is some(:number(number)) and @place().has_pause_next(number, @now) {
@@ -170,14 +161,6 @@ spec fn Call.is_about_to_fail(self, flow: Flow) -> Bool {
   @ahead.first() is some(press) and @is_wrong_key(press.key, flow)
 }
 
-spec fn Call.is_wrong_key(self, key: Key, flow: Flow) -> Bool {
-  match flow.script.steps.get(@at) {
-    some(:menu(menu)) => not menu.keys.has(key) and flow.script.operator_key != key
-    some(:number(_)) => key is :star or (key is :hash and not @has_whole_number(flow))
-    else => false
-  }
-}
-
 // Whether the call has no input left to judge, but for one operator key at a menu. Keys that a
 // mandatory notice will clear are never judged.
 spec fn Call.has_no_mistake_ahead(self, flow: Flow) -> Bool {
@@ -185,23 +168,6 @@ spec fn Call.has_no_mistake_ahead(self, flow: Flow) -> Bool {
   @ahead.size == 1
     and flow.script.operator_key == @ahead[0].key
     and flow.script.steps.get(@at) is some(:menu(_))
-}
-
-// How far the call is from its end, if no more keys come. No part is ever negative, so this can't
-// go on falling forever.
-spec fn Call.distance(self, flow: Flow) -> (Int, Int, Int, Int, Int) {
-  failures_left = flow.script.max_failures - @call_failures
-  input_left = 2 * @ahead.size + if @typing is none { 0 } else { 1 }
-  ringing_left = 2 * tries_left(@rings, flow) + if @phase is :ringing(_) { 1 } else { 0 }
-  stages_left = match @phase {
-    :playing if ring_of(@at, flow) is not none => 3
-    :ready(_) => 2
-    :playing => 1
-    else => 0
-  }
-
-  if @is_stranded { return (0, 0, ringing_left, 0, stages_left) }
-  (failures_left, input_left, ringing_left, flow.ranks.of(@at), stages_left)
 }
 
 spec fn Call.waits_unless_ended_by(self, action: Action, flow: Flow) -> Bool {
@@ -226,24 +192,6 @@ spec fn Call.time_after(self, event: Event) -> Moment {
   if event is :tick(now) and now > @now { now } else { @now }
 }
 
-spec fn Call.counts_failure(self, before: Call, event: Event, flow: Flow) -> Bool {
-  if before.is_failure(event, flow) {
-    @call_failures > before.call_failures
-  } else {
-    @call_failures >= before.call_failures
-  }
-}
-
-// Whatever the call was waiting for brings its end closer, and only a key can put that off.
-spec fn Call.nears_its_end(self, before: Call, event: Event, flow: Flow) -> Bool {
-  if event is :key(_) { return true }
-  if before.awaits(event, flow) {
-    @is_over() or @distance(flow) < before.distance(flow)
-  } else {
-    identical(self, Call { ..before, now: @now })
-  }
-}
-
 // All that `handle` promises of an event that it accepts. The function for each kind of event
 // proves its own share, since one proof for all of them is too long to find.
 spec fn Call.keeps_promises(self, before: Call, event: Event, action: Action, flow: Flow) -> Bool {
@@ -261,15 +209,4 @@ spec fn Call.keeps_promises(self, before: Call, event: Event, action: Action, fl
     and @counts_failure(before, event, flow)
     and @nears_its_end(before, event, flow)
     and @keeps_to_fixed_limits(action, flow)
-}
-
-// The numbers are written out, so that a change to the flow's own limits can't loosen them.
-spec fn Call.keeps_to_fixed_limits(self, action: Action, flow: Flow) -> Bool {
-  is_brief = match action {
-    :listen => @phase is :listening(deadline) and deadline <= @now + 60s
-    :ring(_, _, _, _) => @phase is :ringing(deadline) and deadline <= @now + 120s
-    else => true
-  }
-
-  is_brief and (@is_over() or @call_failures < 50 or (@is_stranded and flow.script.operator == @at))
 }
