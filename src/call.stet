@@ -2,10 +2,11 @@
 // phone system.
 //
 // `start` and `Call.handle` claim what README.md promises of a call, and `Call.advance` adds two
-// promises about a single step. All other claims here only help to prove those.
-part call_course, call_rules
-part call_rules/departments, call_rules/ending, call_rules/keys, call_rules/numbers
-part call_rules/operator_key
+// promises about a single step. All other claims here only help to prove those. The terms that they
+// use are in call_rules/, by subject, with each promise above the terms that it needs.
+part call_course
+part call_rules/departments, call_rules/ending, call_rules/events, call_rules/helpers
+part call_rules/keys, call_rules/numbers, call_rules/operator_key, call_rules/states
 
 import ./flow { Flow }
 import ./hours
