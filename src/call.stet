@@ -42,7 +42,7 @@ pub type Action =
 data Press {
   key: Key,
   time: Moment,                        // A key counts as pressed at the latest tick.
-  gap_after_cleared_digit: Duration?,  // This is none unless the key just before was one.
+  gap_after_cleared_digit: Duration?,  // None unless the key before was a cleared digit.
 }
 
 // A number that the caller has begun and not yet finished.
