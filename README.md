@@ -1,30 +1,41 @@
 # Phone Menu Engine
-A TCP server that runs a carrier's keypad menus from a call flow. A phone system sends it key presses, the ends of prompts and clock ticks, and it replies with what to play, whom to ring or where to transfer.
+This server runs a phone carrier's keypad menus, such as "press 1 for your bill". It lets customers who know the menu press keys ahead, collects numbers such as an account's, and never transfers a caller to a department that's closed.
+
+It has two kinds of user:
+- **A flow's author** describes the menus in a JSON file, which is called a flow, and uses `check` to find its mistakes.
+- **The phone system** connects over TCP and reports key presses, the ends of prompts and the time. The server replies with what to play, whom to ring or where to transfer. It handles no sound itself.
+
+## Running a call
+Build the program, check a sample flow and serve it:
 
     stet build -o tmp/phone-menu
     tmp/phone-menu check examples/carrier.json
     tmp/phone-menu serve examples/carrier.json --listen 127.0.0.1:9000
 
-There's no sign-in or encryption, so listen only where the phone system alone can connect. In this call, a customer who knows the menu types 1, the account number 4821, # and 2 during the welcome:
+**There's no sign-in or encryption, so listen only where the phone system alone can connect.**
 
-    > call 2027-01-07T10:00:00Z
-    < play 1 welcome
-    > key 1
-    < ok
-    > key 4
-    < ok
-    > key 8
-    < ok
-    > key 2
-    < ok
-    > key 1
-    < ok
-    > key #
-    < ok
-    > key 2
-    < ok
-    > done 1
-    < transfer billing 2001 account=4821
+To play the phone system's part, open a TCP connection and send it lines of text. In this call, a customer types 1, the account number 4821, # and 2 during the welcome. Run it in bash, in a second terminal:
+
+    exec 3<>/dev/tcp/127.0.0.1/9000
+    echo 'call 2027-01-07T10:00:00Z' >&3
+    printf 'key %s\n' 1 4 8 2 1 '#' 2 >&3
+    echo 'done 1' >&3
+    head -n 9 <&3
+    exec 3>&-
+
+Each line gets one reply. The server asks for the welcome, keeps the seven keys, and uses them when `done 1` says that the welcome has ended:
+
+    play 1 welcome
+    ok
+    ok
+    ok
+    ok
+    ok
+    ok
+    ok
+    transfer billing 2001 account=4821
+
+Press Ctrl-C in the first terminal to stop the server.
 
 ## The protocol
 A connection carries one call at a time. Each request is a line, and gets one line in reply.
@@ -49,6 +60,13 @@ A connection carries one call at a time. Each request is a line, and gets one li
 | `end PROMPT` | Plays the prompt and hangs up. The call is over. |
 | `error REASON` | Nothing has changed. REASON is `no_call`, `call_in_progress`, `clock_went_back`, or `too_many_keys` if 256 are already waiting. |
 
+The numbers in a `ring` or a `transfer` are sorted by the names of their steps, whatever order they were typed in.
+
+The phone system has to take care in three cases:
+- **After `error call_in_progress`, send `hangup` and then `call` again.** Otherwise the new caller carries on with the last one's call, and with their number.
+- **End a call that has been sent a tick from the future.** True ticks then get `error clock_went_back`, so nothing times out.
+- **Send `done` for every prompt that finishes.** The server sets no time limit on a prompt, or on a whole call.
+
 The server closes the connection after `error bad_request` (a line that isn't a request, or is over 256 bytes), after `error server_full`, and after 60 seconds in which nothing arrives.
 
 ## The flow
@@ -63,21 +81,26 @@ A flow is a JSON file, such as [examples/carrier.json](examples/carrier.json), o
 | `max_failures` | A call has nowhere else to go after this many silences and mistakes in all. It's from 1 to 50, and the default is 10. |
 | `prompts` | Names for the `silence`, `mistake` and `goodbye` prompts. The defaults are `no_input`, `not_valid` and `goodbye`. |
 
+### Steps
 Each step has a `type`:
 
 - **`notice`** plays `prompt` and goes to `next`. Its `kind` says what keys do. They cut a `skippable` notice short (the default) and are then used. They wait for a `full` one to end. A `mandatory` one plays in full, and clears every key pressed before its end.
 - **`menu`** plays `prompt`, and `keys` gives the step for each key. Any other key is a mistake, except the `operator_key`.
-- **`number`** plays `prompt`, collects from `min_digits` to `max_digits` digits (64 at most) and goes to `next`. A number ends at `#` or a pause of `silence_seconds`, and with `"wait_for_hash": false` at `max_digits` too. A wrong length or a `*` is a mistake.
-- **`department`** transfers to `line` if it's open, at once unless it has a `ring`. If it's closed, the call goes to `closed`, or has nowhere to go if that's left out. Without `hours` it's open all week. A shift runs from `from` until just before `to`, within one day, so split a night shift at `24:00`. It's closed all day on its `holidays`.
+- **`number`** plays `prompt`, collects from `min_digits` to `max_digits` digits (64 at most) and goes to `next`. A number ends at `#` or a pause of `silence_seconds`, and with `"wait_for_hash": false` at `max_digits` too. A wrong length or a `*` is a mistake. A call that comes back to this step withdraws the number that it gave here before.
+- **`department`** transfers to `line` if it's open, at once unless it has a `ring`. If it's closed, the call goes to `closed`, or has nowhere to go if that's left out.
 - **`ending`** plays `prompt` and hangs up.
-
-A pause is `silence_seconds` or more after one of a number's digits with no other key, even if a full notice, a ring or a hold was under way at the time. So a caller who types half of a number ahead and stops to listen has it cut there. A key after the pause, even `#`, goes to the next step, or begins the next try if the length was wrong. If the waiting keys run out in the middle of a number, only the rest of its pause is waited for, and if none is left, the number ends with the notice. Among waiting keys, time before a number's first digit or a menu's key never counts as a silence.
-
-A mandatory notice may clear the front of a number, so the rest isn't taken for the whole. A number is a mistake if the key pressed just before its first digit was a digit that a mandatory notice cleared, and less than the number step's `silence_seconds` lay between the two. It's heard out to its usual end, and is then one mistake, like a wrong length. **So a stray digit during the notice may cost the caller a try.**
 
 A key cuts the prompt of a menu or a number short. Both may have a `retry`, with `silence_seconds` (from 1 to 60, and 5 by default), `tries` (at least 1, and 3 by default) and `give_up`, the step to go to when the tries run out. Without `give_up`, the call then has nowhere to go.
 
-`check` lists missing destinations, menus with no choice of keys that leads to a person, a first step of any other kind with no such route, loops of notices and closed departments, a time zone that's unknown or is `GMT`, `EST` or `MST`, an operator that isn't a department and an `operator_key` with no operator. An `overflow` is a destination, but it's no route to a person, and a loop that passes through one is no problem. The `operator_key` is no route either. `check` doesn't look for steps that can't be reached. It exits with 0 if it lists no problem, 1 if it lists any, and 2 if the file isn't a flow, as when a number is out of its range. `serve` only warns of a menu or a first step with no route and of those three zones, and won't start with any of the others.
+### Opening hours
+A department without `hours` is open all week. Otherwise it's open during the shifts that `hours` lists. A shift runs on each of its `days`, from `from` until just before `to`. It stays within one day, so split a night shift at `24:00`. Whether a department is open goes by the latest time that the phone system reported.
+
+A department is closed all day on its `holidays`. **A holiday closes only its own half of a night shift.** If a Friday is a holiday, the half after midnight is still open on Saturday.
+
+### Numbers
+A pause is `silence_seconds` or more after one of a number's digits with no other key, even if a full notice, a ring or a hold was under way at the time. So a caller who types half of a number ahead and stops to listen has it cut there. A key after the pause, even `#`, goes to the next step, or begins the next try if the length was wrong. If the waiting keys run out in the middle of a number, only the rest of its pause is waited for, and if none is left, the number ends with the notice. Among waiting keys, time before a number's first digit or a menu's key never counts as a silence.
+
+A mandatory notice may clear the front of a number, so the rest isn't taken for the whole. A number is a mistake if the key pressed just before its first digit was a digit that a mandatory notice cleared, and less than the number step's `silence_seconds` lay between the two. It's heard out to its usual end, and is then one mistake, like a wrong length. **So a stray digit during the notice may cost the caller a try.**
 
 ## Ringing a department first
 A department with a `ring` keeps the caller until someone picks up. Each of its fields is optional:
@@ -89,7 +112,7 @@ A department with a `ring` keeps the caller until someone picks up. Each of its 
 | `hold` | The prompt between tries. The default is `please_hold`. |
 | `overflow` | The step to go to when the last try fails. Without it, the call then has nowhere to go. |
 
-With the second sample, the call above would end like this if billing were busy and then didn't pick up:
+With the second sample, the call above would end like this if billing were busy and then didn't pick up. Here `>` marks a request, and `<` marks its reply:
 
     > done 1
     < ring 2 billing 2001 account=4821
@@ -103,7 +126,7 @@ With the second sample, the call above would end like this if billing were busy 
     < transfer customer_care 2000 account=4821
 
 - **A try** is spent by each `ring`. It fails at a `busy`, or at a tick that's `seconds` or more after the latest time reported when it began. If tries are left, `hold` plays as a full notice, and the call then reaches the department again. If none are, it goes straight to `overflow`. A failed try doesn't count towards `max_failures`.
-- **Each department counts its own tries** within a call. They all come back whenever a menu takes a key that it lists, even one pressed ahead, or the operator key leads to the operator, and at no other time. A call that reaches an open department with no tries left has nowhere to go, so two teams can overflow to each other.
+- **Each department counts its own tries** within a call. They all come back whenever a menu takes a key that it lists, even one pressed ahead, or the operator key leads to the operator, and at no other time. A call that reaches an open department with no tries left has nowhere to go, so two teams can overflow to each other. Nothing limits a call's whole time on hold, since each department that it overflows to may take all of its tries.
 - **A closing** stops the ring at the first tick at which the department is closed, even if the try's time is up too, and the call goes on as from any closed department. A closing during `hold` is only noticed when that ends.
 - **Keys** wait during a ring just as during a full notice. **Numbers** stay with the call through every overflow, though a call that comes back to a number step is asked for that number afresh.
 - **A call with nowhere to go,** even after `max_failures`, rings an open operator that has a `ring` and tries left, with `hold` between tries. If that operator has no tries left, runs out of them or closes, the caller is told goodbye. Its `overflow` and `closed` aren't followed for such a call.
@@ -130,33 +153,45 @@ Behind other waiting keys it waits its turn, since it may be part of a number. I
 
 **A number that's typed ahead can't begin with the operator key if no other key is waiting.** If the key is 0 and a skippable or full notice comes just before a number step, a caller who types 0482 during that notice is sent to the operator. If your numbers can begin with 0, consider `*`.
 
-## What's proved, and what's tested
-**Proved of calls,** for every flow that loads and every sequence of events. All times are the phone system's: a call knows only the latest time that was reported, so "open" means open at that time.
-- A call takes the course that's described above, from its start to its end. A key that a menu lists leads to the step that it names, the operator key leads to the operator just where it should, each step gets its own tries, and a call that reaches an open department is transferred to it, or is rung, held and overflowed as its `ring` says. src/call_course.stet states that course apart from the code.
-- Keys are used once each and in the order they were accepted, and only a mandatory notice drops any before the call is over. They're only left waiting during a full notice, a ring or a hold.
-- A call that reaches a mandatory notice plays it. Only its own `done` moves the call on, and no waiting key outlasts it. A caller who's at a notice that leads to it through notices alone can't get past it without hearing it to its end, whatever they press. That covers any run of notices that begins at the flow's `start`.
-- Every silence and mistake is counted. After `max_failures` of them, which is never over 50, a call only goes to the operator or is told goodbye. The engine ends a call only by a transfer or a closing prompt.
-- A call that gets no more keys ends, however busy the lines are, as long as the phone system keeps its clock going and sends `done` for each `play`. No `listen` waits for more than 60 seconds, and no `ring` for more than 120. No time limit is set on a prompt, or on the whole call.
-- Each `play` and `ring` has an ID that's new on its connection, and a report about any ID but the latest changes nothing.
-- A tick only stops a ring when its `seconds` are up or its department has closed. A silence lasts for its step's `silence_seconds`, counted from the `listen`, or from the last digit of an unfinished number.
-- A transfer is only to the line of a department that's open, by its hours and holidays in the flow's time zone.
-- A department with a `ring` is only transferred to when it answers the ring that's now sounding, and is still open.
-- No department is rung more than its `tries` until a menu takes a key that it lists, or the operator key leads to the operator.
-- The operator key is never counted as a mistake at a menu, whether or not it had to wait. When it leads to an open operator, that operator is rung or transferred to at once, with every finished number. If the operator is closed, the numbers stay with the call.
-- No key stops a ring or a hold, unless an operator who's open is then rung or transferred to at once.
-- Each number that goes with a ring or a transfer is the one that was typed on the latest visit to its step, so coming back to a step withdraws its old number. It has a length that its step allows, and no pause or other key between two of its digits, whether or not they were typed ahead. Its first digit never comes straight after a digit that a mandatory notice cleared, unless its step's `silence_seconds` lay between them. A key that was refused with `too_many_keys` counts as never pressed.
+## Checking a flow
+`check` prints a line for each problem. It exits with 0 if there are none, 1 if there are any, and 2 if the file isn't a flow, as when a number is out of its range.
 
-**Proved of the protocol:** each line is read as the request that it spells, and is answered once before the next is read. The reply spells out exactly what the engine decided, and `no_call`, `call_in_progress`, `clock_went_back` and `too_many_keys` change nothing.
+`serve` won't start with any of these problems:
+- A destination is missing. An `overflow` counts as a destination.
+- Notices and departments' `closed` steps form a loop, whatever those departments' hours are. A loop that passes through an `overflow` is no problem.
+- The time zone is unknown.
+- The operator isn't a department, or there's an `operator_key` with no operator.
 
-**Proved of the check:** a flow with an `operator_key` and no `operator` never loads. The check exits with 0 only if every destination exists and the first step and every menu have a route to a person. The menus that it finds are exactly those with no route, and it finds a first step of another kind exactly when that has none. A route ends at a department that has a shift on some day of the week, or at one that leaves its calls to such an operator. That department needn't be open at the time of a given call, or pick up when it's rung.
+`serve` only warns of these:
+- A menu, or a first step of any other kind, has no choice of keys that leads to a person.
+- The time zone is `GMT`, `EST` or `MST`.
 
-**Checked at run time:** the proof that calls end relies on notices and closed departments never looping. That's checked each time a flow is loaded.
+A route to a person ends at a department that has a shift on some day of the week, or at one that leaves its calls to such an operator. That department needn't be open at the time of a given call, or pick up when it's rung. Neither an `overflow` nor the `operator_key` counts as a route. `check` doesn't look for steps that can't be reached.
 
-**Where the proofs stop.** They start from a flow that has been read and from whole lines, and end where a reply is handed to the connection. They take Stet's time zone rules and its reading of times as they are. These are only tested:
-- Reading the flow's file, with its defaults, and the command line.
-- Local time, including the days when clocks change.
-- That the check finds loops, that it lists an `operator_key` with no operator and the zones `GMT`, `EST` and `MST`, that a good flow passes it and loads, even with a loop through an `overflow`, and the wording of its report.
-- That a real call can follow each route that the check finds.
-- Keeping a connection open, splitting its input into lines, the limits on a line's length and on idle time, shutdown, callers at the same time, and a full server.
+## What's proved, and what's only tested
+**It's proved that calls follow the rules above,** for every flow that loads and every sequence of requests. src/call_course.stet and src/call_rules/ state those rules apart from the code. In particular:
+- Keys are used once each and in order, and only a mandatory notice drops any during a call.
+- In a run of notices, no key gets a caller past a mandatory one before they've heard it to its end.
+- A number that's passed on is the one that the caller typed, with no pause inside it, and doesn't run on from a cleared digit. A key that was refused with `too_many_keys` counts as never pressed.
+- Nobody is transferred to a department that's closed at the latest time reported, or to one with a `ring` that hasn't answered.
+- Repeated silences and mistakes lead to a transfer or a closing prompt. A call that gets no more keys ends, as long as the phone system keeps sending its ticks and each `done`.
 
-Thousands of random calls and flows are also compared with a plain model, typing ahead is compared with typing after the notice, and the built server is run with 300 callers at once, with a flow of 100,000 steps, with the operator key pressed 100,000 notices before a mandatory one, with a pause after each of 256 waiting keys, with a million busy tries in one call, and with 1,000 numbers that the operator key takes along.
+**It's proved that the server** reads each line as the request that it spells, and answers it once with what the engine decided.
+
+**It's proved that `check`** passes a flow only if every destination exists, and that it finds exactly the menus and the first step that have no route to a person.
+
+Calls can only be proved to end if notices and closed departments never loop, which is checked each time that a flow is loaded. The proofs also trust Stet's time zone rules and its reading of times.
+
+**These are only tested:**
+- The program reads its command line and the flow's file correctly, with its defaults.
+- Local times are right, even on the days when clocks change.
+- `check` finds loops and bad settings, words its report as it should, and passes a good flow. A real call can follow each route that it finds.
+- A reply's numbers are sorted.
+- The server splits its input into lines, keeps to its limits, serves many callers at once and shuts down cleanly.
+
+The tests also compare thousands of random calls and flows with a plain model, and test/run.stet runs the built server with 300 callers at once and with flows of 100,000 steps. To run all of the proofs and tests:
+
+    stet prove --thorough
+    stet test --thorough --scripts
+
+[NOTES.md](NOTES.md) has the rules that must always hold, and the finer points that this page leaves out.
